@@ -1,0 +1,15 @@
+# Notes
+
+## Open questions
+- **How old must a block be to become an island?** SPEC.md gives no age, and the ring can't tell a straggler from a block that's about to be freed. So any block that stands between the head and the nearest room becomes one. A ring that's kept full therefore makes islands of young blocks too, rather than refuse a request that it has room for.
+- **What is "space lost beside islands"?** It's taken to be the free bytes that touch an island and lie behind the head, where the tail hasn't reclaimed them yet. It's a reading of the present, and not a running total.
+- **Which calls are "ordinary"?** Every free, and every request that fits at the head or just past the end of the region or an island. A request that has to look further may take longer, and a report takes a step for each island.
+
+## Rules that must always hold
+1. Nobody else is given any byte of my block until I free it, and it never moves.
+2. My block is one piece of the size that I asked for, inside the region. It never wraps around the end.
+3. My block becomes an island only if a request would otherwise fail.
+4. A straggler never stalls me: I'm refused only if no free stretch is large enough.
+5. Once everything is freed, I can have the whole ring in one piece.
+6. The report tells me exactly which blocks are islands, and how much is lost beside them.
+7. An ordinary call takes a few steps, however many blocks are live.

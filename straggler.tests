@@ -1,0 +1,63 @@
+fn Ring.allocate_all(edit self, sizes: [Int]) -> List<Block> { sizes.map(size => @allocate(size)) }
+
+test "blocks follow one another until the ring is exactly full" {
+  var ring = Ring.new(100)
+  expect ring.allocate_all([10, 60, 30]).map(block => block.offset) == [0, 10, 70]
+  expect ring.live_bytes == 100
+  expect ring.allocate(1) fails :no_room
+}
+
+test "a block that would cross the end goes to the start" {
+  var ring = Ring.new(100)
+  blocks = ring.allocate_all([30, 60])
+  ring.free(blocks[0])
+  expect ring.allocate(31) fails :no_room  // 40 bytes are free, on the two sides of the end.
+  expect ring.allocate(30).offset == 0
+}
+
+test "a hole behind the head waits for the tail" {
+  var ring = Ring.new(100)
+  blocks = ring.allocate_all([10, 10, 10])
+  ring.free(blocks[1])
+  expect ring.allocate(10).offset == 30
+}
+
+test "freeing the newest block takes the head back" {
+  var ring = Ring.new(100)
+  blocks = ring.allocate_all([50, 30])
+  ring.free(blocks[1])
+  expect ring.allocate(50).offset == 50
+}
+
+test "the whole ring comes back in one piece, whichever block is freed first" {
+  var ring = Ring.new(100)
+  blocks = ring.allocate_all([30, 30, 30])
+  first = each(0..3)
+  step = each(1, 2)
+  for n in 0..3 { ring.free(blocks[(first + n * step) % 3]) }
+  expect ring.live_bytes == 0 and ring.allocate(100).offset == 0
+}
+
+test "a size that could never fit is told apart from a full ring" {
+  var ring = Ring.new(100)
+  expect ring.allocate(each(0, -1, Int.min_value())) fails :not_positive
+  expect ring.allocate(each(101, Int.max_value())) fails :too_large
+}
+
+test "a second free can't release the block that took the first one's place" {
+  var ring = Ring.new(100)
+  stale = ring.allocate(10)
+  ring.free(stale)
+  expect ring.free(stale) fails NotLive {}
+
+  fresh = ring.allocate(10)
+  expect fresh.offset == stale.offset and fresh.slot == stale.slot
+  expect ring.free(stale) fails NotLive {}
+  expect ring.is_live(fresh) and ring.live_bytes == 10
+}
+
+test "another ring's block is refused if it names other bytes" {
+  var ring = Ring.new(100), other = Ring.new(100)
+  _ = ring.allocate_all([10, 10])
+  for block in other.allocate_all([20, 10, 10]) { expect ring.free(block) fails NotLive {} }
+}

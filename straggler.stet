@@ -1,11 +1,12 @@
 // A ring allocator for blocks that are freed in roughly arrival order.
 //
 // A Ring hands out offsets into a region of bytes that its caller owns. New blocks go at the head,
-// and space comes back at the tail, which is the oldest block.
+// and space comes back at the tail. When a request doesn't fit between the two, the tail moves past
+// the blocks that hold it up. They stay where they are as islands, which the head steps around.
 
 pub module
 
-import ./layout { Layout, Slot, seam }
+import ./layout { Layout, Record, Slot, seam }
 
 // The size of a ring's region, in bytes.
 pub type Capacity = Int where 1 <= it <= 1 << 56
@@ -41,32 +42,82 @@ pub unique type Ring {
   pub readonly capacity: Capacity,
   pub readonly live_bytes: Size = 0,  // The total size of the blocks that haven't been freed.
   layout: Layout,
+
+  // The blocks from the tail on, in arrival order, are the queue. They lie in that order around the
+  // ring. Every older block is an island. If the queue is empty, the tail is the seam.
+  tail: Slot = seam,
+
+  // The head is at the end of this block, which is the queue's newest. If the queue is empty, it's
+  // an island or the seam.
+  head: Slot = seam,
 }
 
 pub fn Ring.new(capacity: Capacity) -> Ring { Ring { capacity, layout: Layout.new(capacity) } }
 
-// Hands out `size` contiguous bytes at the head, or at the region's start if they'd cross its end.
+// Hands out `size` contiguous bytes from the first free stretch that can hold them, going around
+// the ring from the head. Blocks that it has to pass become islands. If it fails, none do.
 pub fn Ring.allocate(edit self, size: Int) -> Block fails Refusal {
   if size < 1 { fail :not_positive }
   if size > @capacity { fail :too_large }
 
-  var previous = @layout.newest()
-  if @layout.gap_after(previous) < size {
-    previous = @layout.records[previous].next
-    if previous != seam or @layout.gap_after(seam) < size { fail :no_room }
-  }
-
-  slot = @layout.insert_after(previous, size)
+  previous = if size <= @layout.gap_after(@head) { @head } else { @step_around(size) }
+  @head = @layout.insert_after(previous, size)
+  if @tail == seam { @tail = @head }
   @live_bytes += size
-  @block_in(slot)
+  @block_in(@head)
 }
 
-// Gives a block back. Blocks may be freed in any order.
+// Finds room for a request that doesn't fit at the head, and moves the tail past it. Returns the
+// block that the room follows.
+fn Ring.step_around(edit self, size: Size) -> Slot fails Refusal {
+  found = @next_fit(size) else fail :no_room
+  distance = @distance_from_head(@layout.records[found].end)
+  while @tail != seam and @distance_from_head(@layout.records[@tail].start) < distance {
+    @tail = @layout.records[@tail].newer
+  }
+
+  found
+}
+
+fn Ring.next_fit(self, size: Size) -> Slot? {
+  var slot = @layout.records[@head].next
+  while slot != @head {
+    if size <= @layout.gap_after(slot) { return slot }
+    slot = @layout.records[slot].next
+  }
+
+  none
+}
+
+// How many bytes the head would pass on its way to `offset`.
+fn Ring.distance_from_head(self, offset: Size) -> Int {
+  head = @layout.records[@head].end
+  if offset >= head { offset - head } else { @capacity - head + offset }
+}
+
+// Gives a block back, whether or not it's an island. Blocks may be freed in any order.
 pub fn Ring.free(edit self, block: Block) fails NotLive {
   if not @is_live(block) { fail NotLive {} }
 
+  Record { previous, newer, .. } = @layout.records[block.slot]
   @layout.remove(block.slot)
   @live_bytes -= block.size
+  if block.slot == @tail { @tail = newer }
+
+  // The head goes back as far as the queue allows, so that no block becomes an island for want of
+  // the bytes that were just freed.
+  if block.slot == @head {
+    @head = if @tail == seam { previous } else { @layout.newest() }
+  }
+}
+
+// Whether the block is live and the tail has passed it. It then stays an island until it's freed.
+pub fn Ring.is_island(self, block: Block) -> Bool { @is_live(block) and @has_passed(block.slot) }
+
+// The seam's serial is later than any block's, so this is false of the seam, and true of every
+// block when the queue is empty.
+fn Ring.has_passed(self, slot: Slot) -> Bool {
+  @layout.records[slot].serial < @layout.records[@tail].serial
 }
 
 // Whether this ring handed out the block, and it hasn't been freed since.

@@ -61,3 +61,68 @@ test "another ring's block is refused if it names other bytes" {
   _ = ring.allocate_all([10, 10])
   for block in other.allocate_all([20, 10, 10]) { expect ring.free(block) fails NotLive {} }
 }
+
+test "a straggler becomes an island only once a request can't fit without that" {
+  var ring = Ring.new(100)
+  [straggler, done, _] = ring.allocate_all([10, 40, 30]) else panic("three blocks")
+  ring.free(done)
+
+  expect ring.allocate(20).offset == 80 and not ring.is_island(straggler)
+  expect ring.allocate(20).offset == 10 and ring.is_island(straggler)
+}
+
+test "later laps step around an island, until it's freed" {
+  var ring = Ring.new(100)
+  blocks = ring.allocate_all([20, 10, 20])
+  ring.free(blocks[0])
+
+  var latest = blocks[2], offsets = List<Int>()
+  for n in 0..12 {
+    if n == 7 { ring.free(blocks[1]) }
+    block = ring.allocate(20)
+    ring.free(latest)
+    latest = block
+    offsets.push(block.offset)
+  }
+
+  expect offsets == [50, 70, 0, 30, 50, 70, 0, 20, 40, 60, 80, 0]
+}
+
+test "a refused request makes no islands" {
+  var ring = Ring.new(100)
+  blocks = ring.allocate_all([20, 20, 20, 20, 20])
+  ring.free(blocks[1])
+  ring.free(blocks[3])
+  expect ring.allocate(21) fails :no_room
+  expect not blocks.any(block => ring.is_island(block))
+}
+
+test "only the blocks in front of the nearest room become islands" {
+  var ring = Ring.new(100)
+  blocks = ring.allocate_all([10, 5, 10, 20, 10, 35, 10])
+  for n in [1, 3, 5] { ring.free(blocks[n]) }
+  expect ring.allocate(15).offset == 25
+  expect blocks.filter(block => ring.is_island(block)) == [blocks[0], blocks[2]]
+}
+
+test "the head goes back across the end rather than make an island" {
+  var ring = Ring.new(100)
+  blocks = ring.allocate_all([20, 40, 30])
+  ring.free(blocks[0])
+  wrapped = ring.allocate(15)
+  ring.free(blocks[2])
+  ring.free(wrapped)
+  expect ring.allocate(40).offset == 60 and not ring.is_island(blocks[1])
+}
+
+test "the largest ring hands out its last byte, and comes back whole" {
+  capacity = 1 << 56
+  var ring = Ring.new(capacity)
+  blocks = ring.allocate_all([1, capacity - 2, 1])
+  ring.free(blocks[1])
+  middle = ring.allocate(capacity - 2)
+  expect blocks[2].offset == capacity - 1 and middle.offset == 1 and ring.is_island(blocks[0])
+
+  for block in [blocks[0], middle, blocks[2]] { ring.free(block) }
+  expect ring.allocate(capacity).offset == 0
+}

@@ -1,0 +1,47 @@
+// A slow, obvious ring, whose head moves one byte at a time. It shares no code with the package.
+
+pub data PlainBlock { offset: Int, size: Int, is_island: Bool = false }
+
+pub type PlainRing {
+  pub readonly blocks: List<PlainBlock> = [],  // The live blocks, oldest first.
+  is_taken: List<Bool>,
+  head: Int = 0,
+}
+
+pub fn PlainRing.new(capacity: Size) -> PlainRing {
+  PlainRing { is_taken: List.filled(capacity, false) }
+}
+
+// Returns the new block's offset, or none if there's no room for it anywhere.
+pub fn PlainRing.allocate(edit self, size: Int) -> Int? {
+  var is_passed = List.filled(@is_taken.size, false)
+  for distance in 0..@is_taken.size {
+    offset = (@head + distance) % @is_taken.size
+    if @is_free(offset, size) {
+      for edit block in @blocks {
+        if is_passed[block.offset] { block.is_island = true }
+      }
+
+      @blocks.push(PlainBlock { offset, size })
+      @is_taken[offset..offset + size].fill(true)
+      @head = offset + size
+      return offset
+    }
+
+    is_passed[offset] = true
+  }
+
+  none
+}
+
+fn PlainRing.is_free(self, offset: Int, size: Int) -> Bool {
+  offset + size <= @is_taken.size and not @is_taken[offset..offset + size].has(true)
+}
+
+// Frees the block that has this many older ones.
+pub fn PlainRing.free(edit self, position: Int) {
+  freed = @blocks.remove(position)
+  @is_taken[freed.offset..freed.offset + freed.size].fill(false)
+  if @blocks.last() is some(newest) and not newest.is_island { @head = newest.offset + newest.size }
+  while @head > 0 and not @is_taken[@head - 1] { @head -= 1 }
+}

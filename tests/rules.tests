@@ -1,0 +1,153 @@
+// Runs the ring as a caller would, with real bytes. After each call it's compared with the plain
+// ring, and the rules in NOTES.md are checked directly, in case both rings share a mistake.
+import random
+import straggler { Block, NotLive, Ring }
+import ./plain { PlainBlock, PlainRing }
+
+const unused = 0
+
+// A live block, and the number that its owner wrote all over it.
+data Buffer { block: Block, mark: Int }
+
+type Trial {
+  ring: Ring,
+  plain: PlainRing,
+  region: List<Int>,
+  live: List<Buffer> = [],  // Oldest first.
+  freed: List<Block> = [],
+}
+
+fn Trial.new(capacity: Int) -> Trial {
+  Trial {
+    ring: Ring.new(capacity),
+    plain: PlainRing.new(capacity),
+    region: List.filled(capacity, unused),
+  }
+}
+
+fn Trial.allocate(edit self, size: Int) {
+  islands_before = @island_count()
+  needs_no_island = @has_room_outside_queue(size)
+  expected = @plain.allocate(size)
+  block = @ring.allocate(size) catch refusal {
+    expect refusal == :no_room and expected is none
+    expect not has_run(@region, size) and @island_count() == islands_before
+    return
+  }
+
+  expect block.offset == expected and block.size == size
+  expect (@island_count() == islands_before) == needs_no_island
+
+  mark = @live.size + @freed.size + 1
+  edit bytes = @region[block.offset..block.offset + size]
+  expect bytes.all(byte => byte == unused)
+  bytes.fill(mark)
+  @live.push(Buffer { block, mark })
+  @compare()
+}
+
+fn Trial.free(edit self, position: Int) {
+  Buffer { block, mark } = @live.remove(position)
+  edit bytes = @region[block.offset..block.offset + block.size]
+  expect bytes.all(byte => byte == mark)
+  bytes.fill(unused)
+
+  @ring.free(block)
+  @plain.free(position)
+  @freed.push(block)
+  @compare()
+}
+
+// Frees what's left, and then asks for the whole ring.
+fn Trial.finish(edit self) {
+  for block in @freed { expect @ring.free(block) fails NotLive {} }
+  while not @live.is_empty() { @free(@live.size / 2) }
+  expect @ring.allocate(@region.size).offset == 0
+}
+
+fn Trial.compare(self) {
+  expect @ring.live_bytes == @live.sum(buffer => buffer.block.size)
+  expect @plain.blocks == @live.map(buffer => PlainBlock {
+    offset: buffer.block.offset,
+    size: buffer.block.size,
+    is_island: @ring.is_island(buffer.block),
+  })
+}
+
+fn Trial.island_count(self) -> Int { @live.count(buffer => @ring.is_island(buffer.block)) }
+
+// Whether the request fits between the newest and the oldest of the blocks that aren't islands.
+fn Trial.has_room_outside_queue(self, size: Int) -> Bool {
+  queue = @live.map(buffer => buffer.block).filter(block => not @ring.is_island(block))
+  [oldest, ..] = queue else return has_run(@region, size)
+  newest = queue[queue.size - 1]
+  head = newest.offset + newest.size
+  if head <= oldest.offset { return has_run(@region[head..oldest.offset], size) }
+  has_run(@region[head..], size) or has_run(@region[..oldest.offset], size)
+}
+
+fn has_run(bytes: [Int], size: Int) -> Bool {
+  var run = 0
+  for byte in bytes {
+    run = if byte == unused { run + 1 } else { 0 }
+    if run == size { return true }
+  }
+
+  false
+}
+
+type SmallCapacity = Int where 1 <= it <= 24
+type Step = allocate(u8) | allocate_byte | free(u8)
+
+test "any calls keep the rules" (capacity: SmallCapacity, steps: List<Step>) {
+  var trial = Trial.new(capacity)
+  for step in steps {
+    match step {
+      :allocate(pick) => trial.allocate(1 + Int(pick) % capacity)
+      :allocate_byte => trial.allocate(1)
+      :free(pick) => if not trial.live.is_empty() { trial.free(Int(pick) % trial.live.size) }
+    }
+  }
+
+  trial.finish()
+}
+
+// Generated lists of steps are too short to go round many times.
+test "many laps keep the rules, whether the ring is roomy or full" {
+  set_time_limit(120s)
+  depth = each(3, 20, 200)  // The most blocks that are in the pipeline, apart from stragglers.
+  largest = each(1, 6, 30)
+  var rng = random.new(u64(depth + largest)), trial = Trial.new(200), stragglers = 0
+  for _ in 0..2000 {
+    trial.allocate(rng.between(1, largest))
+    waiting = trial.live.size - stragglers
+    if stragglers > 0 and rng.chance(0.03) {
+      trial.free(rng.below(stragglers))
+      stragglers -= 1
+    } else if waiting > 0 and rng.chance(0.04) {
+      stragglers += 1
+    } else if waiting > depth or (waiting > 0 and rng.chance(0.7)) {
+      trial.free(stragglers + rng.below(min(waiting, 3)))
+    }
+  }
+
+  trial.finish()
+}
+
+// Each digit of `calls` is a request for 1 to 3 bytes, or frees one of the three oldest blocks.
+test "every run of seven calls on a five-byte ring keeps the rules" {
+  set_time_limit(120s)
+  for calls in 0..6.pow(7) {
+    var trial = Trial.new(5)
+    for place in 0..7 {
+      digit = calls / 6.pow(place) % 6
+      if digit < 3 {
+        trial.allocate(digit + 1)
+      } else if digit - 3 < trial.live.size {
+        trial.free(digit - 3)
+      }
+    }
+
+    trial.finish()
+  }
+}

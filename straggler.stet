@@ -37,6 +37,18 @@ pub NotLive is Shown {
   fn text(self) -> Text { "the block isn't live in this ring" }
 }
 
+// Lost bytes are free, touch an island, and lie between the tail and the head, so that no request
+// can have them yet. They come back when the tail passes them.
+pub data Report {
+  islands: List<Island>,  // Oldest first.
+  island_bytes: Int,      // The total size of the islands themselves.
+  lost_bytes: Int,
+}
+
+// A stretch between two islands counts toward the one that it's in front of, so that the islands'
+// lost bytes add up to the report's.
+pub data Island { block: Block, lost_bytes: Int }
+
 // It's unique because a copy would hand out the same bytes a second time.
 pub unique type Ring {
   pub readonly capacity: Capacity,
@@ -118,6 +130,35 @@ pub fn Ring.is_island(self, block: Block) -> Bool { @is_live(block) and @has_pas
 // block when the queue is empty.
 fn Ring.has_passed(self, slot: Slot) -> Bool {
   @layout.records[slot].serial < @layout.records[@tail].serial
+}
+
+// Lists the islands and the space that's lost beside them. It takes a step for each island.
+pub fn Ring.report(self) -> Report {
+  var islands = List<Island>(), slot = @layout.oldest()
+  while slot != @tail {
+    islands.push(Island { block: @block_in(slot), lost_bytes: @lost_beside(slot) })
+    slot = @layout.records[slot].newer
+  }
+
+  island_bytes = islands.sum(island => island.block.size)
+  lost_bytes = islands.sum(island => island.lost_bytes)
+  Report { islands, island_bytes, lost_bytes }
+}
+
+fn Ring.lost_beside(self, island: Slot) -> Int {
+  if not @is_among_queue(island) { return 0 }
+
+  Record { previous, next, .. } = @layout.records[island]
+  @layout.gap_after(previous) + if @has_passed(next) { 0 } else { @layout.gap_after(island) }
+}
+
+// Whether an island lies between the tail and the head. If so, then so do the gaps on its two
+// sides.
+fn Ring.is_among_queue(self, island: Slot) -> Bool {
+  if @tail == seam { return false }
+
+  distance_to_tail = @distance_from_head(@layout.records[@tail].start)
+  distance_to_tail < @distance_from_head(@layout.records[island].start)
 }
 
 // Whether this ring handed out the block, and it hasn't been freed since.

@@ -126,3 +126,33 @@ test "the largest ring hands out its last byte, and comes back whole" {
   for block in [blocks[0], middle, blocks[2]] { ring.free(block) }
   expect ring.allocate(capacity).offset == 0
 }
+
+test "a stretch that's skipped in front of an island is lost until the tail passes it" {
+  var ring = Ring.new(100)
+  [first, straggler, done, last] = ring.allocate_all([15, 10, 50, 25]) else panic("four blocks")
+  ring.free(first)
+  ring.free(done)
+  expect ring.report() == Report { islands: [], island_bytes: 0, lost_bytes: 0 }
+
+  expect ring.allocate(20).offset == 25
+  expect ring.report() == Report {
+    islands: [Island { block: straggler, lost_bytes: 15 }],
+    island_bytes: 10,
+    lost_bytes: 15,
+  }
+
+  ring.free(last)
+  expect ring.report().lost_bytes == 0 and ring.is_island(straggler)
+}
+
+test "a stretch between two islands is counted once, and the region's end not at all" {
+  var ring = Ring.new(100)
+  blocks = ring.allocate_all([10, 3, 10, 20, 20, 30])
+  for n in [1, 3, 4] { ring.free(blocks[n]) }
+  after_islands = ring.allocate(20)  // This skips the last 7 bytes, and then the 3.
+  expect ring.report().islands.map(island => island.lost_bytes) == [0, 3]
+
+  _ = ring.allocate(20)
+  ring.free(after_islands)
+  expect ring.report().islands.map(island => island.lost_bytes) == [0, 23]
+}

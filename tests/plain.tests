@@ -45,3 +45,28 @@ pub fn PlainRing.free(edit self, position: Int) {
   if @blocks.last() is some(newest) and not newest.is_island { @head = newest.offset + newest.size }
   while @head > 0 and not @is_taken[@head - 1] { @head -= 1 }
 }
+
+// Counts the free bytes that can be reached from an island without crossing a block or the
+// region's end, and that the tail would pass on its way to the head.
+pub fn PlainRing.lost_bytes(self) -> Int {
+  oldest = @blocks.first_where(block => not block.is_island) else return 0
+  capacity = @is_taken.size
+
+  var is_beside_island = List.filled(capacity, false)
+  for island in @blocks.filter(block => block.is_island) {
+    for (from, step) in [(island.offset - 1, -1), (island.offset + island.size, 1)] {
+      var at = from
+      while 0 <= at < capacity and not @is_taken[at] {
+        is_beside_island[at] = true
+        at += step
+      }
+    }
+  }
+
+  var lost = 0, at = oldest.offset
+  loop {
+    if is_beside_island[at] { lost += 1 }
+    if at + 1 == @head { return lost }
+    at = (at + 1) % capacity
+  }
+}

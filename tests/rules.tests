@@ -72,6 +72,12 @@ fn Trial.compare(self) {
     size: buffer.block.size,
     is_island: @ring.is_island(buffer.block),
   })
+
+  report = @ring.report()
+  islands = @live.map(buffer => buffer.block).filter(block => @ring.is_island(block))
+  expect report.islands.map(island => island.block) == islands
+  expect report.island_bytes == islands.sum(block => block.size)
+  expect report.lost_bytes == @plain.lost_bytes()
 }
 
 fn Trial.island_count(self) -> Int { @live.count(buffer => @ring.is_island(buffer.block)) }

@@ -39,6 +39,10 @@ pub fn Layout.gap_after(self, slot: Slot) -> Int {
   @records[record.next].start - record.end
 }
 
+pub fn Layout.is_vacant(self, slot: Slot) -> Bool {
+  slot != seam and @records[slot].serial == no_serial
+}
+
 // The block that arrived first, or the seam if there are none.
 pub fn Layout.oldest(self) -> Slot { @records[seam].newer }
 
@@ -75,7 +79,7 @@ fn Layout.store(edit self, record: Record) -> Slot {
 }
 
 pub fn Layout.remove(edit self, slot: Slot) {
-  require @records[slot].serial != no_serial
+  require slot != seam, not @is_vacant(slot)
 
   Record { previous, next, older, newer, .. } = @records[slot]
   @records[previous].next = next

@@ -6,6 +6,7 @@
 
 pub module
 
+import ./finder { Finder }
 import ./layout { Layout, Record, Slot, seam }
 
 // The size of a ring's region, in bytes.
@@ -54,6 +55,7 @@ pub unique type Ring {
   pub readonly capacity: Capacity,
   pub readonly live_bytes: Size = 0,  // The total size of the blocks that haven't been freed.
   layout: Layout,
+  finder: Finder,
 
   // The blocks from the tail on, in arrival order, are the queue. They lie in that order around the
   // ring. Every older block is an island. If the queue is empty, the tail is the seam.
@@ -64,7 +66,9 @@ pub unique type Ring {
   head: Slot = seam,
 }
 
-pub fn Ring.new(capacity: Capacity) -> Ring { Ring { capacity, layout: Layout.new(capacity) } }
+pub fn Ring.new(capacity: Capacity) -> Ring {
+  Ring { capacity, layout: Layout.new(capacity), finder: Finder.new(capacity) }
+}
 
 // Hands out `size` contiguous bytes from the first free stretch that can hold them, going around
 // the ring from the head. Blocks that it has to pass become islands. If it fails, none do.
@@ -74,6 +78,7 @@ pub fn Ring.allocate(edit self, size: Int) -> Block fails Refusal {
 
   previous = if size <= @layout.gap_after(@head) { @head } else { @step_around(size) }
   @head = @layout.insert_after(previous, size)
+  @finder.note_insert(previous, @head)
   if @tail == seam { @tail = @head }
   @live_bytes += size
   @block_in(@head)
@@ -82,23 +87,13 @@ pub fn Ring.allocate(edit self, size: Int) -> Block fails Refusal {
 // Finds room for a request that doesn't fit at the head, and moves the tail past it. Returns the
 // block that the room follows.
 fn Ring.step_around(edit self, size: Size) -> Slot fails Refusal {
-  found = @next_fit(size) else fail :no_room
+  found = @finder.next_fit(@layout, @head, size) else fail :no_room
   distance = @distance_from_head(@layout.records[found].end)
   while @tail != seam and @distance_from_head(@layout.records[@tail].start) < distance {
     @tail = @layout.records[@tail].newer
   }
 
   found
-}
-
-fn Ring.next_fit(self, size: Size) -> Slot? {
-  var slot = @layout.records[@head].next
-  while slot != @head {
-    if size <= @layout.gap_after(slot) { return slot }
-    slot = @layout.records[slot].next
-  }
-
-  none
 }
 
 // How many bytes the head would pass on its way to `offset`.
@@ -113,6 +108,7 @@ pub fn Ring.free(edit self, block: Block) fails NotLive {
 
   Record { previous, newer, .. } = @layout.records[block.slot]
   @layout.remove(block.slot)
+  @finder.note_remove(previous, block.slot)
   @live_bytes -= block.size
   if block.slot == @tail { @tail = newer }
 

@@ -7,8 +7,8 @@
 import ./gap_tree { GapTree }
 import ./layout { Layout, Slot, seam }
 
-// Each new block pays for this many steps of walking.
-const credit_per_block = 4
+// Each new block pays for this many steps of walking, and so does each search.
+const credit_per_call = 4
 
 pub type Finder {
   tree: GapTree,
@@ -34,7 +34,7 @@ pub fn Finder.note_insert(edit self, previous: Slot, slot: Slot) {
     @changed.push(seam)
   }
 
-  @credit += credit_per_block
+  @credit += credit_per_call
   @note_change(previous)
   @note_change(slot)
 }
@@ -57,7 +57,7 @@ fn Finder.note_change(edit self, slot: Slot) {
 // first gap of at least `size` bytes.
 pub fn Finder.next_fit(edit self, layout: Layout, from: Slot, size: Size) -> Slot? {
   // Without this limit, a long calm would pay for many laps of walking once the ring filled up.
-  @credit = min(@credit, layout.records.size)
+  @credit = min(@credit, layout.records.size) + credit_per_call
 
   var slot = from
   while layout.gap_after(slot) < size {

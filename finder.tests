@@ -34,8 +34,7 @@ test "the tree and the walk find the same gap, however far behind the tree is" {
     size = rng.between(1, 12)
     region.finder.credit = slots.size
     walked = region.finder.next_fit(region.layout, from, size)
-    region.finder.credit = 0
-    expect region.finder.next_fit(region.layout, from, size) == walked
+    expect region.finder.look_up(region.layout, region.layout.records[from].end, size) == walked
   }
 }
 
@@ -47,4 +46,16 @@ test "a run of blocks is walked past without the tree, but a full ring isn't wal
 
   expect region.finder.next_fit(region.layout, seam, 2) is none
   expect region.finder.changed_count == 0 and region.finder.credit == 0
+}
+
+test "a short search doesn't make the tree catch up, even if a long one has spent the credit" {
+  var region = Region.new(1001), last = seam
+  for _ in 0..1000 { last = region.insert_after(last, 1) }
+  for _ in 0..2 {
+    expect region.finder.next_fit(region.layout, seam, 2) is none
+  }
+
+  for _ in 0..2 { region.remove(region.layout.oldest()) }
+  expect region.finder.next_fit(region.layout, last, 2) == seam
+  expect region.finder.changed_count > 0
 }

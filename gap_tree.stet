@@ -38,6 +38,7 @@ pub fn GapTree.first_fit(self, from: Size, size: Size) -> Slot? {
 // Each function below is given a subtree's top node, and the bit that chooses between its children.
 
 // `from` is 0 if the whole subtree is at or after the offset that's wanted.
+// allow(may-not-terminate): each call goes one level down, and there's a level for each bit.
 fn GapTree.search(self, subtree: Slot?, from: Size, size: Size, bit: Size) -> Slot? {
   top = try subtree
   node = @nodes[top]
@@ -58,6 +59,7 @@ fn GapTree.search(self, subtree: Slot?, from: Size, size: Size, bit: Size) -> Sl
 }
 
 // Adds a node that has no children, and returns the subtree's new top.
+// allow(may-not-terminate): each call goes one level down, and there's a level for each bit.
 fn GapTree.insert(edit self, subtree: Slot?, slot: Slot, bit: Size) -> Slot {
   var top = subtree else return slot
   var sinking = slot
@@ -72,6 +74,7 @@ fn GapTree.insert(edit self, subtree: Slot?, slot: Slot, bit: Size) -> Slot {
 }
 
 // Returns the subtree's new top.
+// allow(may-not-terminate): each call goes one level down, and there's a level for each bit.
 fn GapTree.remove(edit self, subtree: Slot?, slot: Slot, bit: Size) -> Slot? {
   top = subtree else panic("a node is on the path that its start chooses")
   if top == slot { return @promote_child(top) }
@@ -83,6 +86,7 @@ fn GapTree.remove(edit self, subtree: Slot?, slot: Slot, bit: Size) -> Slot? {
 
 // Fills the place of `top` with its larger child, and that one's place likewise. Lifting a whole
 // subtree instead would leave its nodes under the wrong bits.
+// allow(may-not-terminate): each call goes one level down, and there's a level for each bit.
 fn GapTree.promote_child(edit self, top: Slot) -> Slot? {
   var children = @nodes[top].children
   side = Int(@size_of(children[1]) > @size_of(children[0]))

@@ -11,7 +11,7 @@ pub type Slot = u32
 pub const seam: Slot = 0
 
 // The seam and vacant slots have this serial, which is later than any block's.
-const no_serial = Int.max_value()
+pub const no_serial = Int.max_value()
 
 pub data Record {
   start: Size,

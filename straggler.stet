@@ -6,8 +6,9 @@
 
 pub module
 
+import cost
 import ./finder { Finder }
-import ./layout { Layout, Record, Slot, seam }
+import ./layout { Layout, Record, Slot, no_serial, seam }
 
 // The size of a ring's region, in bytes.
 pub type Capacity = Int where 1 <= it <= 1 << 56
@@ -15,6 +16,7 @@ pub type Capacity = Int where 1 <= it <= 1 << 56
 // The bytes `offset..offset + size` of the region. Use a Block only with the ring that it came
 // from.
 pub type Block { pub readonly offset: Size, pub readonly size: Size, slot: Slot, serial: Int }
+  where serial != no_serial  // Otherwise it could be mistaken for a vacant slot.
 
 pub Block is Equal
 
@@ -73,6 +75,16 @@ pub fn Ring.new(capacity: Capacity) -> Ring {
 // Hands out `size` contiguous bytes from the first free stretch that can hold them, going around
 // the ring from the head. Blocks that it has to pass become islands. If it fails, none do.
 pub fn Ring.allocate(edit self, size: Int) -> Block fails Refusal {
+  claim if succeeds { result.size == size and @is_live(result) }
+  claim if succeeds { @live_bytes == old @live_bytes + size }
+
+  // A refusal may update the finder, but nothing that a caller can see.
+  claim if fails {
+    identical(@layout, old @layout) and @live_bytes == old @live_bytes
+  }
+
+  claim if fails { @tail == old @tail and @head == old @head }
+
   if size < 1 { fail :not_positive }
   if size > @capacity { fail :too_large }
 
@@ -104,6 +116,18 @@ fn Ring.distance_from_head(self, offset: Size) -> Int {
 
 // Gives a block back, whether or not it's an island. Blocks may be freed in any order.
 pub fn Ring.free(edit self, block: Block) fails NotLive {
+  claim fails == not (old self).is_live(block)
+  claim if fails { identical(self, old self) }
+
+  // It releases this block, and nobody else's.
+  claim not @is_live(block)
+  claim every other: Block {
+    other == block or @is_live(other) == (old self).is_live(other)
+  }
+
+  claim cost.steps() <= 8
+  claim never allocates
+
   if not @is_live(block) { fail NotLive {} }
 
   Record { previous, newer, .. } = @layout.records[block.slot]

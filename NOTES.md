@@ -13,3 +13,9 @@
 5. Once everything is freed, I can have the whole ring in one piece.
 6. The report tells me exactly which blocks are islands, and how much is lost beside them.
 7. An ordinary call takes a few steps, however many blocks are live.
+
+## Other rules
+- Freeing the newest block takes the head back to the end of the newest one that's left and isn't an island. If only islands are left, it goes back to the end of the nearest one below it, or to offset 0.
+- An island stays one until it's freed. Its bytes can be used at once if they're ahead of the head, and otherwise they wait for the tail.
+- A lost stretch between two islands is reported with the one at the higher offset. Bytes that are skipped at the region's end count as lost only if they touch an island.
+- A Block from another ring is refused as `NotLive`, unless this ring has a live block with the same offset, size and place in its history and bookkeeping. Then it's taken for that block.

@@ -63,7 +63,7 @@ Proved, for calls that return:
 - A block that's handed out has the size that was asked for, and is live.
 - A refused request changes no block, makes no island, and leaves the head and the tail where they were.
 - A free succeeds exactly when its block is live. It releases that block, and every other stays live at the same offset and size. A free that fails changes nothing.
-- A free takes a fixed number of steps, and never allocates.
+- A free always ends, and never allocates.
 
 Checked on every allocation: the new block fits between the two neighbors that the ring has on record. Indexes into the bookkeeping are checked at run time too.
 
@@ -73,4 +73,4 @@ Only tested:
 - Once everything is freed, the whole ring is available in one piece.
 - The report is exact.
 
-The tests check those rules on real bytes after every call, and compare the ring with a plain one whose head moves a byte at a time. They try generated calls, runs of many laps, and every run of seven calls from a small set on a five-byte ring. A script checks for overlaps in a full ring of a million blocks. The time that a request takes is measured, and not proved.
+The tests check those rules on real bytes after every call, and compare the ring with a plain one whose head moves a byte at a time. They try generated calls, runs of many laps, and every run of seven calls from a small set on a five-byte ring. A script checks for overlaps in a full ring of a million blocks. The time that a call takes is measured, and not proved.

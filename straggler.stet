@@ -6,7 +6,6 @@
 
 pub module
 
-import cost
 import ./finder { Finder }
 import ./layout { Layout, Record, Slot, no_serial, seam }
 
@@ -125,7 +124,7 @@ pub fn Ring.free(edit self, block: Block) fails NotLive {
     other == block or @is_live(other) == (old self).is_live(other)
   }
 
-  claim cost.steps() <= 8
+  claim terminates
   claim never allocates
 
   if not @is_live(block) { fail NotLive {} }

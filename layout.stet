@@ -2,6 +2,7 @@
 //
 // Free space isn't stored. It's the gap from one block's end to the next one's start, so removing
 // a block joins the gaps on its two sides with no further work.
+import ./laps { no_serial }  // The seam and vacant slots have this serial.
 
 // Says where a block's record is kept. A slot is used again once its block has been removed.
 pub type Slot = u32
@@ -9,9 +10,6 @@ pub type Slot = u32
 // The slot that closes both orders into circles. It stands for the seam where the region's end
 // meets its start, so it starts at the capacity and ends at 0, and no gap can cross it.
 pub const seam: Slot = 0
-
-// The seam and vacant slots have this serial, which is later than any block's.
-pub const no_serial = Int.max_value()
 
 pub data Record {
   start: Size,
@@ -26,7 +24,7 @@ pub data Record {
 pub type Layout {
   pub readonly records: List<Record>,
   first_vacant: Slot = seam,  // Vacant slots are chained by `next`, and the seam ends the chain.
-  arrivals: Int = 0,
+  pub readonly arrivals: Int = 0,
 }
 
 pub fn Layout.new(capacity: Size) -> Layout {

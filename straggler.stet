@@ -7,7 +7,8 @@
 pub module
 
 import ./finder { Finder }
-import ./layout { Layout, Record, Slot, no_serial, seam }
+import ./laps { Laps, no_serial }
+import ./layout { Layout, Record, Slot, seam }
 
 // The size of a ring's region, in bytes.
 pub type Capacity = Int where 1 <= it <= 1 << 56
@@ -57,10 +58,7 @@ pub unique type Ring {
   pub readonly live_bytes: Size = 0,  // The total size of the blocks that haven't been freed.
   layout: Layout,
   finder: Finder,
-
-  // The blocks from the tail on, in arrival order, are the queue. They lie in that order around the
-  // ring. Every older block is an island. If the queue is empty, the tail is the seam.
-  tail: Slot = seam,
+  laps: Laps = Laps.starting_at(0),
 
   // The head is at the end of this block, which is the queue's newest. If the queue is empty, it's
   // an island or the seam.
@@ -74,15 +72,15 @@ pub fn Ring.new(capacity: Capacity) -> Ring {
 // Hands out `size` contiguous bytes from the first free stretch that can hold them, going around
 // the ring from the head. Blocks that it has to pass become islands. If it fails, none do.
 pub fn Ring.allocate(edit self, size: Int) -> Block fails Refusal {
-  claim if succeeds { result.size == size and @is_live(result) }
-  claim if succeeds { @live_bytes == old @live_bytes + size }
+  tested claim if succeeds { result.size == size and @is_live(result) }
+  tested claim if succeeds { @live_bytes == old @live_bytes + size }
 
   // A refusal may update the finder, but nothing that a caller can see.
-  claim if fails {
+  tested claim if fails {
     identical(@layout, old @layout) and @live_bytes == old @live_bytes
   }
 
-  claim if fails { @tail == old @tail and @head == old @head }
+  tested claim if fails { @laps == old @laps and @head == old @head }
 
   if size < 1 { fail :not_positive }
   if size > @capacity { fail :too_large }
@@ -90,7 +88,6 @@ pub fn Ring.allocate(edit self, size: Int) -> Block fails Refusal {
   previous = if size <= @layout.gap_after(@head) { @head } else { @step_around(size) }
   @head = @layout.insert_after(previous, size)
   @finder.note_insert(previous, @head)
-  if @tail == seam { @tail = @head }
   @live_bytes += size
   @block_in(@head)
 }
@@ -99,11 +96,7 @@ pub fn Ring.allocate(edit self, size: Int) -> Block fails Refusal {
 // block that the room follows.
 fn Ring.step_around(edit self, size: Size) -> Slot fails Refusal {
   found = @finder.next_fit(@layout, @head, size) else fail :no_room
-  distance = @distance_from_head(@layout.records[found].end)
-  while @tail != seam and @distance_from_head(@layout.records[@tail].start) < distance {
-    @tail = @layout.records[@tail].newer
-  }
-
+  @laps.skip(@layout.records[@head].end, @layout.records[found].end, @layout.arrivals)
   found
 }
 
@@ -115,12 +108,12 @@ fn Ring.distance_from_head(self, offset: Size) -> Int {
 
 // Gives a block back, whether or not it's an island. Blocks may be freed in any order.
 pub fn Ring.free(edit self, block: Block) fails NotLive {
-  claim fails == not (old self).is_live(block)
-  claim if fails { identical(self, old self) }
+  tested claim fails == not (old self).is_live(block)
+  tested claim if fails { identical(self, old self) }
 
   // It releases this block, and nobody else's.
-  claim not @is_live(block)
-  claim every other: Block {
+  tested claim not @is_live(block)
+  tested claim every other: Block {
     other == block or @is_live(other) == (old self).is_live(other)
   }
 
@@ -129,43 +122,51 @@ pub fn Ring.free(edit self, block: Block) fails NotLive {
 
   if not @is_live(block) { fail NotLive {} }
 
-  Record { previous, newer, .. } = @layout.records[block.slot]
+  previous = @layout.records[block.slot].previous
   @layout.remove(block.slot)
   @finder.note_remove(previous, block.slot)
   @live_bytes -= block.size
-  if block.slot == @tail { @tail = newer }
+  if block.slot == @head { @retreat(previous) }
+}
 
-  // The head goes back as far as the queue allows, so that no block becomes an island for want of
-  // the bytes that were just freed.
-  if block.slot == @head {
-    @head = if @tail == seam { previous } else { @layout.newest() }
+// Takes the head back as far as the queue allows, so that no block becomes an island for want of
+// the bytes that were just freed. Those follow `previous`.
+fn Ring.retreat(edit self, previous: Slot) {
+  newest = @layout.newest()
+  if newest == seam or @has_passed(newest) {
+    @head = previous
+    @laps = Laps.starting_at(@layout.arrivals)
+  } else {
+    @head = newest
+    @laps.retreat_to(@layout.records[newest].serial)
   }
 }
 
 // Whether the block is live and the tail has passed it. It then stays an island until it's freed.
 pub fn Ring.is_island(self, block: Block) -> Bool { @is_live(block) and @has_passed(block.slot) }
 
-// The seam's serial is later than any block's, so this is false of the seam, and true of every
-// block when the queue is empty.
+// The seam's serial is later than any block's, so this is false of the seam.
 fn Ring.has_passed(self, slot: Slot) -> Bool {
-  @layout.records[slot].serial < @layout.records[@tail].serial
+  @laps.has_passed(@layout.records[slot].serial, @layout.records[slot].start)
 }
 
 // Lists the islands and the space that's lost beside them. It takes a step for each island.
 pub fn Ring.report(self) -> Report {
-  var islands = List<Island>(), slot = @layout.oldest()
-  while slot != @tail {
-    islands.push(Island { block: @block_in(slot), lost_bytes: @lost_beside(slot) })
-    slot = @layout.records[slot].newer
+  var slots = List<Slot>(), tail = @layout.oldest()
+  while @has_passed(tail) {
+    slots.push(tail)
+    tail = @layout.records[tail].newer
   }
 
+  islands =
+    slots.map(slot => Island { block: @block_in(slot), lost_bytes: @lost_beside(slot, tail) })
   island_bytes = islands.sum(island => island.block.size)
   lost_bytes = islands.sum(island => island.lost_bytes)
   Report { islands, island_bytes, lost_bytes }
 }
 
-fn Ring.lost_beside(self, island: Slot) -> Int {
-  if not @is_among_queue(island) { return 0 }
+fn Ring.lost_beside(self, island: Slot, tail: Slot) -> Int {
+  if not @is_among_queue(island, tail) { return 0 }
 
   Record { previous, next, .. } = @layout.records[island]
   @layout.gap_after(previous) + if @has_passed(next) { 0 } else { @layout.gap_after(island) }
@@ -173,10 +174,10 @@ fn Ring.lost_beside(self, island: Slot) -> Int {
 
 // Whether an island lies between the tail and the head. If so, then so do the gaps on its two
 // sides.
-fn Ring.is_among_queue(self, island: Slot) -> Bool {
-  if @tail == seam { return false }
+fn Ring.is_among_queue(self, island: Slot, tail: Slot) -> Bool {
+  if tail == seam { return false }
 
-  distance_to_tail = @distance_from_head(@layout.records[@tail].start)
+  distance_to_tail = @distance_from_head(@layout.records[tail].start)
   distance_to_tail < @distance_from_head(@layout.records[island].start)
 }
 

@@ -1,0 +1,37 @@
+// Says which blocks the tail has passed, with no need to visit them.
+//
+// The blocks that aren't islands are the queue. It's never longer than the ring, so it's made of
+// the end of one lap of the head and the start of the next. The tail is an offset in the earlier
+// lap, and it can pass any number of blocks at once.
+
+// This is later than any block's serial, which is the number of blocks that arrived before it.
+pub const no_serial = Int.max_value()
+
+pub type Laps {
+  earlier: Int = 0,        // The first serial of the lap that the tail is in.
+  later: Int = no_serial,  // The first serial of the next lap, if the head is in that one.
+  tail: Size = 0,
+}
+
+// Whether a live block is an island. This has no branch, since a report's would be unpredictable.
+pub fn Laps.has_passed(self, serial: Int, offset: Size) -> Bool {
+  (serial < @earlier) | ((serial < @later) & (offset < @tail))
+}
+
+// The head has gone forward from one offset to another, to find room for the block `serial`.
+pub fn Laps.skip(edit self, from: Size, to: Size, serial: Int) {
+  if to < from {
+    if @later != no_serial { self = Laps { earlier: @later } }
+    @later = serial
+  }
+
+  if @later != no_serial { @tail = max(@tail, to) }
+}
+
+// The head has gone back to the end of the block `serial`, which isn't an island.
+pub fn Laps.retreat_to(edit self, serial: Int) {
+  if serial < @later { @later = no_serial }
+}
+
+// Starts again when only islands are left, so that the block `serial` begins the queue.
+pub fn Laps.starting_at(serial: Int) -> Laps { Laps { earlier: serial } }

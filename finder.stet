@@ -1,82 +1,129 @@
 // Finds the next gap that can hold a request.
 //
-// The gap is usually a block or two ahead, and a walk is the quickest way there. But in a full ring
-// every walk would be a whole lap, so long searches use a GapTree. Keeping that up to date would
-// slow down every call, so calls only note which gaps they changed, and the tree catches up when
-// it's needed. A ring that has room never builds it.
-import ./gap_tree { GapTree }
-import ./layout { Layout, Slot, seam }
+// A large request looks in LargeGaps, and a small one walks from block to block. Either usually
+// takes a few steps, but some layouts would make every search a whole lap. So searches have a
+// budget of steps, and a tree takes over when that runs out. Most rings never build the tree.
+//
+// Neither index has the head's own gap, so a request that fits there needn't touch them.
+import ./large_gaps { LargeGaps }
+import ./layout { Layout, Slot }
+import ./lazy_tree { LazyTree }
 
-// Each new block pays for this many steps of walking, and so does each search.
-const credit_per_call = 4
+// Each new block pays for this many steps of searching, and so does each search.
+const credit_per_call = 8
+
+// Passing this many cells costs about as much as a step from one block to the next.
+const cells_per_step = 1 << 15
+
+// LargeGaps is cut into more cells when it has fewer than this many for each slot.
+const cells_per_slot = 2
 
 pub type Finder {
-  tree: GapTree,
+  large: LargeGaps,
+  sized_for: Size,  // The number of slots that `large` has enough cells for.
+  tree: LazyTree? = none,
 
-  // How many more steps may be walked before a search uses the tree. It's saved up, and not a limit
+  // No gap but the head's is larger than this. So a refused caller, who frees a block and asks
+  // again, needs no search until that can succeed.
+  largest: Int = 0,
+
+  // How many more steps may be taken before a search uses the tree. It's saved up, and not a limit
   // on each search, so that a run of islands needn't make the tree catch up on a whole lap.
   credit: Int = 0,
-
-  // `changed[..changed_count]` has the slots whose gaps the tree may have wrong, once each. Both
-  // lists have room for every slot, so that freeing a block never allocates.
-  changed: List<Slot> = [seam],
-  changed_count: Size = 1,
-  is_changed: List<Bool> = [true],
+  credited: Int = 0,  // The number of blocks that have paid so far.
 }
 
 // Makes a finder for an empty layout.
-pub fn Finder.new(capacity: Size) -> Finder { Finder { tree: GapTree.new(capacity) } }
+pub fn Finder.new(capacity: Size) -> Finder {
+  Finder { large: LargeGaps.new(capacity, 1), sized_for: 0 }
+}
 
-// Has to be called for each block that's inserted, with the one before it in address order.
-pub fn Finder.note_insert(edit self, previous: Slot, slot: Slot) {
-  if slot == @is_changed.size {
-    @is_changed.push(false)
-    @changed.push(seam)
+// Has to be called when the layout may have gained slots.
+pub fn Finder.keep_up(edit self, layout: Layout, head: Slot) {
+  slots = layout.records.size
+  if edit @tree is some(tree) {
+    tree.make_room(slots)
+    if layout.arrivals - tree.last_used > slots { @tree = none }
   }
 
-  @credit += credit_per_call
-  @note_change(previous)
-  @note_change(slot)
+  if slots <= @sized_for { return }
+
+  @sized_for = 2 * slots
+  @large = LargeGaps.new(layout.capacity(), cells_per_slot * @sized_for)
+  layout.each_gap((slot, start, size) => {
+    if slot != head { @large.add(slot, start, size) }
+  })
 }
 
-// Has to be called for each block that's removed, with the one that was before it.
-pub fn Finder.note_remove(edit self, previous: Slot, slot: Slot) {
-  @note_change(previous)
-  @note_change(slot)
+// Has to be called for each gap that appears or grows, and for the head's when the head leaves it.
+pub inline fn Finder.add_gap(edit self, owner: Slot, start: Size, size: Int) {
+  @large.add(owner, start, size)
+  @largest = max(@largest, size)
+  if edit @tree is some(tree) { tree.note_change(owner) }
 }
 
-fn Finder.note_change(edit self, slot: Slot) {
-  if @is_changed[slot] { return }
-
-  @is_changed[slot] = true
-  @changed[@changed_count] = slot
-  @changed_count += 1
+// Has to be called for each gap that loses its owner, or that becomes the head's.
+pub inline fn Finder.remove_gap(edit self, owner: Slot, start: Size, size: Int) {
+  @large.remove(start, size)
+  if edit @tree is some(tree) { tree.note_change(owner) }
 }
 
-// Goes once around the ring from the end of `from`, and returns the block that's followed by the
-// first gap of at least `size` bytes.
-pub fn Finder.next_fit(edit self, layout: Layout, from: Slot, size: Size) -> Slot? {
+// Goes once around the ring from a head whose own gap is too small, and returns the block that's
+// followed by the first gap of at least `size` bytes.
+pub fn Finder.next_fit(edit self, layout: Layout, head: Slot, size: Size) -> Slot? {
+  if size > @largest { return none }
+
   // Without this limit, a long calm would pay for many laps of walking once the ring filled up.
-  @credit = min(@credit, layout.records.size) + credit_per_call
+  earned = credit_per_call * (layout.arrivals - @credited)
+  @credit = min(@credit + earned, layout.records.size) + credit_per_call
+  @credited = layout.arrivals
 
-  var slot = from
-  while layout.gap_after(slot) < size {
-    if @credit == 0 { return @look_up(layout, layout.records[from].end, size) }
+  found = if size >= @large.cell_size {
+    @scan(layout, head, size)
+  } else {
+    @walk(layout, head, size)
+  }
+
+  if found is none { @largest = size - 1 }
+  found
+}
+
+fn Finder.walk(edit self, layout: Layout, head: Slot, size: Size) -> Slot? {
+  var slot = layout.records[head].next
+  while slot != head {
+    if layout.gap_after(slot) >= size { return slot }
+    if @credit <= 0 { return @look_up(layout, head, size) }
     @credit -= 1
     slot = layout.records[slot].next
-    if slot == from { return none }
   }
 
-  slot
+  none
 }
 
-fn Finder.look_up(edit self, layout: Layout, offset: Size, size: Size) -> Slot? {
-  for slot in @changed[..@changed_count] {
-    gap = if layout.is_vacant(slot) { 0 } else { layout.gap_after(slot) }
-    @tree.set(slot, layout.records[slot].end, gap)
-    @is_changed[slot] = false
+// A gap of the request's own grade may still be too small, so each one that's found is measured.
+fn Finder.scan(edit self, layout: Layout, head: Slot, size: Size) -> Slot? {
+  grade = @large.grade(size)
+  var from = @large.cell_at(layout.records[head].end), has_wrapped = false
+  while @credit > 0 {
+    found = @large.next_cell(from, grade)
+    @credit -= 1 + ((found else @large.cell_at(layout.capacity())) - from) / cells_per_step
+    if found is some(cell) {
+      owner = @large.owner(cell)
+      if layout.gap_after(owner) >= size { return owner }
+      from = cell + 1
+    } else {
+      if has_wrapped { return none }
+      (from, has_wrapped) = (0, true)
+    }
   }
 
-  @changed_count = 0
-  @tree.first_fit(offset, size) else @tree.first_fit(0, size)
+  @look_up(layout, head, size)
+}
+
+fn Finder.look_up(edit self, layout: Layout, head: Slot, size: Size) -> Slot? {
+  @credit = 0
+  var tree = @tree.take() else LazyTree.new(layout)
+  found = tree.next_fit(layout, head, size)
+  @tree = tree
+  found
 }

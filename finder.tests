@@ -1,61 +1,128 @@
 import random
+import ./layout { seam }
 
+// Between calls, the finder knows every gap. The head is wherever a call needs it.
 type Region { layout: Layout, finder: Finder }
 
 fn Region.new(capacity: Size) -> Region {
-  Region { layout: Layout.new(capacity), finder: Finder.new(capacity) }
+  var region = Region { layout: Layout.new(capacity), finder: Finder.new(capacity) }
+  region.add_gap(seam)
+  region
+}
+
+fn Region.add_gap(edit self, slot: Slot) {
+  @finder.add_gap(slot, @layout.records[slot].end, @layout.gap_after(slot))
+}
+
+fn Region.remove_gap(edit self, slot: Slot) {
+  @finder.remove_gap(slot, @layout.records[slot].end, @layout.gap_after(slot))
 }
 
 fn Region.insert_after(edit self, previous: Slot, size: Size) -> Slot {
+  @remove_gap(previous)
   slot = @layout.insert_after(previous, size)
-  @finder.note_insert(previous, slot)
+  @finder.keep_up(@layout, slot)
+  @add_gap(slot)
   slot
 }
 
 fn Region.remove(edit self, slot: Slot) {
-  @finder.note_remove(@layout.records[slot].previous, slot)
+  previous = @layout.records[slot].previous
+  @remove_gap(slot)
   @layout.remove(slot)
+  @add_gap(previous)
 }
 
-test "the tree and the walk find the same gap, however far behind the tree is" {
+fn Region.next_fit(edit self, head: Slot, size: Size) -> Slot? {
+  @remove_gap(head)
+  found = @finder.next_fit(@layout, head, size)
+  @add_gap(head)
+  found
+}
+
+// So much of it is one block that all the other gaps are small.
+fn Region.with_ones(count: Int) -> (Region, List<Slot>) {
+  var region = Region.new((1 << 30) + count + 1), slots = List<Slot>()
+  slots.push(region.insert_after(seam, 1 << 30))
+  for n in 0..count { slots.push(region.insert_after(slots[n], 1)) }
+  (region, slots)
+}
+
+test "the tree, the cells and the walk find the same gap, however far behind the tree is" {
   changes_per_search = each(1, 7, 200)
-  var rng = random.new(1), region = Region.new(120), slots: List<Slot> = [seam]
+  scale = each(1, 1000)
+  var rng = random.new(1), region = Region.new(120 * scale), slots: List<Slot> = [seam]
   for n in 0..4000 {
     pick = rng.below(slots.size)
     gap = region.layout.gap_after(slots[pick])
     if gap > 0 and rng.chance(0.8) {
-      slots.push(region.insert_after(slots[pick], rng.between(1, min(gap, 8))))
+      slots.push(region.insert_after(slots[pick], rng.between(1, min(gap, 8 * scale))))
     } else if pick > 0 and rng.chance(0.3) {
       region.remove(slots.swap_remove(pick))
     }
 
     if n % changes_per_search != 0 { continue }
-    from = slots[rng.below(slots.size)]
-    size = rng.between(1, 12)
-    region.finder.credit = slots.size
-    walked = region.finder.next_fit(region.layout, from, size)
-    expect region.finder.look_up(region.layout, region.layout.records[from].end, size) == walked
+    head = slots[rng.below(slots.size)]
+    size = rng.between(1, 12 * scale)
+    region.remove_gap(head)
+    region.finder.credit = 3 * slots.size
+    walked = region.finder.walk(region.layout, head, size)
+    if size >= region.finder.large.cell_size and region.layout.gap_after(head) < size {
+      expect region.finder.scan(region.layout, head, size) == walked
+    }
+
+    expect region.finder.look_up(region.layout, head, size) == walked
+    region.add_gap(head)
   }
 }
 
 test "a run of blocks is walked past without the tree, but a full ring isn't walked twice" {
-  var region = Region.new(1001), last = seam
-  for _ in 0..1000 { last = region.insert_after(last, 1) }
-  expect region.finder.next_fit(region.layout, seam, 1) == last
-  expect region.finder.changed_count == 1001
+  var (region, slots) = Region.with_ones(1000)
+  expect region.next_fit(seam, 1) == slots[1000]
+  expect region.finder.tree is none
 
-  expect region.finder.next_fit(region.layout, seam, 2) is none
-  expect region.finder.changed_count == 0 and region.finder.credit == 0
+  expect region.next_fit(seam, 2) is none
+  expect region.finder.tree is not none and region.finder.credit == 0
 }
 
 test "a short search doesn't make the tree catch up, even if a long one has spent the credit" {
-  var region = Region.new(1001), last = seam
-  for _ in 0..1000 { last = region.insert_after(last, 1) }
-  for _ in 0..2 {
-    expect region.finder.next_fit(region.layout, seam, 2) is none
+  var (region, slots) = Region.with_ones(1000)
+  for size in [3, 2] { expect region.next_fit(seam, size) is none }
+
+  for n in [1, 2] { region.remove(slots[n]) }
+  expect region.next_fit(slots[1000], 2) == slots[0]
+  expect (region.finder.tree?.changed_count else 0) > 2
+}
+
+test "a request that was refused is refused again with no search, until there's room" {
+  var (region, slots) = Region.with_ones(1000)
+  expect region.next_fit(seam, 2) is none
+  region.remove(slots[500])
+  credit = region.finder.credit
+  expect region.next_fit(seam, 2) is none and region.finder.credit == credit
+
+  region.remove(slots[501])
+  expect region.next_fit(seam, 2) == slots[499]
+}
+
+test "the tree takes over from the cells when many gaps are only just too small" {
+  var region = Region.new(2_000_000), last = seam, slots = List<Slot>()
+  for _ in 0..2000 {
+    last = region.insert_after(last, 1000)
+    slots.push(last)
   }
 
-  for _ in 0..2 { region.remove(region.layout.oldest()) }
-  expect region.finder.next_fit(region.layout, last, 2) == seam
-  expect region.finder.changed_count > 0
+  for n in 0..2000 by 2 { region.remove(slots[n]) }
+  expect 1001 >= region.finder.large.cell_size
+  for size in reverse 1001..1005 { expect region.next_fit(last, size) is none }
+  expect region.finder.tree is not none
+}
+
+test "the tree is dropped once it has gone unused for long enough" {
+  var (region, slots) = Region.with_ones(1000)
+  for size in [3, 2] { expect region.next_fit(seam, size) is none }
+  expect region.finder.tree is not none
+
+  for _ in 0..2000 { region.remove(region.insert_after(slots[1000], 1)) }
+  expect region.finder.tree is none
 }

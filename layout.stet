@@ -37,6 +37,18 @@ pub fn Layout.gap_after(self, slot: Slot) -> Int {
   @records[record.next].start - record.end
 }
 
+pub fn Layout.capacity(self) -> Size { @records[seam].start }
+
+// Calls `visit` with the slot that each gap follows, and the gap's start and size.
+pub fn Layout.each_gap(self, visit: fn(Slot, Size, Int)) {
+  var slot = seam
+  loop {
+    if @gap_after(slot) > 0 { visit(slot, @records[slot].end, @gap_after(slot)) }
+    slot = @records[slot].next
+    if slot == seam { return }
+  }
+}
+
 pub fn Layout.is_vacant(self, slot: Slot) -> Bool {
   slot != seam and @records[slot].serial == no_serial
 }

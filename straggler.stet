@@ -87,7 +87,7 @@ pub fn Ring.allocate(edit self, size: Int) -> Block fails Refusal {
 
   previous = if size <= @layout.gap_after(@head) { @head } else { @step_around(size) }
   @head = @layout.insert_after(previous, size)
-  @finder.note_insert(previous, @head)
+  @finder.keep_up(@layout, @head)
   @live_bytes += size
   @block_in(@head)
 }
@@ -96,7 +96,10 @@ pub fn Ring.allocate(edit self, size: Int) -> Block fails Refusal {
 // block that the room follows.
 fn Ring.step_around(edit self, size: Size) -> Slot fails Refusal {
   found = @finder.next_fit(@layout, @head, size) else fail :no_room
-  @laps.skip(@layout.records[@head].end, @layout.records[found].end, @layout.arrivals)
+  (from, to) = (@layout.records[@head].end, @layout.records[found].end)
+  @finder.add_gap(@head, from, @layout.gap_after(@head))
+  @finder.remove_gap(found, to, @layout.gap_after(found))
+  @laps.skip(from, to, @layout.arrivals)
   found
 }
 
@@ -122,9 +125,11 @@ pub fn Ring.free(edit self, block: Block) fails NotLive {
 
   if not @is_live(block) { fail NotLive {} }
 
-  previous = @layout.records[block.slot].previous
+  Record { previous, end, .. } = @layout.records[block.slot]
+  @finder.remove_gap(block.slot, end, @layout.gap_after(block.slot))
   @layout.remove(block.slot)
-  @finder.note_remove(previous, block.slot)
+  gap = if previous == @head { 0 } else { @layout.gap_after(previous) }
+  @finder.add_gap(previous, @layout.records[previous].end, gap)
   @live_bytes -= block.size
   if block.slot == @head { @retreat(previous) }
 }
@@ -140,6 +145,8 @@ fn Ring.retreat(edit self, previous: Slot) {
     @head = newest
     @laps.retreat_to(@layout.records[newest].serial)
   }
+
+  @finder.remove_gap(@head, @layout.records[@head].end, @layout.gap_after(@head))
 }
 
 // Whether the block is live and the tail has passed it. It then stays an island until it's freed.

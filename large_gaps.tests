@@ -1,0 +1,39 @@
+import random
+
+test "a larger gap never has a lower grade, and no large gap has grade 0" {
+  gaps = LargeGaps.new(each(1, 1000, 1 << 30, 1 << 56), each(1, 100))
+  var size: Int = gaps.cell_size, previous: Grade = 1
+  while size <= 1 << 56 {
+    expect gaps.grade(size) >= previous
+    previous = gaps.grade(size)
+    size += 1 + size / 50
+  }
+}
+
+test "a gap that isn't large doesn't disturb one that starts in the same cell" {
+  var gaps = LargeGaps.new(1024, 16)
+  gaps.add(7, 100, 64)
+  gaps.add(8, 70, 20)
+  gaps.remove(70, 20)
+  expect gaps.next_cell(0, 1).map(cell => gaps.owner(cell)) == 7
+
+  gaps.remove(100, 64)
+  expect gaps.next_cell(0, 1) is none
+}
+
+test "it agrees with a search of a plain list" {
+  cells = each(1, 63, 64, 65, 10_000)
+  var rng = random.new(1), gaps = LargeGaps.new(cells, cells), sizes = List.filled(cells, 0)
+  starts = List.filled_by(20, _ => rng.below(cells))
+  for _ in 0..500 {
+    start = starts[rng.below(starts.size)]
+    gaps.remove(start, sizes[start])
+    sizes[start] = rng.below(12)
+    gaps.add(u32(start), start, sizes[start])
+
+    from = rng.between(0, cells)
+    size = rng.between(1, 12)
+    found = gaps.next_cell(gaps.cell_at(from), gaps.grade(size)).map(cell => Int(gaps.owner(cell)))
+    expect found == starts.filter(at => at >= from and sizes[at] >= size).min()
+  }
+}

@@ -6,7 +6,7 @@
 //
 // Neither index has the head's own gap, so a request that fits there needn't touch them.
 import ./large_gaps { LargeGaps }
-import ./layout { Layout, Slot }
+import ./layout { Gap, Layout, Slot }
 import ./lazy_tree { LazyTree }
 
 // Each new block pays for this many steps of searching, and so does each search.
@@ -22,6 +22,7 @@ pub type Finder {
   large: LargeGaps,
   sized_for: Size,  // The number of slots that `large` has enough cells for.
   tree: LazyTree? = none,
+  tree_used: Int = 0,  // The number of blocks that had arrived when the tree was last searched.
 
   // No gap but the head's is larger than this. So a refused caller, who frees a block and asks
   // again, needs no search until that can succeed.
@@ -38,45 +39,45 @@ pub fn Finder.new(capacity: Size) -> Finder {
   Finder { large: LargeGaps.new(capacity, 1), sized_for: 0 }
 }
 
-// Has to be called when the layout may have gained slots.
-pub fn Finder.keep_up(edit self, layout: Layout, head: Slot) {
-  slots = layout.records.size
-  if edit @tree is some(tree) {
-    tree.make_room(slots)
-    if layout.arrivals - tree.last_used > slots { @tree = none }
-  }
+// Has to be called before a gap is added whose owner has a new slot.
+pub fn Finder.make_room(edit self, slots: Size) {
+  if edit @tree is some(tree) { tree.make_room(slots) }
+}
 
+// Fits the indexes to the layout as it is now, when `arrivals` blocks have arrived in all.
+pub fn Finder.keep_up(edit self, layout: Layout, head: Slot, arrivals: Int) {
+  slots = layout.records.size
+  if @tree is not none and arrivals - @tree_used > slots { @tree = none }
+  @make_room(slots)
   if slots <= @sized_for { return }
 
   @sized_for = 2 * slots
   @large = LargeGaps.new(layout.capacity(), cells_per_slot * @sized_for)
-  layout.each_gap((slot, start, size) => {
-    if slot != head { @large.add(slot, start, size) }
-  })
+  layout.each_other_gap(head, gap => @large.add(gap))
 }
 
 // Has to be called for each gap that appears or grows, and for the head's when the head leaves it.
-pub inline fn Finder.add_gap(edit self, owner: Slot, start: Size, size: Int) {
-  @large.add(owner, start, size)
-  @largest = max(@largest, size)
-  if edit @tree is some(tree) { tree.note_change(owner) }
+pub inline fn Finder.add_gap(edit self, gap: Gap) {
+  @large.add(gap)
+  @largest = max(@largest, gap.size)
+  if edit @tree is some(tree) { tree.note(gap.owner, has_gap: gap.size > 0) }
 }
 
 // Has to be called for each gap that loses its owner, or that becomes the head's.
-pub inline fn Finder.remove_gap(edit self, owner: Slot, start: Size, size: Int) {
-  @large.remove(start, size)
-  if edit @tree is some(tree) { tree.note_change(owner) }
+pub inline fn Finder.remove_gap(edit self, gap: Gap) {
+  @large.remove(gap)
+  if edit @tree is some(tree) { tree.note(gap.owner, has_gap: false) }
 }
 
 // Goes once around the ring from a head whose own gap is too small, and returns the block that's
 // followed by the first gap of at least `size` bytes.
-pub fn Finder.next_fit(edit self, layout: Layout, head: Slot, size: Size) -> Slot? {
+pub fn Finder.next_fit(edit self, layout: Layout, head: Slot, size: Size, arrivals: Int) -> Slot? {
   if size > @largest { return none }
 
   // Without this limit, a long calm would pay for many laps of walking once the ring filled up.
-  earned = credit_per_call * (layout.arrivals - @credited)
+  earned = credit_per_call * (arrivals - @credited)
   @credit = min(@credit + earned, layout.records.size) + credit_per_call
-  @credited = layout.arrivals
+  @credited = arrivals
 
   found = if size >= @large.cell_size {
     @scan(layout, head, size)
@@ -91,7 +92,7 @@ pub fn Finder.next_fit(edit self, layout: Layout, head: Slot, size: Size) -> Slo
 fn Finder.walk(edit self, layout: Layout, head: Slot, size: Size) -> Slot? {
   var slot = layout.records[head].next
   while slot != head {
-    if layout.gap_after(slot) >= size { return slot }
+    if layout.gap_after(slot).size >= size { return slot }
     if @credit <= 0 { return @look_up(layout, head, size) }
     @credit -= 1
     slot = layout.records[slot].next
@@ -109,7 +110,7 @@ fn Finder.scan(edit self, layout: Layout, head: Slot, size: Size) -> Slot? {
     @credit -= 1 + ((found else @large.cell_at(layout.capacity())) - from) / cells_per_step
     if found is some(cell) {
       owner = @large.owner(cell)
-      if layout.gap_after(owner) >= size { return owner }
+      if layout.gap_after(owner).size >= size { return owner }
       from = cell + 1
     } else {
       if has_wrapped { return none }
@@ -122,7 +123,8 @@ fn Finder.scan(edit self, layout: Layout, head: Slot, size: Size) -> Slot? {
 
 fn Finder.look_up(edit self, layout: Layout, head: Slot, size: Size) -> Slot? {
   @credit = 0
-  var tree = @tree.take() else LazyTree.new(layout)
+  @tree_used = @credited
+  var tree = @tree.take() else LazyTree.new(layout, head)
   found = tree.next_fit(layout, head, size)
   @tree = tree
   found

@@ -2,7 +2,7 @@ import random
 import ./layout { seam }
 
 // Between calls, the finder knows every gap. The head is wherever a call needs it.
-type Region { layout: Layout, finder: Finder }
+type Region { layout: Layout, finder: Finder, arrivals: Int = 0, vacant: List<Slot> = [] }
 
 fn Region.new(capacity: Size) -> Region {
   var region = Region { layout: Layout.new(capacity), finder: Finder.new(capacity) }
@@ -10,32 +10,31 @@ fn Region.new(capacity: Size) -> Region {
   region
 }
 
-fn Region.add_gap(edit self, slot: Slot) {
-  @finder.add_gap(slot, @layout.records[slot].end, @layout.gap_after(slot))
-}
+fn Region.add_gap(edit self, slot: Slot) { @finder.add_gap(@layout.gap_after(slot)) }
 
-fn Region.remove_gap(edit self, slot: Slot) {
-  @finder.remove_gap(slot, @layout.records[slot].end, @layout.gap_after(slot))
-}
+fn Region.remove_gap(edit self, slot: Slot) { @finder.remove_gap(@layout.gap_after(slot)) }
 
 fn Region.insert_after(edit self, previous: Slot, size: Size) -> Slot {
   @remove_gap(previous)
-  slot = @layout.insert_after(previous, size)
-  @finder.keep_up(@layout, slot)
+  slot = @vacant.pop() else u32(@layout.records.size)
+  @layout.make_room(slot + 1)
+  _ = @layout.insert_after(previous, slot, size)
+  @arrivals += 1
+  @finder.keep_up(@layout, slot, @arrivals)
   @add_gap(slot)
   slot
 }
 
 fn Region.remove(edit self, slot: Slot) {
-  previous = @layout.records[slot].previous
-  @remove_gap(slot)
-  @layout.remove(slot)
-  @add_gap(previous)
+  (absorbed, joined) = @layout.remove(slot)
+  @finder.remove_gap(absorbed)
+  @finder.add_gap(joined)
+  @vacant.push(slot)
 }
 
 fn Region.next_fit(edit self, head: Slot, size: Size) -> Slot? {
   @remove_gap(head)
-  found = @finder.next_fit(@layout, head, size)
+  found = @finder.next_fit(@layout, head, size, @arrivals)
   @add_gap(head)
   found
 }
@@ -54,7 +53,7 @@ test "the tree, the cells and the walk find the same gap, however far behind the
   var rng = random.new(1), region = Region.new(120 * scale), slots: List<Slot> = [seam]
   for n in 0..4000 {
     pick = rng.below(slots.size)
-    gap = region.layout.gap_after(slots[pick])
+    gap = region.layout.gap_after(slots[pick]).size
     if gap > 0 and rng.chance(0.8) {
       slots.push(region.insert_after(slots[pick], rng.between(1, min(gap, 8 * scale))))
     } else if pick > 0 and rng.chance(0.3) {
@@ -67,7 +66,7 @@ test "the tree, the cells and the walk find the same gap, however far behind the
     region.remove_gap(head)
     region.finder.credit = 3 * slots.size
     walked = region.finder.walk(region.layout, head, size)
-    if size >= region.finder.large.cell_size and region.layout.gap_after(head) < size {
+    if size >= region.finder.large.cell_size and region.layout.gap_after(head).size < size {
       expect region.finder.scan(region.layout, head, size) == walked
     }
 

@@ -4,7 +4,7 @@
 // large gaps start in the same cell. Each cell has a byte that grades the size of its gap, and a
 // search compares 64 of those at once.
 import masks
-import ./layout { Slot }
+import ./layout { Gap, Slot }
 
 // A larger gap never has a lower grade. 0 says that there's no gap.
 pub type Grade = u8
@@ -53,7 +53,8 @@ pub fn LargeGaps.grade(self, size: Int) -> Grade {
 fn LargeGaps.mask(self, size: Int) -> Int { -Int(size >= @cell_size) }
 
 // Records a gap, in place of any with the same start. It does nothing unless the gap is large.
-pub inline fn LargeGaps.add(edit self, owner: Slot, start: Size, size: Int) {
+pub inline fn LargeGaps.add(edit self, gap: Gap) {
+  Gap { owner, start, size } = gap
   cell = @cell_at(start) & @mask(size)
   grade = @grade(size) & u8.wrap(@mask(size))
   group = cell >> 6
@@ -62,8 +63,8 @@ pub inline fn LargeGaps.add(edit self, owner: Slot, start: Size, size: Int) {
   @group_grades[group] = max(@group_grades[group], grade)
 }
 
-pub inline fn LargeGaps.remove(edit self, start: Size, size: Int) {
-  @grades[@cell_at(start) & @mask(size)] = 0
+pub inline fn LargeGaps.remove(edit self, gap: Gap) {
+  @grades[@cell_at(gap.start) & @mask(gap.size)] = 0
 }
 
 // The first cell from `from` on whose gap has at least this grade.

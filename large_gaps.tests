@@ -12,12 +12,12 @@ test "a larger gap never has a lower grade, and no large gap has grade 0" {
 
 test "a gap that isn't large doesn't disturb one that starts in the same cell" {
   var gaps = LargeGaps.new(1024, 16)
-  gaps.add(7, 100, 64)
-  gaps.add(8, 70, 20)
-  gaps.remove(70, 20)
+  gaps.add(Gap { owner: 7, start: 100, size: 64 })
+  gaps.add(Gap { owner: 8, start: 70, size: 20 })
+  gaps.remove(Gap { owner: 8, start: 70, size: 20 })
   expect gaps.next_cell(0, 1).map(cell => gaps.owner(cell)) == 7
 
-  gaps.remove(100, 64)
+  gaps.remove(Gap { owner: 7, start: 100, size: 64 })
   expect gaps.next_cell(0, 1) is none
 }
 
@@ -27,9 +27,9 @@ test "it agrees with a search of a plain list" {
   starts = List.filled_by(20, _ => rng.below(cells))
   for _ in 0..500 {
     start = starts[rng.below(starts.size)]
-    gaps.remove(start, sizes[start])
+    gaps.remove(Gap { owner: u32(start), start, size: sizes[start] })
     sizes[start] = rng.below(12)
-    gaps.add(u32(start), start, sizes[start])
+    gaps.add(Gap { owner: u32(start), start, size: sizes[start] })
 
     from = rng.between(0, cells)
     size = rng.between(1, 12)

@@ -1,5 +1,5 @@
-fn Layout.starts_in_order(self, first: Slot, step: fn(Record) -> Slot) -> List<Int> {
-  var starts = List<Int>(), slot = first
+fn Layout.starts_in_order(self, step: fn(Record) -> Slot) -> List<Int> {
+  var starts = List<Int>(), slot = step(@records[seam])
   while slot != seam {
     starts.push(@records[slot].start)
     slot = step(@records[slot])
@@ -8,39 +8,31 @@ fn Layout.starts_in_order(self, first: Slot, step: fn(Record) -> Slot) -> List<I
   starts
 }
 
+// The blocks follow one another from offset 0, in slots 1, 2 and so on.
+fn layout_of(sizes: [Int]) -> Layout {
+  var layout = Layout.new(100)
+  layout.make_room(10)
+  for n, size in sizes { _ = layout.insert_after(u32(n), u32(n + 1), size) }
+  layout
+}
+
 test "removing a block joins the gaps on its two sides" {
-  var layout = Layout.new(100)
-  first = layout.insert_after(seam, 10)
-  second = layout.insert_after(first, 20)
-  expect layout.gap_after(seam) == 0 and layout.gap_after(second) == 70
+  var layout = layout_of([10, 20])
+  expect layout.gap_after(seam).size == 0 and layout.gap_after(2).size == 70
 
-  layout.remove(first)
-  expect layout.gap_after(seam) == 10
-  layout.remove(second)
-  expect layout.gap_after(seam) == 100
+  _ = layout.remove(1)
+  expect layout.gap_after(seam).size == 10
+  expect layout.remove(2)
+    == (Gap { owner: 2, start: 30, size: 70 }, Gap { owner: seam, start: 0, size: 100 })
+  expect layout.gap_after(seam).size == 100
 }
 
-test "a block that fills an early gap is first by address and last by arrival" {
-  var layout = Layout.new(100)
-  first = layout.insert_after(seam, 10)
-  _ = layout.insert_after(layout.insert_after(first, 20), 30)
-  layout.remove(first)
-  _ = layout.insert_after(seam, 5)
+test "a block that fills an early gap is first by address, wherever the records are" {
+  var layout = layout_of([10, 20, 30])
+  _ = layout.remove(1)
+  expect layout.insert_after(seam, 4, 5) == 0
+  layout.move(each(2, 3, 4), 9)
 
-  expect layout.starts_in_order(layout.records[seam].next, r => r.next) == [0, 10, 30]
-  expect layout.starts_in_order(layout.records[seam].previous, r => r.previous) == [30, 10, 0]
-  expect layout.starts_in_order(layout.oldest(), r => r.newer) == [10, 30, 0]
-  expect layout.starts_in_order(layout.newest(), r => r.older) == [0, 30, 10]
-}
-
-test "a steady turnover of blocks needs no more records" {
-  var layout = Layout.new(100)
-  for _ in 0..1000 {
-    first = layout.insert_after(seam, 1)
-    second = layout.insert_after(first, 1)
-    layout.remove(first)
-    layout.remove(second)
-  }
-
-  expect layout.records.size == 3
+  expect layout.starts_in_order(record => record.next) == [0, 10, 30]
+  expect layout.starts_in_order(record => record.previous) == [30, 10, 0]
 }

@@ -7,16 +7,16 @@
 pub module
 
 import ./finder { Finder }
-import ./laps { Laps, no_serial }
-import ./layout { Layout, Record, Slot, seam }
+import ./laps { Laps }
+import ./layout { Gap, Layout, Record, Slot, seam }
+import ./roster { Roster }
 
 // The size of a ring's region, in bytes.
 pub type Capacity = Int where 1 <= it <= 1 << 56
 
 // The bytes `offset..offset + size` of the region. Use a Block only with the ring that it came
 // from.
-pub type Block { pub readonly offset: Size, pub readonly size: Size, slot: Slot, serial: Int }
-  where serial != no_serial  // Otherwise it could be mistaken for a vacant slot.
+pub type Block { pub readonly offset: Size, pub readonly size: Size, serial: Int }
 
 pub Block is Equal
 
@@ -58,6 +58,7 @@ pub unique type Ring {
   pub readonly live_bytes: Size = 0,  // The total size of the blocks that haven't been freed.
   layout: Layout,
   finder: Finder,
+  roster: Roster = Roster.new(),
   laps: Laps = Laps.starting_at(0),
 
   // The head is at the end of this block, which is the queue's newest. If the queue is empty, it's
@@ -80,27 +81,45 @@ pub fn Ring.allocate(edit self, size: Int) -> Block fails Refusal {
     identical(@layout, old @layout) and @live_bytes == old @live_bytes
   }
 
-  tested claim if fails { @laps == old @laps and @head == old @head }
+  tested claim if fails {
+    identical(@roster, old @roster) and @laps == old @laps and @head == old @head
+  }
 
   if size < 1 { fail :not_positive }
   if size > @capacity { fail :too_large }
 
-  previous = if size <= @layout.gap_after(@head) { @head } else { @step_around(size) }
-  @head = @layout.insert_after(previous, size)
-  @finder.keep_up(@layout, @head)
+  if size > @layout.gap_after(@head).size { @step_around(size) }
+  if @roster.needs_page() { @open_page() }
+
+  serial = @roster.arrivals
+  slot = @roster.add()
+  offset = @layout.insert_after(@head, slot, size)
+  @head = slot
   @live_bytes += size
-  @block_in(@head)
+  Block { offset, size, serial }
 }
 
-// Finds room for a request that doesn't fit at the head, and moves the tail past it. Returns the
-// block that the room follows.
-fn Ring.step_around(edit self, size: Size) -> Slot fails Refusal {
-  found = @finder.next_fit(@layout, @head, size) else fail :no_room
-  (from, to) = (@layout.records[@head].end, @layout.records[found].end)
-  @finder.add_gap(@head, from, @layout.gap_after(@head))
-  @finder.remove_gap(found, to, @layout.gap_after(found))
-  @laps.skip(from, to, @layout.arrivals)
-  found
+// Finds room for a request that doesn't fit at the head, and takes the head and the tail there.
+fn Ring.step_around(edit self, size: Size) fails Refusal {
+  found = @finder.next_fit(@layout, @head, size, @roster.arrivals) else fail :no_room
+  (left, entered) = (@layout.gap_after(@head), @layout.gap_after(found))
+  @finder.add_gap(left)
+  @finder.remove_gap(entered)
+  @laps.skip(left.start, entered.start, @roster.arrivals)
+  @head = found
+}
+
+fn Ring.open_page(edit self) {
+  @roster.open_page((from, to) => {
+    @layout.make_room(to + 1)
+    @finder.make_room(to + 1)
+    if from != @head { @finder.remove_gap(@layout.gap_after(from)) }
+    @layout.move(from, to)
+    if from != @head { @finder.add_gap(@layout.gap_after(to)) } else { @head = to }
+  })
+
+  @layout.make_room(@roster.slot_count())
+  @finder.keep_up(@layout, @head, @roster.arrivals)
 }
 
 // How many bytes the head would pass on its way to `offset`.
@@ -123,48 +142,46 @@ pub fn Ring.free(edit self, block: Block) fails NotLive {
   claim terminates
   claim never allocates
 
-  if not @is_live(block) { fail NotLive {} }
+  slot = @slot_of(block) else fail NotLive {}
+  @roster.remove(block.serial)
+  (absorbed, joined) = @layout.remove(slot)
+  @finder.remove_gap(absorbed)
 
-  Record { previous, end, .. } = @layout.records[block.slot]
-  @finder.remove_gap(block.slot, end, @layout.gap_after(block.slot))
-  @layout.remove(block.slot)
-  gap = if previous == @head { 0 } else { @layout.gap_after(previous) }
-  @finder.add_gap(previous, @layout.records[previous].end, gap)
+  // The finder isn't told of the head's own gap.
+  @finder.add_gap(Gap { ..joined, size: joined.size & -Int(joined.owner != @head) })
   @live_bytes -= block.size
-  if block.slot == @head { @retreat(previous) }
+  if slot == @head { @retreat(joined.owner) }
 }
 
 // Takes the head back as far as the queue allows, so that no block becomes an island for want of
 // the bytes that were just freed. Those follow `previous`.
 fn Ring.retreat(edit self, previous: Slot) {
-  newest = @layout.newest()
+  newest = @roster.newest()
   if newest == seam or @has_passed(newest) {
     @head = previous
-    @laps = Laps.starting_at(@layout.arrivals)
+    @laps = Laps.starting_at(@roster.arrivals)
   } else {
     @head = newest
-    @laps.retreat_to(@layout.records[newest].serial)
+    @laps.retreat_to(@roster.serial_of(newest))
   }
 
-  @finder.remove_gap(@head, @layout.records[@head].end, @layout.gap_after(@head))
+  @finder.remove_gap(@layout.gap_after(@head))
 }
 
 // Whether the block is live and the tail has passed it. It then stays an island until it's freed.
-pub fn Ring.is_island(self, block: Block) -> Bool { @is_live(block) and @has_passed(block.slot) }
+pub fn Ring.is_island(self, block: Block) -> Bool {
+  @is_live(block) and @laps.has_passed(block.serial, block.offset)
+}
 
 // The seam's serial is later than any block's, so this is false of the seam.
 fn Ring.has_passed(self, slot: Slot) -> Bool {
-  @laps.has_passed(@layout.records[slot].serial, @layout.records[slot].start)
+  @laps.has_passed(@roster.serial_of(slot), @layout.records[slot].start)
 }
 
 // Lists the islands and the space that's lost beside them. It takes a step for each island.
 pub fn Ring.report(self) -> Report {
-  var slots = List<Slot>(), tail = @layout.oldest()
-  while @has_passed(tail) {
-    slots.push(tail)
-    tail = @layout.records[tail].newer
-  }
-
+  (slots, tail) =
+    @roster.oldest_while((slot, serial) => @laps.has_passed(serial, @layout.records[slot].start))
   islands =
     slots.map(slot => Island { block: @block_in(slot), lost_bytes: @lost_beside(slot, tail) })
   island_bytes = islands.sum(island => island.block.size)
@@ -176,7 +193,8 @@ fn Ring.lost_beside(self, island: Slot, tail: Slot) -> Int {
   if not @is_among_queue(island, tail) { return 0 }
 
   Record { previous, next, .. } = @layout.records[island]
-  @layout.gap_after(previous) + if @has_passed(next) { 0 } else { @layout.gap_after(island) }
+  @layout.gap_after(previous).size
+    + if @has_passed(next) { 0 } else { @layout.gap_after(island).size }
 }
 
 // Whether an island lies between the tail and the head. If so, then so do the gaps on its two
@@ -189,14 +207,15 @@ fn Ring.is_among_queue(self, island: Slot, tail: Slot) -> Bool {
 }
 
 // Whether this ring handed out the block, and it hasn't been freed since.
-pub fn Ring.is_live(self, block: Block) -> Bool {
-  record = @layout.records.get(block.slot) else return false
-  record.serial == block.serial
-    and record.start == block.offset
-    and record.end - record.start == block.size
+pub fn Ring.is_live(self, block: Block) -> Bool { @slot_of(block) is not none }
+
+inline fn Ring.slot_of(self, block: Block) -> Slot? {
+  slot = try @roster.find(block.serial)
+  Record { start, end, .. } = @layout.records[slot]
+  if start == block.offset and end - start == block.size { slot } else { none }
 }
 
 fn Ring.block_in(self, slot: Slot) -> Block {
   record = @layout.records[slot]
-  Block { offset: record.start, size: record.end - record.start, slot, serial: record.serial }
+  Block { offset: record.start, size: record.end - record.start, serial: @roster.serial_of(slot) }
 }

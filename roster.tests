@@ -1,0 +1,84 @@
+import random
+
+// A roster, and a plain list of the serials and slots that it should have, oldest first.
+type Class { roster: Roster = Roster.new(), members: List<(Int, Slot)> = [] }
+
+fn Class.add(edit self) {
+  if @roster.needs_page() {
+    @roster.open_page((from, to) => {
+      expect to != seam and not @members.any(member => member.1 == to)
+      at = @members.find_where(member => member.1 == from) else panic("a live block is moved")
+      @members[at].1 = to
+    })
+  }
+
+  serial = @roster.arrivals
+  @members.push((serial, @roster.add()))
+}
+
+fn Class.remove(edit self, position: Int) {
+  (serial, _) = @members.remove(position)
+  @roster.remove(serial)
+  expect @roster.find(serial) is none
+}
+
+fn Class.check(self) {
+  slots = @members.map(member => member.1)
+  expect Set.of(slots).size == slots.size and @roster.find(@roster.arrivals) is none
+  for (serial, slot) in @members {
+    expect @roster.find(serial) == slot and @roster.serial_of(slot) == serial
+  }
+
+  for count in [0, slots.size / 2, slots.size] {
+    cut = @members.get(count)?.0 else no_serial
+    (listed, next) = @roster.oldest_while((_, serial) => serial < cut)
+    expect listed == slots[..count] and next == (slots.get(count) else seam)
+  }
+}
+
+test "it agrees with a plain list, whichever blocks go first" {
+  depth = each(0, 3, 64, 300)
+  spread = each(1, 8, 1000)
+  is_from_front = each(true, false)
+  var rng = random.new(1), class = Class {}, kept = 0
+  for step in 0..3000 {
+    class.add()
+    while class.members.size - kept > depth + 100 * (step / 500 % 2) {
+      near = rng.below(min(spread, class.members.size - kept))
+      if rng.chance(0.03) {
+        kept += 1
+      } else {
+        class.remove(if is_from_front { kept + near } else { class.members.size - 1 - near })
+      }
+    }
+
+    if kept > 0 and rng.chance(0.02) {
+      class.remove(rng.below(kept))
+      kept -= 1
+    }
+
+    expect class.roster.newest() == (class.members.last()?.1 else seam)
+    if step % 97 == 0 { class.check() }
+  }
+}
+
+test "a steady turnover of blocks needs no more slots" {
+  var class = Class {}
+  for _ in 0..1000 {
+    for _ in 0..2 { class.add() }
+    for _ in 0..2 { class.remove(0) }
+  }
+
+  expect class.roster.slot_count() == 2 * page_size  // The seam's page, and one other.
+}
+
+test "stragglers don't keep a page each" {
+  var class = Class {}
+  for n in 0..64 * 200 {
+    class.add()
+    if n % 64 != 0 { class.remove(class.members.size - 1) }
+  }
+
+  class.check()
+  expect class.roster.slot_count() <= 12 * page_size and class.roster.directory.size <= 8
+}

@@ -15,12 +15,9 @@ const credit_per_call = 8
 // Passing this many cells costs about as much as a step from one block to the next.
 const cells_per_step = 1 << 15
 
-// LargeGaps is cut into more cells when it has fewer than this many for each slot.
-const cells_per_slot = 2
-
 pub type Finder {
   large: LargeGaps,
-  sized_for: Size,  // The number of slots that `large` has enough cells for.
+  sized_for: Size,  // `large` has about a cell for each slot, until there are more than this.
   tree: LazyTree? = none,
   tree_used: Int = 0,  // The number of blocks that had arrived when the tree was last searched.
 
@@ -51,23 +48,37 @@ pub fn Finder.keep_up(edit self, layout: Layout, head: Slot, arrivals: Int) {
   @make_room(slots)
   if slots <= @sized_for { return }
 
-  @sized_for = 2 * slots
-  @large = LargeGaps.new(layout.capacity(), cells_per_slot * @sized_for)
+  @sized_for = slots + slots / 4
+  @large = LargeGaps.new(layout.capacity(), @sized_for)
   layout.each_other_gap(head, gap => @large.add(gap))
 }
 
-// Has to be called for each gap that appears or grows, and for the head's when the head leaves it.
+// Has to be called for the head's gap when the head leaves it, and for a block's when it's moved.
 pub inline fn Finder.add_gap(edit self, gap: Gap) {
   @large.add(gap)
   @largest = max(@largest, gap.size)
   if edit @tree is some(tree) { tree.note(gap.owner, has_gap: gap.size > 0) }
 }
 
-// Has to be called for each gap that loses its owner, or that becomes the head's.
+// Has to be called for a gap that becomes the head's, and for a block's before it's moved.
 pub inline fn Finder.remove_gap(edit self, gap: Gap) {
   @large.remove(gap)
   if edit @tree is some(tree) { tree.note(gap.owner, has_gap: false) }
 }
+
+// Has to be called for each block that's removed. If `joined` is the head's, its size has to be 0.
+pub inline fn Finder.join(edit self, absorbed: Gap, joined: Gap) {
+  @large.remove(absorbed)
+  @large.add(joined)
+  @largest = max(@largest, joined.size)
+  if edit @tree is some(tree) {
+    tree.note(absorbed.owner, has_gap: false)
+    tree.note(joined.owner, has_gap: joined.size > 0)
+  }
+}
+
+// Starts loading what's needed to add or remove a gap that starts here.
+pub fn Finder.prefetch(self, offset: Size) { @large.prefetch(offset) }
 
 // Goes once around the ring from a head whose own gap is too small, and returns the block that's
 // followed by the first gap of at least `size` bytes.

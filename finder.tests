@@ -27,8 +27,7 @@ fn Region.insert_after(edit self, previous: Slot, size: Size) -> Slot {
 
 fn Region.remove(edit self, slot: Slot) {
   (absorbed, joined) = @layout.remove(slot)
-  @finder.remove_gap(absorbed)
-  @finder.add_gap(joined)
+  @finder.join(absorbed, joined)
   @vacant.push(slot)
 }
 
@@ -49,7 +48,7 @@ fn Region.with_ones(count: Int) -> (Region, List<Slot>) {
 
 test "the tree, the cells and the walk find the same gap, however far behind the tree is" {
   changes_per_search = each(1, 7, 200)
-  scale = each(1, 1000)
+  scale = each(1, 10, 1000)
   var rng = random.new(1), region = Region.new(120 * scale), slots: List<Slot> = [seam]
   for n in 0..4000 {
     pick = rng.below(slots.size)
@@ -106,14 +105,14 @@ test "a request that was refused is refused again with no search, until there's 
 
 test "the tree takes over from the cells when many gaps are only just too small" {
   var region = Region.new(2_000_000), last = seam, slots = List<Slot>()
-  for _ in 0..2000 {
-    last = region.insert_after(last, 1000)
+  for n in 0..2000 {
+    last = region.insert_after(last, if n % 2 == 0 { 1100 } else { 900 })
     slots.push(last)
   }
 
   for n in 0..2000 by 2 { region.remove(slots[n]) }
-  expect 1001 >= region.finder.large.cell_size
-  for size in reverse 1001..1005 { expect region.next_fit(last, size) is none }
+  expect 1101 >= region.finder.large.cell_size
+  for size in reverse 1101..1105 { expect region.next_fit(last, size) is none }
   expect region.finder.tree is not none
 }
 

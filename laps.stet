@@ -13,9 +13,12 @@ pub type Laps {
   tail: Size = 0,
 }
 
-// Whether a live block is an island. This has no branch, since a report's would be unpredictable.
+// Whether the tail has left the block's lap altogether, so that it's an island wherever it is.
+pub fn Laps.has_passed_lap_of(self, serial: Int) -> Bool { serial < @earlier }
+
+// Whether a live block is an island.
 pub fn Laps.has_passed(self, serial: Int, offset: Size) -> Bool {
-  (serial < @earlier) | ((serial < @later) & (offset < @tail))
+  @has_passed_lap_of(serial) or (serial < @later and offset < @tail)
 }
 
 // The head has gone forward from one offset to another, to find room for the block `serial`.

@@ -6,14 +6,30 @@
 import masks
 import ./layout { Gap, Slot }
 
-// A larger gap never has a lower grade. 0 says that there's no gap.
+// A larger gap never has a lower grade, and one that isn't large has 0.
 pub type Grade = u8
+
+// Sizes are measured in sixteenths of a cell, and there are 16 grades to each doubling. All that
+// are 256 cells or longer share the top grade.
+const sixteenth_bits = 4
+const most_sixteenths = (256 << sixteenth_bits) - 1
+const grade_table: List<Grade> = List.filled_by(most_sixteenths + 1, grade_of_sixteenths)
+
+fn grade_of_sixteenths(sixteenths: Int) -> Grade {
+  doublings = u64(sixteenths).bit_width() - 1 - sixteenth_bits
+  if doublings < 0 { 0 } else { u8(16 * doublings + (sixteenths >> doublings) - 15) }
+}
 
 const group_size = 64
 
 pub type LargeGaps {
-  cell_bits: Int where 0 <= it <= 56,
+  cell_bits: Int where sixteenth_bits <= it <= 56,
   pub readonly cell_size: Size,
+
+  // This cell comes after the region's. Gaps that aren't large are all written to it, with grade 0,
+  // which saves a branch that would be hard to predict.
+  spare_cell: Size,
+
   grades: List<Grade>,
   owners: List<Slot>,  // The block that each cell's gap follows.
 
@@ -23,13 +39,14 @@ pub type LargeGaps {
 
 // Makes an empty index with `most_cells` cells or as few as half that, if the region has the bytes.
 pub fn LargeGaps.new(capacity: Size, most_cells: Size) -> LargeGaps {
-  cell_bits = u64((capacity - 1) / most_cells).bit_width()
+  cell_bits = max(u64((capacity - 1) / most_cells).bit_width(), sixteenth_bits)
   cells = (capacity >> cell_bits) + 2
   groups = cells.ceil_div(group_size)
 
   // The padding lets a search read 64 grades from anywhere.
   LargeGaps {
     cell_bits,
+    spare_cell: cells - 1,
     cell_size: 1 << cell_bits,
     grades: List.filled((groups + 1) * group_size, 0),
     owners: List.filled(cells, 0),
@@ -37,34 +54,34 @@ pub fn LargeGaps.new(capacity: Size, most_cells: Size) -> LargeGaps {
   }
 }
 
-pub fn LargeGaps.cell_at(self, offset: Size) -> Size { (offset >> @cell_bits) + 1 }
+pub fn LargeGaps.cell_at(self, offset: Size) -> Int { offset >> @cell_bits }
 
 pub fn LargeGaps.owner(self, cell: Size) -> Slot { @owners[cell] }
 
-// The grade of a large size. It's the exponent and four more bits of a float, so there are 16 steps
-// to each doubling, up to the highest grade.
 pub fn LargeGaps.grade(self, size: Int) -> Grade {
-  steps = Int(F32(size).bits() >> 19) - (127 + @cell_bits) * 16
-  u8.wrap(min(steps + 1, 255))
+  grade_table[min(size >> (@cell_bits - sixteenth_bits), most_sixteenths)]
 }
 
-// All ones if a gap is large, and otherwise 0. Other gaps are all written to cell 0 as no gap,
-// which saves a branch that would be hard to predict. The region's cells come after that one.
-fn LargeGaps.mask(self, size: Int) -> Int { -Int(size >= @cell_size) }
+fn LargeGaps.cell_for(self, gap: Gap) -> Int {
+  (cell, spare) = (@cell_at(gap.start), @spare_cell)
+  if gap.size >= @cell_size { cell } else { spare }
+}
 
 // Records a gap, in place of any with the same start. It does nothing unless the gap is large.
 pub inline fn LargeGaps.add(edit self, gap: Gap) {
-  Gap { owner, start, size } = gap
-  cell = @cell_at(start) & @mask(size)
-  grade = @grade(size) & u8.wrap(@mask(size))
-  group = cell >> 6
+  cell = @cell_for(gap)
+  grade = @grade(gap.size)
   @grades[cell] = grade
-  @owners[cell] = owner
-  @group_grades[group] = max(@group_grades[group], grade)
+  @owners[cell] = gap.owner
+  edit group_grade = @group_grades[cell >> 6]
+  group_grade = max(group_grade, grade)
 }
 
-pub inline fn LargeGaps.remove(edit self, gap: Gap) {
-  @grades[@cell_at(gap.start) & @mask(gap.size)] = 0
+pub inline fn LargeGaps.remove(edit self, gap: Gap) { @grades[@cell_for(gap)] = 0 }
+
+pub fn LargeGaps.prefetch(self, offset: Size) {
+  @grades.prefetch(@cell_at(offset))
+  @owners.prefetch(@cell_at(offset))
 }
 
 // The first cell from `from` on whose gap has at least this grade.

@@ -23,17 +23,18 @@ test "a gap that isn't large doesn't disturb one that starts in the same cell" {
 
 test "it agrees with a search of a plain list" {
   cells = each(1, 63, 64, 65, 10_000)
-  var rng = random.new(1), gaps = LargeGaps.new(cells, cells), sizes = List.filled(cells, 0)
+  var rng = random.new(1), gaps = LargeGaps.new(16 * cells, cells), sizes = List.filled(cells, 0)
   starts = List.filled_by(20, _ => rng.below(cells))
   for _ in 0..500 {
     start = starts[rng.below(starts.size)]
-    gaps.remove(Gap { owner: u32(start), start, size: sizes[start] })
+    gaps.remove(Gap { owner: u32(start), start: 16 * start, size: 16 * sizes[start] })
     sizes[start] = rng.below(12)
-    gaps.add(Gap { owner: u32(start), start, size: sizes[start] })
+    gaps.add(Gap { owner: u32(start), start: 16 * start, size: 16 * sizes[start] })
 
     from = rng.between(0, cells)
     size = rng.between(1, 12)
-    found = gaps.next_cell(gaps.cell_at(from), gaps.grade(size)).map(cell => Int(gaps.owner(cell)))
+    found = gaps.next_cell(gaps.cell_at(16 * from), gaps.grade(16 * size))
+      .map(cell => Int(gaps.owner(cell)))
     expect found == starts.filter(at => at >= from and sizes[at] >= size).min()
   }
 }

@@ -28,6 +28,15 @@ pub fn Layout.gap_after(self, slot: Slot) -> Gap {
   Gap { owner: slot, start: record.end, size: @records[record.next].start - record.end }
 }
 
+// Starts loading a record into the cache.
+pub fn Layout.prefetch(self, slot: Slot) { @records.prefetch(slot) }
+
+// This reads the slot's own record, so it should come a while after that was prefetched.
+pub fn Layout.prefetch_neighbors(self, slot: Slot) {
+  @prefetch(@records[slot].previous)
+  @prefetch(@records[slot].next)
+}
+
 // Visits every gap that isn't empty, apart from the one that follows `slot`.
 pub fn Layout.each_other_gap(self, slot: Slot, visit: fn(Gap)) {
   var other = @records[slot].next

@@ -9,33 +9,39 @@ import ./laps { no_serial }
 import ./layout { Slot, seam }
 import ./veterans { Veterans }
 
-const page_size = 64
+pub const page_size = 64
+
+type PageId = u32 where it < 1 << 26  // So that every slot fits in a u32.
 
 // Blocks with fewer than this many after them are never moved, or a short pipeline's all would be.
 const grace = 4 * page_size
 
 // This page has the seam's slot, and no blocks. It closes the arrival order of pages into a circle,
 // and ends the chain of vacant ones.
-const ends: u32 = 0
+const ends: PageId = 0
 
 // A page of veterans has this plus the entry of its first slot in place of a serial.
 const veteran_mark = Int.min_value()
 
+const batch_size = 512
+
+pub data Member { slot: Slot, serial: Int }
+
 type Page {
   first_serial: Int,
   live: u64 = 0,  // A bit for each slot. Only the newest page is kept with none, until it's full.
-  older: u32 = ends,
-  newer: u32 = ends,
+  older: PageId = ends,
+  newer: PageId = ends,
 }
 
 pub type Roster {
   pub readonly arrivals: Int = 0,  // The next block's serial.
   pages: List<Page> = [Page { first_serial: veteran_mark }],
-  first_vacant: u32 = ends,  // Vacant pages are chained by `newer`.
+  first_vacant: PageId = ends,  // Vacant pages are chained by `newer`.
   paged_count: Int = 0,  // The live blocks that aren't veterans, and the rest of the newest page.
 
   // The page of each 64 serials, going around. Its size is a power of two.
-  directory: List<u32> = [ends],
+  directory: List<PageId> = [ends],
   veterans: Veterans = Veterans.new(),
 }
 
@@ -45,10 +51,19 @@ pub fn Roster.slot_count(self) -> Size { @pages.size * page_size }
 
 fn bit_of(serial: Int) -> u64 { u64(1) << (serial & 63) }
 
-fn slot_in(page: u32, place: Int) -> Slot { (page <<% 6) | u32(place & 63) }
+fn slot_in(page: PageId, place: Int) -> Slot { (page << 6) | u32(place & 63) }
 
 // The page that has this serial, if any page does.
-fn Roster.page_for(self, serial: Int) -> u32 { @directory[(serial >> 6) & (@directory.size - 1)] }
+fn Roster.page_for(self, serial: Int) -> PageId {
+  @directory[(serial >> 6) & (@directory.size - 1)]
+}
+
+// The first slot of the page that has this serial. If none has, it's that of some other page, so
+// it's only good for prefetching. This also starts loading the page's own details.
+pub fn Roster.guess_page(self, serial: Int) -> Slot {
+  @pages.prefetch(@page_for(serial))
+  slot_in(@page_for(serial), 0)
+}
 
 fn Roster.is_paged(self, serial: Int) -> Bool {
   @pages[@page_for(serial)].first_serial == serial & ~63
@@ -67,6 +82,14 @@ pub inline fn Roster.find(self, serial: Int) -> Slot? {
 pub fn Roster.serial_of(self, slot: Slot) -> Int {
   serial = @pages[slot >> 6].first_serial + (slot & 63)
   if serial < 0 { @veterans.serial_at(serial - veteran_mark) } else { serial }
+}
+
+// Whether the block in a slot arrived before the live block `serial`. The seam never did.
+pub inline fn Roster.is_before(self, slot: Slot, serial: Int) -> Bool {
+  if not @is_paged(serial) { return @serial_of(slot) < serial }
+
+  // Every veteran did, so there's no need for a branch that would be hard to predict.
+  (@pages[slot >> 6].first_serial + (slot & 63) < serial) & (slot != seam)
 }
 
 pub fn Roster.needs_page(self) -> Bool { @arrivals & 63 == 0 }
@@ -92,7 +115,7 @@ pub inline fn Roster.remove(edit self, serial: Int) {
   if @pages[page].live == 0 and serial | 63 < @arrivals { @release(page) }
 }
 
-fn Roster.release(edit self, page: u32) {
+fn Roster.release(edit self, page: PageId) {
   Page { older, newer, .. } = @pages[page]
   @pages[older].newer = newer
   @pages[newer].older = older
@@ -126,7 +149,7 @@ fn Roster.span(self) -> Int {
 
 fn Roster.is_directory_full(self) -> Bool { @span() >= @directory.size * page_size }
 
-fn Roster.enter(edit self, page: u32) {
+fn Roster.enter(edit self, page: PageId) {
   @directory[(@pages[page].first_serial >> 6) & (@directory.size - 1)] = page
 }
 
@@ -139,16 +162,15 @@ fn Roster.double_directory(edit self) {
   }
 }
 
-fn Roster.take_page(edit self) -> u32 {
+fn Roster.take_page(edit self) -> PageId {
   page = @first_vacant
   if page != ends {
     @first_vacant = @pages[page].newer
     return page
   }
 
-  if @slot_count() > u32.max_value() { panic("a ring can't have more than 2^32 records") }
   @pages.push(Page { first_serial: no_serial })
-  u32(@pages.size - 1)
+  PageId.of(@pages.size - 1) else panic("a ring can't have more than 2^32 records")
 }
 
 fn Roster.retire_oldest_page(edit self, move: fn(Slot, Slot)) {
@@ -179,25 +201,68 @@ pub fn Roster.newest(self) -> Slot {
   if page == ends { @veterans.newest() } else { slot_in(page, @pages[page].live.bit_width() - 1) }
 }
 
-// Lists the slots of the oldest blocks, in order, for as long as they pass a test of their slot and
-// serial. Also returns the first that doesn't, or the seam. No block after that one may pass.
-pub fn Roster.oldest_while(self, is_wanted: fn(Slot, Int) -> Bool) -> (List<Slot>, Slot) {
-  var slots = List<Slot>()
-  if @veterans.list_while(edit slots, is_wanted) is some(slot) { return (slots, slot) }
+// Counts the oldest blocks for as long as they pass a test of their slot and serial, and returns
+// the first that doesn't, or the seam. No block after that one may pass.
+pub fn Roster.count_while(self, test: fn(Slot, Int) -> Bool) -> (Size, Slot) {
+  var (count, failing) = @veterans.count_while(test)
+  if failing is some(slot) { return (count, slot) }
 
   var page = @pages[ends].newer
-  while page != ends {
-    var blocks = @pages[page].live
-    while blocks != 0 {
-      place = masks.first_set_bit(blocks)
-      slot = slot_in(page, place)
-      if not is_wanted(slot, @pages[page].first_serial + place) { return (slots, slot) }
-      slots.push(slot)
-      blocks = masks.clear_first_set_bit(blocks)
+  while @pages[page].live != 0 {
+    var Page { first_serial, live, newer, .. } = @pages[page]
+    last = live.bit_width() - 1
+    if not test(slot_in(page, last), first_serial + last) {
+      loop {
+        place = masks.first_set_bit(live)
+        if not test(slot_in(page, place), first_serial + place) {
+          return (count, slot_in(page, place))
+        }
+
+        count += 1
+        live = masks.clear_first_set_bit(live)
+      }
     }
 
-    page = @pages[page].newer
+    count += live.count_ones()
+    page = newer
   }
 
-  (slots, seam)
+  (count, seam)
+}
+
+// Visits the oldest `count` blocks in order, a few hundred at a time.
+pub fn Roster.oldest_in_batches(self, count: Size, visit: fn([Member])) {
+  if count == 0 { return }
+
+  var batch = List<Member>(), left = count
+  batch.reserve_exact(min(count, batch_size) + page_size)
+  @veterans.each_oldest(count, (slot, serial) => {
+    if batch.size == batch_size {
+      visit(batch)
+      left -= batch.size
+      batch.clear()
+    }
+
+    batch.push(Member { slot, serial })
+  })
+
+  var page = @pages[ends].newer
+  while batch.size < left {
+    if batch.size >= batch_size {
+      visit(batch)
+      left -= batch.size
+      batch.clear()
+    }
+
+    var Page { first_serial, live, newer, .. } = @pages[page]
+    while live != 0 {
+      place = masks.first_set_bit(live)
+      batch.push(Member { slot: slot_in(page, place), serial: first_serial + place })
+      live = masks.clear_first_set_bit(live)
+    }
+
+    page = newer
+  }
+
+  visit(batch[..left])
 }

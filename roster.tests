@@ -31,8 +31,19 @@ fn Class.check(self) {
 
   for count in [0, slots.size / 2, slots.size] {
     cut = @members.get(count)?.0 else no_serial
-    (listed, next) = @roster.oldest_while((_, serial) => serial < cut)
-    expect listed == slots[..count] and next == (slots.get(count) else seam)
+    expect @roster.count_while((_, serial) => serial < cut) == (count, slots.get(count) else seam)
+
+    var listed = List<Slot>()
+    @roster.oldest_in_batches(count, batch => {
+      for member in batch {
+        expect member.serial == @members[listed.size].0
+        expect @roster.is_before(member.slot, cut) and not @roster.is_before(seam, cut)
+        listed.push(member.slot)
+      }
+    })
+
+    expect listed == slots[..count]
+    for slot in slots[count..] { expect not @roster.is_before(slot, cut) }
   }
 }
 
@@ -70,6 +81,17 @@ test "a steady turnover of blocks needs no more slots" {
   }
 
   expect class.roster.slot_count() == 2 * page_size  // The seam's page, and one other.
+}
+
+test "more veterans than fit in a batch are listed in order" {
+  var class = Class {}
+  for n in 0..8 * batch_size {
+    class.add()
+    if n % 3 != 0 { class.remove(class.members.size - 1) }
+  }
+
+  expect class.roster.veterans.count_while((_, _) => true).0 > 2 * batch_size
+  class.check()
 }
 
 test "stragglers don't keep a page each" {

@@ -6,10 +6,15 @@
 
 pub module
 
+part report
+
 import ./finder { Finder }
 import ./laps { Laps }
 import ./layout { Gap, Layout, Record, Slot, seam }
-import ./roster { Roster }
+import ./roster { Roster, page_size }
+
+// With no more slots than this, the bookkeeping stays in the cache and needs no prefetching.
+const cached_slots = 8192
 
 // The size of a ring's region, in bytes.
 pub type Capacity = Int where 1 <= it <= 1 << 56
@@ -39,18 +44,6 @@ pub data NotLive {}
 pub NotLive is Shown {
   fn text(self) -> Text { "the block isn't live in this ring" }
 }
-
-// Lost bytes are free, touch an island, and lie between the tail and the head, so that no request
-// can have them yet. They come back when the tail passes them.
-pub data Report {
-  islands: List<Island>,  // Oldest first.
-  island_bytes: Int,      // The total size of the islands themselves.
-  lost_bytes: Int,
-}
-
-// A stretch between two islands counts toward the one that it's in front of, so that the islands'
-// lost bytes add up to the report's.
-pub data Island { block: Block, lost_bytes: Int }
 
 // It's unique because a copy would hand out the same bytes a second time.
 pub unique type Ring {
@@ -122,12 +115,6 @@ fn Ring.open_page(edit self) {
   @finder.keep_up(@layout, @head, @roster.arrivals)
 }
 
-// How many bytes the head would pass on its way to `offset`.
-fn Ring.distance_from_head(self, offset: Size) -> Int {
-  head = @layout.records[@head].end
-  if offset >= head { offset - head } else { @capacity - head + offset }
-}
-
 // Gives a block back, whether or not it's an island. Blocks may be freed in any order.
 pub fn Ring.free(edit self, block: Block) fails NotLive {
   tested claim fails == not (old self).is_live(block)
@@ -145,12 +132,27 @@ pub fn Ring.free(edit self, block: Block) fails NotLive {
   slot = @slot_of(block) else fail NotLive {}
   @roster.remove(block.serial)
   (absorbed, joined) = @layout.remove(slot)
-  @finder.remove_gap(absorbed)
 
   // The finder isn't told of the head's own gap.
-  @finder.add_gap(Gap { ..joined, size: joined.size & -Int(joined.owner != @head) })
+  @finder.join(absorbed, Gap { ..joined, size: joined.size & -Int(joined.owner != @head) })
   @live_bytes -= block.size
   if slot == @head { @retreat(joined.owner) }
+  if block.serial & (page_size - 1) == 0 and @layout.records.size > cached_slots {
+    @prefetch_after(block.serial)
+  }
+}
+
+// Blocks are freed in roughly arrival order, so this starts loading the records of the page after
+// next, and everything else that freeing the next page will touch.
+fn Ring.prefetch_after(self, serial: Int) {
+  next = @roster.guess_page(serial + page_size)
+  after_next = @roster.guess_page(serial + 2 * page_size)
+  for n, record in @layout.records[next..Int(next) + page_size] {
+    @layout.prefetch(u32(after_next + n))
+    @layout.prefetch(record.previous)
+    @layout.prefetch(record.next)
+    @finder.prefetch(record.end)
+  }
 }
 
 // Takes the head back as far as the queue allows, so that no block becomes an island for want of
@@ -178,34 +180,6 @@ fn Ring.has_passed(self, slot: Slot) -> Bool {
   @laps.has_passed(@roster.serial_of(slot), @layout.records[slot].start)
 }
 
-// Lists the islands and the space that's lost beside them. It takes a step for each island.
-pub fn Ring.report(self) -> Report {
-  (slots, tail) =
-    @roster.oldest_while((slot, serial) => @laps.has_passed(serial, @layout.records[slot].start))
-  islands =
-    slots.map(slot => Island { block: @block_in(slot), lost_bytes: @lost_beside(slot, tail) })
-  island_bytes = islands.sum(island => island.block.size)
-  lost_bytes = islands.sum(island => island.lost_bytes)
-  Report { islands, island_bytes, lost_bytes }
-}
-
-fn Ring.lost_beside(self, island: Slot, tail: Slot) -> Int {
-  if not @is_among_queue(island, tail) { return 0 }
-
-  Record { previous, next, .. } = @layout.records[island]
-  @layout.gap_after(previous).size
-    + if @has_passed(next) { 0 } else { @layout.gap_after(island).size }
-}
-
-// Whether an island lies between the tail and the head. If so, then so do the gaps on its two
-// sides.
-fn Ring.is_among_queue(self, island: Slot, tail: Slot) -> Bool {
-  if tail == seam { return false }
-
-  distance_to_tail = @distance_from_head(@layout.records[tail].start)
-  distance_to_tail < @distance_from_head(@layout.records[island].start)
-}
-
 // Whether this ring handed out the block, and it hasn't been freed since.
 pub fn Ring.is_live(self, block: Block) -> Bool { @slot_of(block) is not none }
 
@@ -213,9 +187,4 @@ inline fn Ring.slot_of(self, block: Block) -> Slot? {
   slot = try @roster.find(block.serial)
   Record { start, end, .. } = @layout.records[slot]
   if start == block.offset and end - start == block.size { slot } else { none }
-}
-
-fn Ring.block_in(self, slot: Slot) -> Block {
-  record = @layout.records[slot]
-  Block { offset: record.start, size: record.end - record.start, serial: @roster.serial_of(slot) }
 }

@@ -60,19 +60,33 @@ pub fn Veterans.serial_at(self, entry: Size) -> Int { @entries[entry].serial }
 // The slot of the block that arrived last, or the seam if there are none.
 pub fn Veterans.newest(self) -> Slot { @entries[@entries[ends].older].slot }
 
-// Pushes slots from the oldest on, and stops at the first that isn't wanted, which it returns.
-pub fn Veterans.list_while(
-  self,
-  edit slots: List<Slot>,
-  is_wanted: fn(Slot, Int) -> Bool,
-) -> Slot? {
-  var entry = @entries[ends].newer
-  while entry != ends {
-    Entry { serial, slot, newer, .. } = @entries[entry]
-    if not is_wanted(slot, serial) { return slot }
-    slots.push(slot)
-    entry = newer
+// Counts the oldest blocks for as long as they pass a test of their slot and serial, and returns
+// the first that doesn't. No block after that one may pass.
+pub fn Veterans.count_while(self, test: fn(Slot, Int) -> Bool) -> (Size, Slot?) {
+  newest = @entries[@entries[ends].older]
+  if @by_serial.is_empty() or test(newest.slot, newest.serial) { return (@by_serial.size, none) }
+
+  var count = 0, entry = @entries[@entries[ends].newer]
+  while test(entry.slot, entry.serial) {
+    count += 1
+    entry = @entries[entry.newer]
   }
 
-  none
+  (count, entry.slot)
+}
+
+// Visits the slots and serials of the oldest blocks in order, up to `most` of them.
+pub fn Veterans.each_oldest(self, most: Size, visit: fn(Slot, Int)) {
+  count = min(most, @by_serial.size)
+
+  // The order jumps about, so if much of the list will be read, it's quicker to load it all first.
+  if 4 * count > @entries.size {
+    for entry in 0..@entries.size by 2 { @entries.prefetch(entry) }
+  }
+
+  var entry = @entries[ends]
+  for _ in 0..count {
+    entry = @entries[entry.newer]
+    visit(entry.slot, entry.serial)
+  }
 }

@@ -18,7 +18,7 @@ type Queue { tail: Size, head: Size, first_serial: Int }
 
 // How many islands ahead a report starts loading an island's neighbors. It starts on the island's
 // own record twice as far ahead.
-const lookahead = 16
+const lookahead = 32
 
 // Lists the islands and the space that's lost beside them. It takes a step for each island.
 pub fn Ring.report(self) -> Report {
@@ -43,6 +43,7 @@ pub fn Ring.report(self) -> Report {
       if n + lookahead < batch.size { @layout.prefetch_neighbors(batch[n + lookahead].slot) }
       if n + 2 * lookahead < batch.size { @layout.prefetch(batch[n + 2 * lookahead].slot) }
 
+      islands.prefetch(islands.size + 2 * lookahead)
       record = @layout.records[member.slot]
       block = Block { offset: record.start, size: record.end - record.start, serial: member.serial }
       lost = if queue.surrounds(record.start) { @free_beside(record, queue) } else { 0 }

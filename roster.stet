@@ -23,7 +23,8 @@ const ends: PageId = 0
 // A page of veterans has this plus the entry of its first slot in place of a serial.
 const veteran_mark = Int.min_value()
 
-const batch_size = 512
+// A batch is long enough to prefetch within, and short enough to stay in the cache.
+const batch_size = 1024
 
 pub data Member { slot: Slot, serial: Int }
 
@@ -37,12 +38,23 @@ type Page {
 pub type Roster {
   pub readonly arrivals: Int = 0,  // The next block's serial.
   pages: List<Page> = [Page { first_serial: veteran_mark }],
+  filling: PageId = ends,  // The page that new blocks go in.
   first_vacant: PageId = ends,  // Vacant pages are chained by `newer`.
   paged_count: Int = 0,  // The live blocks that aren't veterans, and the rest of the newest page.
 
   // The page of each 64 serials, going around. Its size is a power of two.
   directory: List<PageId> = [ends],
   veterans: Veterans = Veterans.new(),
+}
+  claim @arrivals & 63 == 0 or finds_page(@directory, @pages, @arrivals, @filling)
+
+// Whether `find` will look for the next block where it's going to be put.
+pub spec fn Roster.has_page(self) -> Bool { finds_page(@directory, @pages, @arrivals, @filling) }
+
+// Whether looking up a serial leads to this page.
+spec fn finds_page(directory: [PageId], pages: [Page], serial: Int, page: PageId) -> Bool {
+  directory.get((serial >> 6) & (directory.size - 1)) == page
+    and pages.get(page)?.first_serial == serial & ~63
 }
 
 pub fn Roster.new() -> Roster { Roster {} }
@@ -94,15 +106,14 @@ pub inline fn Roster.is_before(self, slot: Slot, serial: Int) -> Bool {
 
 pub fn Roster.needs_page(self) -> Bool { @arrivals & 63 == 0 }
 
-// Returns the slot of a new block. If that needs a page, `open_page` has to be called first.
-pub inline fn Roster.add(edit self) -> Slot {
-  require @is_paged(@arrivals)
+// The next block's slot. If that needs a page, `open_page` has to be called first.
+pub fn Roster.next_slot(self) -> Slot { slot_in(@filling, @arrivals) }
 
-  serial = @arrivals
-  page = @page_for(serial)
-  @pages[page].live |= bit_of(serial)
+pub fn Roster.add(edit self) {
+  proved require @has_page()
+
+  @pages[@filling].live |= bit_of(@arrivals)
   @arrivals += 1
-  slot_in(page, serial)
 }
 
 // Removes a live block.
@@ -127,6 +138,7 @@ fn Roster.release(edit self, page: PageId) {
 // slots, and it calls `move` with the old and the new slot of each.
 pub fn Roster.open_page(edit self, move: fn(Slot, Slot)) {
   require @needs_page()
+  claim @has_page() and @arrivals == old @arrivals
 
   is_short_of_room = @first_vacant == ends or @is_directory_full()
   if is_short_of_room and @span() > max(grace, 2 * @paged_count) { @retire_oldest_page(move) }
@@ -138,6 +150,7 @@ pub fn Roster.open_page(edit self, move: fn(Slot, Slot)) {
   @pages[older].newer = page
   @pages[ends].older = page
   @enter(page)
+  @filling = page
   @paged_count += page_size
 }
 
@@ -150,10 +163,14 @@ fn Roster.span(self) -> Int {
 fn Roster.is_directory_full(self) -> Bool { @span() >= @directory.size * page_size }
 
 fn Roster.enter(edit self, page: PageId) {
+  require @needs_page()
+
   @directory[(@pages[page].first_serial >> 6) & (@directory.size - 1)] = page
 }
 
 fn Roster.double_directory(edit self) {
+  require @needs_page()
+
   @directory = List.filled(2 * @directory.size, ends)
   var page = @pages[ends].newer
   while page != ends {
@@ -174,6 +191,8 @@ fn Roster.take_page(edit self) -> PageId {
 }
 
 fn Roster.retire_oldest_page(edit self, move: fn(Slot, Slot)) {
+  require @needs_page()
+
   page = @pages[ends].newer
   var live = @pages[page].live
   @paged_count -= live.count_ones()
@@ -189,6 +208,8 @@ fn Roster.retire_oldest_page(edit self, move: fn(Slot, Slot)) {
 }
 
 fn Roster.give_veterans_a_page(edit self) {
+  require @needs_page()
+
   page = @take_page()
   @pages[page] = Page { first_serial: veteran_mark + @veterans.entry_count() }
   @veterans.add_slots(slot_in(page, 0), page_size)
@@ -230,7 +251,7 @@ pub fn Roster.count_while(self, test: fn(Slot, Int) -> Bool) -> (Size, Slot) {
   (count, seam)
 }
 
-// Visits the oldest `count` blocks in order, a few hundred at a time.
+// Visits the oldest `count` blocks in order, about a batch at a time.
 pub fn Roster.oldest_in_batches(self, count: Size, visit: fn([Member])) {
   if count == 0 { return }
 

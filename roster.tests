@@ -13,7 +13,8 @@ fn Class.add(edit self) {
   }
 
   serial = @roster.arrivals
-  @members.push((serial, @roster.add()))
+  @members.push((serial, @roster.next_slot()))
+  @roster.add()
 }
 
 fn Class.remove(edit self, position: Int) {

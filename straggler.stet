@@ -78,15 +78,23 @@ pub fn Ring.allocate(edit self, size: Int) -> Block fails Refusal {
     identical(@roster, old @roster) and @laps == old @laps and @head == old @head
   }
 
+  // Most requests end here. A `place` of their own saves measuring the gap a second time.
+  if 1 <= size <= @layout.gap_after(@head).size and not @roster.needs_page() { return @place(size) }
+
   if size < 1 { fail :not_positive }
   if size > @capacity { fail :too_large }
-
   if size > @layout.gap_after(@head).size { @step_around(size) }
   if @roster.needs_page() { @open_page() }
+  @place(size)
+}
 
-  serial = @roster.arrivals
-  slot = @roster.add()
+// Makes a block at the head.
+inline fn Ring.place(edit self, size: Size) -> Block {
+  proved require @roster.has_page()
+
+  (serial, slot) = (@roster.arrivals, @roster.next_slot())
   offset = @layout.insert_after(@head, slot, size)
+  @roster.add()
   @head = slot
   @live_bytes += size
   Block { offset, size, serial }
@@ -116,7 +124,7 @@ fn Ring.open_page(edit self) {
 }
 
 // Gives a block back, whether or not it's an island. Blocks may be freed in any order.
-pub fn Ring.free(edit self, block: Block) fails NotLive {
+pub inline fn Ring.free(edit self, block: Block) fails NotLive {
   tested claim fails == not (old self).is_live(block)
   tested claim if fails { identical(self, old self) }
 

@@ -141,7 +141,7 @@ pub fn Roster.open_page(edit self, move: fn(Slot, Slot)) {
   claim @has_page() and @arrivals == old @arrivals
 
   is_short_of_room = @first_vacant == ends or @is_directory_full()
-  if is_short_of_room and @span() > max(grace, 2 * @paged_count) { @retire_oldest_page(move) }
+  if is_short_of_room and @is_oldest_page_wasteful() { @retire_oldest_page(move) }
   if @is_directory_full() { @double_directory() }
 
   page = @take_page()
@@ -158,6 +158,12 @@ pub fn Roster.open_page(edit self, move: fn(Slot, Slot)) {
 fn Roster.span(self) -> Int {
   oldest = @pages[ends].newer
   if oldest == ends { 0 } else { @arrivals - @pages[oldest].first_serial }
+}
+
+// Whether it's nearly empty, or keeps a mostly empty stretch of serials in the directory.
+fn Roster.is_oldest_page_wasteful(self) -> Bool {
+  is_sparse = @pages[@pages[ends].newer].live.count_ones() <= page_size / 8
+  @span() > grace and (is_sparse or @span() > 2 * @paged_count)
 }
 
 fn Roster.is_directory_full(self) -> Bool { @span() >= @directory.size * page_size }

@@ -95,6 +95,17 @@ test "more veterans than fit in a batch are listed in order" {
   class.check()
 }
 
+test "a pipeline with stragglers needs few more slots than it has blocks" {
+  var class = Class {}, kept = 0
+  for n in 0..6000 {
+    class.add()
+    if class.members.size - kept <= 1280 { continue }
+    if n % 50 == 0 { kept += 1 } else { class.remove(kept) }
+  }
+
+  expect class.roster.slot_count() <= class.members.size + 5 * page_size
+}
+
 test "stragglers don't keep a page each" {
   var class = Class {}
   for n in 0..64 * 200 {

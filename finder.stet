@@ -15,9 +15,18 @@ const credit_per_call = 8
 // Passing this many cells costs about as much as a step from one block to the next.
 const cells_per_step = 1 << 15
 
+// A new finder has this many cells, and keeps them until there are more slots than this. So a ring
+// that only ever has a few blocks is cheap to make.
+const first_cells = 32
+const first_slots = 128
+
+// With this many cells for each slot, LargeGaps takes about as much memory as the tree would.
+const most_cells_per_slot = 8
+
 pub type Finder {
   large: LargeGaps,
-  sized_for: Size,  // `large` has about a cell for each slot, until there are more than this.
+  sized_for: Size = first_slots,  // `large` has enough cells until there are more slots than this.
+  cells_per_slot: Int = 1,
   tree: LazyTree? = none,
   tree_used: Int = 0,  // The number of blocks that had arrived when the tree was last searched.
 
@@ -33,7 +42,7 @@ pub type Finder {
 
 // Makes a finder for an empty layout.
 pub fn Finder.new(capacity: Size) -> Finder {
-  Finder { large: LargeGaps.new(capacity, 1), sized_for: 0 }
+  Finder { large: LargeGaps.new(capacity, first_cells) }
 }
 
 // Has to be called before a gap is added whose owner has a new slot.
@@ -49,7 +58,11 @@ pub fn Finder.keep_up(edit self, layout: Layout, head: Slot, arrivals: Int) {
   if slots <= @sized_for { return }
 
   @sized_for = slots + slots / 4
-  @large = LargeGaps.new(layout.capacity(), @sized_for)
+  @recut(layout, head)
+}
+
+fn Finder.recut(edit self, layout: Layout, head: Slot) {
+  @large = LargeGaps.new(layout.capacity(), @cells_per_slot * @sized_for)
   layout.each_other_gap(head, gap => @large.add(gap))
 }
 
@@ -104,12 +117,24 @@ fn Finder.walk(edit self, layout: Layout, head: Slot, size: Size) -> Slot? {
   var slot = layout.records[head].next
   while slot != head {
     if layout.gap_after(slot).size >= size { return slot }
-    if @credit <= 0 { return @look_up(layout, head, size) }
+    if @credit <= 0 { return @stop_walking(layout, head, size) }
     @credit -= 1
     slot = layout.records[slot].next
   }
 
   none
+}
+
+// If smaller cells would make this a large request, they're a cheaper cure than the tree.
+fn Finder.stop_walking(edit self, layout: Layout, head: Slot, size: Size) -> Slot? {
+  factor = 1 << u64((@large.cell_size - 1) / size).bit_width()
+  if factor <= most_cells_per_slot / @cells_per_slot {
+    @cells_per_slot *= factor
+    @recut(layout, head)
+    @credit = layout.records.size
+  }
+
+  if size >= @large.cell_size { @scan(layout, head, size) } else { @look_up(layout, head, size) }
 }
 
 // A gap of the request's own grade may still be too small, so each one that's found is measured.

@@ -116,6 +116,19 @@ test "the tree takes over from the cells when many gaps are only just too small"
   expect region.finder.tree is not none
 }
 
+test "long walks for a request that's nearly large make the cells smaller, and build no tree" {
+  var region = Region.new(2_000_000), last = seam, slots = List<Slot>()
+  for _ in 0..2000 {
+    last = region.insert_after(last, 1000)
+    slots.push(last)
+  }
+
+  region.remove(slots[1990])
+  expect 300 < region.finder.large.cell_size
+  for _ in 0..10 { expect region.next_fit(seam, 300) == slots[1989] }
+  expect 300 >= region.finder.large.cell_size and region.finder.tree is none
+}
+
 test "the tree is dropped once it has gone unused for long enough" {
   var (region, slots) = Region.with_ones(1000)
   for size in [3, 2] { expect region.next_fit(seam, size) is none }

@@ -153,6 +153,8 @@ pub inline fn Ring.free(edit self, block: Block) fails NotLive {
 // Blocks are freed in roughly arrival order, so this starts loading the records of the page after
 // next, and everything else that freeing the next page will touch.
 fn Ring.prefetch_after(self, serial: Int) {
+  if serial + page_size >= @roster.arrivals { return }
+
   next = @roster.guess_page(serial + page_size)
   after_next = @roster.guess_page(serial + 2 * page_size)
   for n, record in @layout.records[next..Int(next) + page_size] {

@@ -127,6 +127,9 @@ fn Finder.walk(edit self, layout: Layout, head: Slot, size: Size) -> Slot? {
 
 // If smaller cells would make this a large request, they're a cheaper cure than the tree.
 fn Finder.stop_walking(edit self, layout: Layout, head: Slot, size: Size) -> Slot? {
+  // A long scan may have left a debt, which mustn't slow down an ordinary request.
+  if just_beyond(layout, head, size) is some(slot) { return slot }
+
   factor = 1 << u64((@large.cell_size - 1) / size).bit_width()
   if factor <= most_cells_per_slot / @cells_per_slot {
     @cells_per_slot *= factor
@@ -141,6 +144,14 @@ fn Finder.stop_walking(edit self, layout: Layout, head: Slot, size: Size) -> Slo
 fn Finder.scan(edit self, layout: Layout, head: Slot, size: Size) -> Slot? {
   grade = @large.grade(size)
   var from = @large.cell_at(layout.records[head].end), has_wrapped = false
+  if @large.near_cell(from, grade) is some(cell) {
+    owner = @large.owner(cell)
+    if layout.gap_after(owner).size >= size { return owner }
+  }
+
+  // Even the longest blocks are passed in a step each, if there's room just beyond them.
+  if just_beyond(layout, head, size) is some(slot) { return slot }
+
   while @credit > 0 {
     found = @large.next_cell(from, grade)
     @credit -= 1 + ((found else @large.cell_at(layout.capacity())) - from) / cells_per_step
@@ -155,6 +166,17 @@ fn Finder.scan(edit self, layout: Layout, head: Slot, size: Size) -> Slot? {
   }
 
   @look_up(layout, head, size)
+}
+
+// Looks for room after each of the three blocks that follow the head.
+fn just_beyond(layout: Layout, head: Slot, size: Size) -> Slot? {
+  var slot = head
+  for _ in 0..3 {
+    slot = layout.records[slot].next
+    if layout.gap_after(slot).size >= size { return slot }
+  }
+
+  none
 }
 
 fn Finder.look_up(edit self, layout: Layout, head: Slot, size: Size) -> Slot? {

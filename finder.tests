@@ -92,6 +92,15 @@ test "a short search doesn't make the tree catch up, even if a long one has spen
   expect (region.finder.tree?.changed_count else 0) > 2
 }
 
+test "room just beyond a long block is found at once, even when the credit is overdrawn" {
+  var (region, slots) = Region.with_ones(1000)
+  region.remove(slots[0])
+  long = region.insert_after(seam, 1 << 29)
+  region.finder.credit = -1_000_000
+  expect region.next_fit(slots[1000], each(2, 1 << 29)) == long
+  expect region.finder.tree is none
+}
+
 test "a request that was refused is refused again with no search, until there's room" {
   var (region, slots) = Region.with_ones(1000)
   expect region.next_fit(seam, 2) is none

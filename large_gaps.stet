@@ -84,10 +84,15 @@ pub fn LargeGaps.prefetch(self, offset: Size) {
   @owners.prefetch(@cell_at(offset))
 }
 
+// Of the 64 cells from `from` on, the first whose gap has at least this grade.
+pub simd fn LargeGaps.near_cell(self, from: Size, grade: Grade) -> Size? {
+  near = at_least(@grades, from, grade)
+  if near != 0 { from + near.trailing_zeros() } else { none }
+}
+
 // The first cell from `from` on whose gap has at least this grade.
 pub simd fn LargeGaps.next_cell(edit self, from: Size, grade: Grade) -> Size? {
-  near = at_least(@grades, from, grade)
-  if near != 0 { return from + near.trailing_zeros() }
+  if @near_cell(from, grade) is some(cell) { return cell }
 
   var group = from / group_size + 1
   while group + group_size <= @group_grades.size {

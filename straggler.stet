@@ -66,15 +66,15 @@ pub fn Ring.new(capacity: Capacity) -> Ring {
 // Hands out `size` contiguous bytes from the first free stretch that can hold them, going around
 // the ring from the head. Blocks that it has to pass become islands. If it fails, none do.
 pub fn Ring.allocate(edit self, size: Int) -> Block fails Refusal {
-  tested claim if succeeds { result.size == size and @is_live(result) }
-  tested claim if succeeds { @live_bytes == old @live_bytes + size }
+  claim if succeeds { result.size == size and @is_live(result) }
+  claim if succeeds { @live_bytes == old @live_bytes + size }
 
   // A refusal may update the finder, but nothing that a caller can see.
-  tested claim if fails {
+  claim if fails {
     identical(@layout, old @layout) and @live_bytes == old @live_bytes
   }
 
-  tested claim if fails {
+  claim if fails {
     identical(@roster, old @roster) and @laps == old @laps and @head == old @head
   }
 
@@ -125,12 +125,12 @@ fn Ring.open_page(edit self) {
 
 // Gives a block back, whether or not it's an island. Blocks may be freed in any order.
 pub inline fn Ring.free(edit self, block: Block) fails NotLive {
-  tested claim fails == not (old self).is_live(block)
-  tested claim if fails { identical(self, old self) }
+  claim fails == not (old self).is_live(block)
+  claim if fails { identical(self, old self) }
 
   // It releases this block, and nobody else's.
-  tested claim not @is_live(block)
-  tested claim every other: Block {
+  claim not @is_live(block)
+  claim every other: Block {
     other == block or @is_live(other) == (old self).is_live(other)
   }
 

@@ -3,7 +3,7 @@
 ## Open questions
 - **How old must a block be to become an island?** SPEC.md gives no age, and the ring can't tell a straggler from a block that's about to be freed. So any block that stands between the head and the nearest room becomes one. A ring that's kept full therefore makes islands of young blocks too, rather than refuse a request that it has room for.
 - **What is "space lost beside islands"?** It's taken to be the free bytes that touch an island and lie behind the head, where the tail hasn't reclaimed them yet. It's a reading of the present, and not a running total.
-- **Which calls are "ordinary"?** Every free, and every request that fits at the head or just past the end of the region or an island. A request that has to look further may take longer, and a report takes a step for each island.
+- **Which calls are "ordinary"?** Every free, and every request that fits at the head or just past the end of the region or an island. A request that has to look further may take longer, and so may one that makes the bookkeeping grow. A report takes a step for each island.
 
 ## Rules that must always hold
 1. Nobody else is given any byte of my block until I free it, and it never moves.
@@ -18,4 +18,4 @@
 - Freeing the newest block takes the head back to the end of the newest one that's left and isn't an island. If only islands are left, it goes back to the end of the nearest one below it, or to offset 0.
 - An island stays one until it's freed. Its bytes can be used at once if they're ahead of the head, and otherwise they wait for the tail.
 - A lost stretch between two islands is reported with the one at the higher offset. Bytes that are skipped at the region's end count as lost only if they touch an island.
-- A Block from another ring is refused as `NotLive`, unless this ring has a live block with the same offset, size and place in its history and bookkeeping. Then it's taken for that block.
+- A Block from another ring is refused as `NotLive`, unless this ring has a live block with the same offset and size, and the same number of blocks before it in its history. Then it's taken for that block.

@@ -45,18 +45,28 @@ There's no padding, so for aligned blocks, round every size up to a multiple of 
 To run the demo: `stet build demo/main.stet -o tmp/demo && tmp/demo`.
 
 ## Speed
-A free takes a fixed few steps, and so does a request whose room is at the head or up to three blocks beyond it, unless the bookkeeping has to grow. A longer search walks on for as long as earlier calls have paid for, and then uses an index. So averaged over a run, a call takes a few steps for each bit of the capacity at worst, however many blocks there are.
+A free takes a fixed few steps, with a hash lookup for a block that has long outlived its neighbors. So does a request whose room is at the head or up to three blocks beyond it, unless the bookkeeping has to grow. One request in 64 also starts a page of records, and may move up to 64 old ones. A longer search uses an index of the large gaps, or walks from block to block. If that takes more steps than earlier calls have paid for, it builds a tree of all the gaps. So averaged over a run, a call takes a few steps for each bit of the capacity at worst, however many blocks there are.
 
-bench/main.stet, which is built like the demo, gave these times for one allocation and one free. They include its own queues and random numbers.
+bench/pictures.stet, which is built like the demo, runs a pipeline of 50 million pictures from 20 KB to 70 MB. 1% wait for review, the ring is two thirds full apart from rushes that fill it, and a report is read every 100,000 pictures. On a shared machine whose times vary by a third, it gave:
+
+| Blocks in flight | Time | For each picture | Peak memory |
+|-:|-:|-:|-:|
+| 1,000 | 3.5 s | 70 ns | 0.5 MB |
+| 200,000 | 7 s | 140 ns | 40 MB |
+
+That includes the pipeline's own queues and random numbers, which take about 2 s. With 200,000 in flight, 2 s goes to the reports, and over half of the memory is the pipeline's queue and the report's list.
+
+bench/main.stet has blocks of 1 byte to 4 MB, and gave these times for one allocation and one free, including its own work:
 
 | Blocks in flight | In order | 1% are stragglers | The same, in a ring that's kept full |
 |-:|-:|-:|-:|
-| 1,000 | 45 ns | 55 ns | 0.8 µs |
-| 1,000,000 | 55 ns | 115 ns | 2 µs |
+| 1,000 | 55 ns | 60 ns | 0.17 µs |
+| 30,000 | 50 ns | 70 ns | 0.3 µs |
+| 1,000,000 | 60 ns | 80 ns | 2.8 µs |
 
-Leave the ring some slack. One that's kept full fills any hole that it can, so most of its blocks become islands. The index is brought up to date only when it's needed, so the first long searches after a calm are slow: up to 80 ms with a million blocks.
+Leave the ring some slack. One that's crowded fills any hole that it can, so most of its blocks become islands, as they do in the picture pipeline. The call that builds the tree, or rebuilds the index as the ring grows, goes through every block.
 
-The bookkeeping is on the heap, and grows with the most blocks that have been live at once: 45 bytes for each, and 32 more once the index is used. It has room for 2^32 - 1 live blocks, and panics beyond that.
+The bookkeeping is on the heap. It starts at 4 KB, and grows with the most blocks that have been live at once: about 30 bytes for each in a pipeline, and 50 more for each straggler. Blocks that are freed in no order can take up to three times as many records. If searches run long, the index can take up to 50 bytes more for each record, and the tree takes 32 while it's in use. A ring panics beyond 2^32 records, which is at least 1.4 billion live blocks.
 
 ## What's proved, and what's tested
 Proved, for calls that return:
@@ -73,4 +83,4 @@ Only tested:
 - Once everything is freed, the whole ring is available in one piece.
 - The report is exact.
 
-The tests check those rules on real bytes after every call, and compare the ring with a plain one whose head moves a byte at a time. They try generated calls, runs of many laps, and every run of seven calls from a small set on a five-byte ring. A script checks for overlaps in a full ring of a million blocks. The time that a call takes is measured, and not proved.
+The tests check those rules on real bytes after every call, and compare the ring with a plain one whose head moves a byte at a time. They try generated calls, runs of many laps, and every run of seven calls from a small set on a five-byte ring. Longer runs with real sizes are compared with a second plain ring, which keeps sorted lists. One script checks for overlaps in a full ring of a million blocks, and another checks a digest of all the answers to 8 million pictures of the pipeline. The time that a call takes is measured, and not proved.

@@ -54,8 +54,8 @@ pub unique type Ring {
   roster: Roster = Roster.new(),
   laps: Laps = Laps.starting_at(0),
 
-  // The head is at the end of this block, which is the queue's newest. If the queue is empty, it's
-  // an island or the seam.
+  // The blocks that aren't islands are the queue. The head is at the end of this block, which is
+  // the queue's newest. If the queue is empty, it's an island or the seam.
   head: Slot = seam,
 }
 
@@ -110,6 +110,8 @@ fn Ring.step_around(edit self, size: Size) fails Refusal {
   @head = found
 }
 
+// Gets slots for the next blocks. If that moves old blocks' records, everything that knows them by
+// their slots is told.
 fn Ring.open_page(edit self) {
   @roster.open_page((from, to) => {
     @layout.make_room(to + 1)

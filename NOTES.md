@@ -18,4 +18,3 @@
 - Freeing the newest block takes the head back to the end of the newest one that's left and isn't an island. If only islands are left, it goes back to the end of the nearest one below it, or to offset 0.
 - An island stays one until it's freed. Its bytes can be used at once if they're ahead of the head, and otherwise they wait for the tail.
 - A lost stretch between two islands is reported with the one at the higher offset. Bytes that are skipped at the region's end count as lost only if they touch an island.
-- A Block from another ring is refused as `NotLive`, unless this ring has a live block with the same offset and size, and the same number of blocks before it in its history. Then it's taken for that block.

@@ -8,7 +8,7 @@ These lines are from the demo, where picture B waits for review while the others
     G comes  .......BBBBBGGGGGGGGG........EEEEEEEEEEFFFFFF...  island at 7, 7 lost
 
 ## Using it
-Add this folder to your project with `stet add DIR pictures/straggler`.
+Add this folder to your project with `stet add DIR pictures/straggler`, and put `may use Random` below its entry in your package.stet. Each ring draws one random number, to tell its blocks from other rings'. No offset depends on it.
 
 ```stet
 import pictures/straggler { Ring }
@@ -35,12 +35,12 @@ fn main() {
 |-|-|
 | `Ring.new(capacity)` | Makes an empty ring of 1 to 2^56 bytes. |
 | `allocate(size)` | Returns a Block with an `offset` and a `size`, from the first free stretch that can hold it, going around from the head. It fails with `:no_room` only if no stretch anywhere can, with `:too_large` if the whole ring couldn't, and with `:not_positive` for a size below 1. |
-| `free(block)` | Gives a block back, in any order. A second free fails with `NotLive`. |
+| `free(block)` | Gives a block back, in any order. A second free fails with `NotLive`. So does a free of another ring's block, apart from a chance of at most 1 in 2^56. |
 | `report()` | Lists the islands, oldest first, with their total size and the bytes lost beside each. *Lost* bytes are free, touch an island, and lie behind the head, so they wait for the tail. |
 | `is_live(block)`, `is_island(block)` | Say what has become of a block. |
 | `capacity`, `live_bytes` | The ring's size, and the total size of its live blocks. |
 
-There's no padding, so for aligned blocks, round every size up to a multiple of the alignment. Use a Block only with the ring that it came from.
+There's no padding, so for aligned blocks, round every size up to a multiple of the alignment.
 
 To run the demo: `stet build demo/main.stet -o tmp/demo && tmp/demo`.
 

@@ -28,7 +28,7 @@ pub type Finder {
   sized_for: Size = first_slots,  // `large` has enough cells until there are more slots than this.
   cells_per_slot: Int = 1,
   tree: LazyTree? = none,
-  tree_used: Int = 0,  // The number of blocks that had arrived when the tree was last searched.
+  tree_used: Int = 0,  // What the next serial was when the tree was last searched.
 
   // No gap but the head's is larger than this. So a refused caller, who frees a block and asks
   // again, needs no search until that can succeed.
@@ -37,12 +37,12 @@ pub type Finder {
   // How many more steps may be taken before a search uses the tree. It's saved up, and not a limit
   // on each search, so that a run of islands needn't make the tree catch up on a whole lap.
   credit: Int = 0,
-  credited: Int = 0,  // The number of blocks that have paid so far.
+  credited: Int,  // The serial of the first block that has yet to pay.
 }
 
 // Makes a finder for an empty layout.
-pub fn Finder.new(capacity: Size) -> Finder {
-  Finder { large: LargeGaps.new(capacity, first_cells) }
+pub fn Finder.new(capacity: Size, first_serial: Int) -> Finder {
+  Finder { large: LargeGaps.new(capacity, first_cells), credited: first_serial }
 }
 
 // Has to be called before a gap is added whose owner has a new slot.
@@ -50,7 +50,7 @@ pub fn Finder.make_room(edit self, slots: Size) {
   if edit @tree is some(tree) { tree.make_room(slots) }
 }
 
-// Fits the indexes to the layout as it is now, when `arrivals` blocks have arrived in all.
+// Fits the indexes to the layout as it is now, when `arrivals` is the next block's serial.
 pub fn Finder.keep_up(edit self, layout: Layout, head: Slot, arrivals: Int) {
   slots = layout.records.size
   if @tree is not none and arrivals - @tree_used > slots { @tree = none }

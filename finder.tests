@@ -5,7 +5,7 @@ import ./layout { seam }
 type Region { layout: Layout, finder: Finder, arrivals: Int = 0, vacant: List<Slot> = [] }
 
 fn Region.new(capacity: Size) -> Region {
-  var region = Region { layout: Layout.new(capacity), finder: Finder.new(capacity) }
+  var region = Region { layout: Layout.new(capacity), finder: Finder.new(capacity, 0) }
   region.add_gap(seam)
   region
 }

@@ -4,7 +4,7 @@
 // the end of one lap of the head and the start of the next. The tail is an offset in the earlier
 // lap, and it can pass any number of blocks at once.
 
-// This is later than any block's serial, which is the number of blocks that arrived before it.
+// This is later than any block's serial. Serials count up by one, in the order that blocks arrive.
 pub const no_serial = Int.max_value()
 
 pub type Laps {

@@ -36,7 +36,7 @@ type Page {
 }
 
 pub type Roster {
-  pub readonly arrivals: Int = 0,  // The next block's serial.
+  pub readonly arrivals: Int,  // The next block's serial.
   pages: List<Page> = [Page { first_serial: veteran_mark }],
   filling: PageId = ends,  // The page that new blocks go in.
   first_vacant: PageId = ends,  // Vacant pages are chained by `newer`.
@@ -57,7 +57,11 @@ spec fn finds_page(directory: [PageId], pages: [Page], serial: Int, page: PageId
     and pages.get(page)?.first_serial == serial & ~63
 }
 
-pub fn Roster.new() -> Roster { Roster {} }
+pub fn Roster.new(first_serial: Int) -> Roster {
+  require first_serial >= 0 and first_serial & 63 == 0
+
+  Roster { arrivals: first_serial }
+}
 
 pub fn Roster.slot_count(self) -> Size { @pages.size * page_size }
 

@@ -1,7 +1,7 @@
 import random
 
 // A roster, and a plain list of the serials and slots that it should have, oldest first.
-type Class { roster: Roster = Roster.new(), members: List<(Int, Slot)> = [] }
+type Class { roster: Roster = Roster.new(0), members: List<(Int, Slot)> = [] }
 
 fn Class.add(edit self) {
   if @roster.needs_page() {

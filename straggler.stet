@@ -19,8 +19,11 @@ const cached_slots = 8192
 // The size of a ring's region, in bytes.
 pub type Capacity = Int where 1 <= it <= 1 << 56
 
-// The bytes `offset..offset + size` of the region. Use a Block only with the ring that it came
-// from.
+// Each ring numbers its blocks from one of this many pages of serials, chosen at random, so that it
+// can't mistake another ring's for its own. That leaves at least 2^62 serials for its blocks.
+const first_pages = 1 << 56
+
+// The bytes `offset..offset + size` of the region of the ring that it came from.
 pub type Block { pub readonly offset: Size, pub readonly size: Size, serial: Int }
 
 pub Block is Equal
@@ -51,16 +54,23 @@ pub unique type Ring {
   pub readonly live_bytes: Size = 0,  // The total size of the blocks that haven't been freed.
   layout: Layout,
   finder: Finder,
-  roster: Roster = Roster.new(),
-  laps: Laps = Laps.starting_at(0),
+  roster: Roster,
+  laps: Laps,
 
   // The blocks that aren't islands are the queue. The head is at the end of this block, which is
   // the queue's newest. If the queue is empty, it's an island or the seam.
   head: Slot = seam,
 }
 
-pub fn Ring.new(capacity: Capacity) -> Ring {
-  Ring { capacity, layout: Layout.new(capacity), finder: Finder.new(capacity) }
+pub fn Ring.new(capacity: Capacity) -> Ring uses Random {
+  first_serial = Random.below(first_pages) * page_size
+  Ring {
+    capacity,
+    layout: Layout.new(capacity),
+    finder: Finder.new(capacity, first_serial),
+    roster: Roster.new(first_serial),
+    laps: Laps.starting_at(first_serial),
+  }
 }
 
 // Hands out `size` contiguous bytes from the first free stretch that can hold them, going around

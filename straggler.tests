@@ -69,8 +69,30 @@ test "a second free can't release a later block that has the same bytes and the 
   expect ring.is_live(fresh) and ring.live_bytes == 10
 }
 
-test "another ring's block is refused if it's later than all of this ring's" {
+test "another ring's block is refused, even if the two have had the same calls" {
   var ring = Ring.new(100), other = Ring.new(100)
+  (ours, theirs) = (ring.allocate(10), other.allocate(10))
+  expect ours.offset == theirs.offset and ours != theirs and not ring.is_live(theirs)
+  expect ring.free(theirs) fails NotLive {}
+  expect ring.is_live(ours) and ring.live_bytes == 10
+}
+
+// These two number their blocks alike, as two rings hardly ever would.
+fn twins(first_page: Int) -> (Ring, Ring) {
+  for _ in 0..2 { Random.below.answer_next(first_page) }
+  (Ring.new(100), Ring.new(100))
+}
+
+test "a ring works from the first and the last serials that it can draw" {
+  var (ring, _) = twins(each(0, first_pages - 1))
+  straggler = ring.allocate(10)
+  var latest = ring.allocate(30)
+  for _ in 0..1000 { ring.free(replace(edit latest, ring.allocate(30))) }
+  expect ring.report().islands.map(island => island.block) == [straggler]
+}
+
+test "another ring's block is refused if it's later than all of this ring's" {
+  var (ring, other) = twins(7)
   for _ in 0..65 { ring.free(ring.allocate(10)) }  // These leave their records behind.
   for _ in 0..65 { other.free(other.allocate(10)) }
   expect ring.free(other.allocate(10)) fails NotLive {}
@@ -93,7 +115,7 @@ test "the head goes back to a block whose record has been moved, and that's no i
 }
 
 test "another ring's block is refused if it names other bytes" {
-  var ring = Ring.new(100), other = Ring.new(100)
+  var (ring, other) = twins(7)
   _ = ring.allocate_all([10, 10])
   for block in other.allocate_all([20, 10, 10]) { expect ring.free(block) fails NotLive {} }
 }

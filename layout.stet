@@ -15,15 +15,78 @@ pub data Record { start: Size = 0, end: Size = 0, previous: Slot = seam, next: S
 // The free bytes that directly follow a block, or the seam.
 pub data Gap { owner: Slot, start: Size, size: Int }
 
-pub type Layout { pub readonly records: List<Record> }
+pub type Layout {
+  pub readonly records: List<Record>,
+  used: ProofOnly<SpecSet<Slot>> = proof_only(SpecSet<Slot>().with_key(seam)),
+}
+  claim @has(seam) and @records.size > 0 and @end(seam) == 0
+  claim @is_linked()
+  claim @is_in_order()
 
-pub fn Layout.new(capacity: Size) -> Layout { Layout { records: [Record { start: capacity }] } }
+// Whether the slot is the seam, or has a live block.
+pub spec fn Layout.has(self, slot: Slot) -> Bool { @used.has(slot) }
+
+pub spec fn Layout.record(self, slot: Slot) -> Record { @records.get(slot) else Record {} }
+
+pub spec fn Layout.start(self, slot: Slot) -> Int { @record(slot).start }
+
+pub spec fn Layout.end(self, slot: Slot) -> Int { @record(slot).end }
+
+pub spec fn Layout.next(self, slot: Slot) -> Slot { @record(slot).next }
+
+// Where the gap after a slot ends.
+pub spec fn Layout.limit(self, slot: Slot) -> Int { @start(@next(slot)) }
+
+spec fn Layout.is_linked(self) -> Bool {
+  every slot: Slot {
+    if @has(slot) {
+      slot < @records.size
+        and @has(@next(slot))
+        and @record(@next(slot)).previous == slot
+        and @has(@record(slot).previous)
+        and @next(@record(slot).previous) == slot
+        and (slot == seam or @start(slot) < @end(slot))
+        and @end(slot) <= @limit(slot) <= @start(seam)
+    }
+  }
+}
+
+spec fn Layout.is_in_order(self) -> Bool {
+  every a: Slot {
+    every b: Slot {
+      if @has(a) and @has(b) and a != b and @end(a) <= @end(b) {
+        b != seam and @limit(a) <= @start(b)
+      }
+    }
+  }
+}
+
+// Whether a slot has the same bytes as it had before.
+pub spec fn Layout.keeps(self, before: Layout, slot: Slot) -> Bool {
+  @start(slot) == before.start(slot) and @end(slot) == before.end(slot)
+}
+
+pub fn Layout.new(capacity: Size) -> Layout {
+  claim result.start(seam) == capacity and result.limit(seam) == capacity
+  claim every slot: Slot { result.has(slot) == (slot == seam) }
+
+  Layout { records: [Record { start: capacity }] }
+}
 
 pub fn Layout.capacity(self) -> Size { @records[seam].start }
 
-pub fn Layout.make_room(edit self, slots: Size) { @records.grow_to(slots, Record {}) }
+pub fn Layout.make_room(edit self, slots: Size) {
+  claim @records.size == max(slots, old @records.size)
+  claim every slot: Slot { @has(slot) == (old self).has(slot) }
+  claim every slot: Slot { @record(slot) == (old self).record(slot) }
+
+  @records.grow_to(slots, Record {})
+}
 
 pub fn Layout.gap_after(self, slot: Slot) -> Gap {
+  claim result.owner == slot and result.start == @end(slot)
+  claim result.size == @limit(slot) - @end(slot)
+
   record = @records[slot]
   Gap { owner: slot, start: record.end, size: @records[record.next].start - record.end }
 }
@@ -51,27 +114,66 @@ pub fn Layout.each_other_gap(self, slot: Slot, visit: fn(Gap)) {
 pub inline fn Layout.insert_after(edit self, previous: Slot, slot: Slot, size: Size) -> Size {
   // Every block is made here, so this keeps blocks off each other and off the seam.
   require 1 <= size <= @gap_after(previous).size
+  proved require @has(previous) and not @has(slot)
+  claim result == (old self).end(previous) and @records.size == old @records.size
+  claim @start(slot) == result and @end(slot) == result + size
+  claim @limit(previous) == result and @limit(slot) == (old self).limit(previous)
+  claim every other: Slot { @has(other) == (other == slot or (old self).has(other)) }
+  claim every other: Slot { other == slot or @keeps(old self, other) }
+  claim every other: Slot {
+    if (old self).has(other) and other != previous { @limit(other) == (old self).limit(other) }
+  }
 
   Record { end: start, next, .. } = @records[previous]
-  @link(slot, Record { start, end: start + size, previous, next })
+  link(edit @records, slot, Record { start, end: start + size, previous, next })
+  @used = proof_only(@used.with_key(slot))
   start
 }
 
-fn Layout.link(edit self, slot: Slot, record: Record) {
-  @records[slot] = record
-  @records[record.previous].next = slot
-  @records[record.next].previous = slot
+fn link(edit records: List<Record>, slot: Slot, record: Record) {
+  records[slot] = record
+  records[record.previous].next = slot
+  records[record.next].previous = slot
 }
 
 // Moves a block's record to a slot that's not in use. The block keeps its bytes.
-pub fn Layout.move(edit self, from: Slot, to: Slot) { @link(to, @records[from]) }
+pub fn Layout.move(edit self, from: Slot, to: Slot) {
+  proved require @has(from) and from != seam and not @has(to)
+  claim @records.size == old @records.size
+  claim @start(to) == (old self).start(from) and @end(to) == (old self).end(from)
+  claim @limit(to) == (old self).limit(from)
+  claim every other: Slot {
+    @has(other) == (other == to or (other != from and (old self).has(other)))
+  }
+
+  claim every other: Slot { other == to or @keeps(old self, other) }
+  claim every other: Slot {
+    if (old self).has(other) and other != from { @limit(other) == (old self).limit(other) }
+  }
+
+  link(edit @records, to, @records[from])
+  @used = proof_only(@used.without(from).with_key(to))
+}
 
 // Returns the gap that followed the block, and the one that has now taken that in.
 pub inline fn Layout.remove(edit self, slot: Slot) -> (Gap, Gap) {
+  proved require @has(slot) and slot != seam
+  spec owner = (old self).record(slot).previous
+  claim @records.size == old @records.size
+  claim result.0 == (old self).gap_after(slot) and result.1 == @gap_after(owner)
+  claim @has(owner) and (old self).limit(owner) == (old self).start(slot)
+  claim @limit(owner) == (old self).limit(slot)
+  claim every other: Slot { @has(other) == (other != slot and (old self).has(other)) }
+  claim every other: Slot { @keeps(old self, other) }
+  claim every other: Slot {
+    if @has(other) and other != owner { @limit(other) == (old self).limit(other) }
+  }
+
   Record { end, previous, next, .. } = @records[slot]
   (start, limit) = (@records[previous].end, @records[next].start)
   @records[previous].next = next
   @records[next].previous = previous
+  @used = proof_only(@used.without(slot))
   (
     Gap { owner: slot, start: end, size: limit - end },
     Gap { owner: previous, start, size: limit - start },

@@ -2,7 +2,8 @@
 import ./laps { no_serial }
 import ./layout { Slot, seam }
 
-// Each entry keeps its slot for good, and the two are used again together.
+// Each entry keeps its slot for good, and the two are used again together. A vacant one has no
+// serial.
 type Entry { serial: Int = no_serial, slot: Slot }
 
 // An entry's neighbors in arrival order. These are kept apart from the entries, so that following
@@ -18,8 +19,84 @@ pub type Veterans {
   by_serial: Map<Int, u32> = Map(),
   first_vacant: u32 = ends,  // Vacant entries are chained by `newer`.
 }
+  claim @entries.size == @links.size and 1 <= @entries.size <= 1 << 32
+  claim @slot(ends) == seam and not @has(ends)
+  claim @is_indexed()
+  claim @is_linked()
+  claim @is_in_order()
+  claim @is_vacancy_chained()
 
-pub fn Veterans.new() -> Veterans { Veterans {} }
+pub spec fn Veterans.size(self) -> Int { @entries.size }
+
+pub spec fn Veterans.slot(self, entry: Int) -> Slot { @entries.get(entry)?.slot else seam }
+
+pub spec fn Veterans.serial(self, entry: Int) -> Int { @entries.get(entry)?.serial else no_serial }
+
+// Whether an entry has a live block.
+pub spec fn Veterans.has(self, entry: Int) -> Bool { @serial(entry) != no_serial }
+
+spec fn Veterans.older(self, entry: Int) -> u32 { @links.get(entry)?.older else ends }
+
+spec fn Veterans.newer(self, entry: Int) -> u32 { @links.get(entry)?.newer else ends }
+
+spec fn Veterans.is_listed(self, entry: Int) -> Bool { entry == ends or @has(entry) }
+
+spec fn Veterans.is_vacant(self, entry: Int) -> Bool { 0 < entry < @size() and not @has(entry) }
+
+spec fn Veterans.is_indexed(self) -> Bool {
+  (every entry: u32 {
+    if @has(entry) { @by_serial.get(@serial(entry)) == entry }
+  })
+    and every serial: Int {
+      if @by_serial.get(serial) is some(entry) { @has(entry) and @serial(entry) == serial }
+    }
+}
+
+spec fn Veterans.is_linked(self) -> Bool {
+  every entry: u32 {
+    if @is_listed(entry) {
+      @is_listed(@newer(entry))
+        and @older(@newer(entry)) == entry
+        and @is_listed(@older(entry))
+        and @newer(@older(entry)) == entry
+        and (entry == ends or @serial(entry) < @serial(@newer(entry)))
+    }
+  }
+}
+
+// The links pass over no block.
+spec fn Veterans.is_in_order(self) -> Bool {
+  every a: u32 {
+    every b: u32 {
+      if @is_listed(a) and @has(b) and (a == ends or @serial(a) < @serial(b)) {
+        @serial(@newer(a)) <= @serial(b)
+      }
+    }
+  }
+}
+
+// The chain leads only to vacant entries, and to none twice.
+spec fn Veterans.is_vacancy_chained(self) -> Bool {
+  (@first_vacant == ends or @is_vacant(@first_vacant))
+    and (every a: u32 {
+      if @is_vacant(a) and @newer(a) != ends {
+        @is_vacant(@newer(a)) and @newer(a) != @first_vacant
+      }
+    })
+    and every a: u32 {
+      every b: u32 {
+        if @is_vacant(a) and @is_vacant(b) and @newer(a) != ends and @newer(a) == @newer(b) {
+          a == b
+        }
+      }
+    }
+}
+
+pub fn Veterans.new() -> Veterans {
+  claim result.size() == 1
+
+  Veterans {}
+}
 
 pub fn Veterans.is_full(self) -> Bool { @first_vacant == ends }
 
@@ -28,16 +105,54 @@ pub fn Veterans.entry_count(self) -> Size { @entries.size }
 
 // Adds a vacant entry for each of the slots `first..first + count`, in that order.
 pub fn Veterans.add_slots(edit self, first: Slot, count: Size) {
-  for slot in first..first + count {
-    @entries.push(Entry { slot: u32(slot) })
-    @links.push(Links { newer: @first_vacant })
-    @first_vacant = u32(@entries.size - 1)
+  claim @size() == old @size() + count
+  claim every entry: u32 { @serial(entry) == (old self).serial(entry) }
+  claim every entry in 0..@size() {
+    @slot(entry)
+      == if entry < old @size() { (old self).slot(entry) } else { first + entry - old @size() }
   }
+
+  for slot in first..first + count {
+    invariant @size() == old @size() + slot - first
+    invariant every entry: u32 { @serial(entry) == (old self).serial(entry) }
+    invariant every entry in 0..@size() {
+      @slot(entry)
+        == if entry < old @size() { (old self).slot(entry) } else { first + entry - old @size() }
+    }
+
+    @add_slot(u32(slot))
+  }
+}
+
+fn Veterans.add_slot(edit self, slot: Slot) {
+  claim @size() == old @size() + 1 and @slot(old @size()) == slot
+  claim every entry: u32 { @serial(entry) == (old self).serial(entry) }
+  claim every entry in 0..old @size() { @slot(entry) == (old self).slot(entry) }
+
+  @entries.push(Entry { slot })
+  @links.push(Links { newer: @first_vacant })
+  @first_vacant = u32(@entries.size - 1)
+}
+
+// The entry that `push` will use.
+pub spec fn Veterans.vacancy(self) -> u32 { @first_vacant }
+
+pub spec fn Veterans.has_slots_of(self, before: Veterans) -> Bool {
+  @size() == before.size() and every entry: u32 { @slot(entry) == before.slot(entry) }
 }
 
 // Adds a block that's newer than all the others, and returns its slot.
 pub fn Veterans.push(edit self, serial: Int) -> Slot {
   require not @is_full()
+  proved require serial != no_serial
+  proved require every entry: u32 {
+    if @has(entry) { @serial(entry) < serial }
+  }
+
+  spec taken = old @vacancy()
+  claim 0 < taken < @size() and not (old self).has(taken) and result == @slot(taken)
+  claim @has_slots_of(old self) and @serial(taken) == serial
+  claim every entry: u32 { entry == taken or @serial(entry) == (old self).serial(entry) }
 
   entry = @first_vacant
   older = @links[ends].older
@@ -50,13 +165,34 @@ pub fn Veterans.push(edit self, serial: Int) -> Slot {
   @entries[entry].slot
 }
 
-pub fn Veterans.find(self, serial: Int) -> Slot? { @entries[try @by_serial.get(serial)].slot }
+pub fn Veterans.find(self, serial: Int) -> Slot? {
+  claim if result is some(slot) {
+    any entry: u32 {
+      @has(entry) and @serial(entry) == serial and @slot(entry) == slot
+    }
+  }
+
+  claim every entry: u32 {
+    if @has(entry) and @serial(entry) == serial { result == @slot(entry) }
+  }
+
+  claim never panics
+
+  @entries[try @by_serial.get(serial)].slot
+}
 
 pub fn Veterans.remove(edit self, serial: Int) {
+  claim @has_slots_of(old self)
+  claim every entry: u32 {
+    @serial(entry)
+      == if (old self).serial(entry) == serial { no_serial } else { (old self).serial(entry) }
+  }
+
   entry = @by_serial.swap_remove(serial) else panic("only a live block is removed")
   Links { older, newer } = @links[entry]
   @links[older].newer = newer
   @links[newer].older = older
+  @entries[entry].serial = no_serial
   @links[entry].newer = @first_vacant
   @first_vacant = entry
 }
@@ -64,7 +200,17 @@ pub fn Veterans.remove(edit self, serial: Int) {
 pub fn Veterans.serial_at(self, entry: Size) -> Int { @entries[entry].serial }
 
 // The slot of the block that arrived last, or the seam if there are none.
-pub fn Veterans.newest(self) -> Slot { @entries[@links[ends].older].slot }
+pub fn Veterans.newest(self) -> Slot {
+  spec last = @newest_entry()
+  claim result == @slot(last) and (last == ends or @has(last))
+  claim every entry: u32 {
+    if @has(entry) { @has(last) and @serial(entry) <= @serial(last) }
+  }
+
+  @entries[@links[ends].older].slot
+}
+
+pub spec fn Veterans.newest_entry(self) -> u32 { @older(ends) }
 
 // Counts the oldest blocks for as long as they pass a test of their slot and serial, and returns
 // the first that doesn't. No block after that one may pass.

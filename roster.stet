@@ -4,6 +4,8 @@
 // through its records in order, which memory is quick at, and a block's serial and its place in the
 // order needn't be stored. A page is used again when it's empty. A straggler would hold on to a
 // whole page, so the last blocks of old pages are moved to slots that the Veterans keep track of.
+part proofs/roster
+
 import masks
 import ./laps { no_serial }
 import ./layout { Slot, seam }
@@ -28,12 +30,16 @@ const batch_size = 1024
 
 pub data Member { slot: Slot, serial: Int }
 
+// A vacant page has no serial.
 type Page {
-  first_serial: Int,
+  first_serial: Int = no_serial,
   live: u64 = 0,  // A bit for each slot. Only the newest page is kept with none, until it's full.
   older: PageId = ends,
   newer: PageId = ends,
 }
+
+// A block's record has to go from one slot to another.
+pub data Move { from: Slot, to: Slot, is_last: Bool }
 
 pub type Roster {
   pub readonly arrivals: Int,  // The next block's serial.
@@ -45,20 +51,56 @@ pub type Roster {
   // The page of each 64 serials, going around. Its size is a power of two.
   directory: List<PageId> = [ends],
   veterans: Veterans = Veterans.new(),
-}
-  claim @arrivals & 63 == 0 or finds_page(@directory, @pages, @arrivals, @filling)
 
-// Whether `find` will look for the next block where it's going to be put.
-pub spec fn Roster.has_page(self) -> Bool { finds_page(@directory, @pages, @arrivals, @filling) }
-
-// Whether looking up a serial leads to this page.
-spec fn finds_page(directory: [PageId], pages: [Page], serial: Int, page: PageId) -> Bool {
-  directory.get((serial >> 6) & (directory.size - 1)) == page
-    and pages.get(page)?.first_serial == serial & ~63
+  // The blocks before this serial are veterans, and the others are in pages.
+  boundary: ProofOnly<Int> = proof_only(0),
+  vacant: ProofOnly<SpecSet<PageId>> = proof_only(SpecSet<PageId>()),
 }
+  claim 1 <= @pages.size <= 1 << 26 and @first(ends) == veteran_mark and 0 <= @boundary <= @arrivals
+  claim @needs_page() or @has_page()
+  claim @are_pages_sound()
+  claim @are_pages_from(@boundary)
+  claim @is_linked()
+  claim @is_in_order()
+  claim @is_vacancy_chained()
+  claim @is_directory_right()
+  claim @are_veterans_housed()
+
+// Whether a slot has a live block.
+pub spec fn Roster.has(self, slot: Slot) -> Bool {
+  opaque
+  if @is_veterans_page(page_of(slot)) {
+    @veterans.has(@entry(slot))
+  } else {
+    has_bit(@live(page_of(slot)), slot % 64)
+  }
+}
+
+// The serial of that block.
+pub spec fn Roster.serial(self, slot: Slot) -> Int {
+  opaque
+  if @is_veterans_page(page_of(slot)) {
+    @veterans.serial(@entry(slot))
+  } else {
+    @first(page_of(slot)) + slot % 64
+  }
+}
+
+// Whether a slot has the block that it had before, or is still unused.
+pub spec fn Roster.keeps(self, before: Roster, slot: Slot) -> Bool {
+  @has(slot) == before.has(slot) and (not @has(slot) or @serial(slot) == before.serial(slot))
+}
+
+// Whether there's a page for the next block.
+pub spec fn Roster.has_page(self) -> Bool { @first(@filling) == @arrivals - @arrivals % 64 }
+
+// This is false while only some of the oldest page's blocks have been moved.
+pub spec fn Roster.is_settled(self) -> Bool { @boundary % 64 == 0 }
 
 pub fn Roster.new(first_serial: Int) -> Roster {
   require first_serial >= 0 and first_serial & 63 == 0
+  claim result.arrivals == first_serial and result.is_settled() and not result.has_page()
+  claim every slot: Slot { not result.has(slot) }
 
   Roster { arrivals: first_serial }
 }
@@ -67,7 +109,11 @@ pub fn Roster.slot_count(self) -> Size { @pages.size * page_size }
 
 fn bit_of(serial: Int) -> u64 { u64(1) << (serial & 63) }
 
-fn slot_in(page: PageId, place: Int) -> Slot { (page << 6) | u32(place & 63) }
+fn slot_in(page: PageId, place: Int) -> Slot {
+  claim result == page * 64 + (place & 63)
+
+  (page << 6) | u32(place & 63)
+}
 
 // The page that has this serial, if any page does.
 fn Roster.page_for(self, serial: Int) -> PageId {
@@ -87,6 +133,19 @@ fn Roster.is_paged(self, serial: Int) -> Bool {
 
 // The slot of the block that has this serial, if it's live.
 pub inline fn Roster.find(self, serial: Int) -> Slot? {
+  claim if result is some(slot) { @has(slot) and @serial(slot) == serial }
+  claim every slot: Slot {
+    if @is_settled() and @has(slot) and @serial(slot) == serial { result == slot }
+  }
+
+  claim never panics
+
+  prove every slot: Slot {
+    if @is_settled() and @has(slot) and @serial(slot) == serial { @leads_to(serial, slot) }
+  } by {
+    lookup_is_right(self, slot)
+  }
+
   if not @is_paged(serial) { return @veterans.find(serial) }
 
   page = @page_for(serial)
@@ -96,6 +155,9 @@ pub inline fn Roster.find(self, serial: Int) -> Slot? {
 
 // The serial of the block in a slot. The seam's is later than any block's.
 pub fn Roster.serial_of(self, slot: Slot) -> Int {
+  claim if @has(slot) { result == @serial(slot) }
+  claim if slot == seam { result == no_serial }
+
   serial = @pages[slot >> 6].first_serial + (slot & 63)
   if serial < 0 { @veterans.serial_at(serial - veteran_mark) } else { serial }
 }
@@ -111,49 +173,190 @@ pub inline fn Roster.is_before(self, slot: Slot, serial: Int) -> Bool {
 pub fn Roster.needs_page(self) -> Bool { @arrivals & 63 == 0 }
 
 // The next block's slot. If that needs a page, `open_page` has to be called first.
-pub fn Roster.next_slot(self) -> Slot { slot_in(@filling, @arrivals) }
+pub fn Roster.next_slot(self) -> Slot {
+  claim result == @coming_slot()
+  claim if @has_page() { result != seam and not @has(result) }
+
+  slot_in(@filling, @arrivals)
+}
+
+pub spec fn Roster.coming_slot(self) -> Slot { u32(@filling * 64 + @arrivals.floor_mod(64)) }
 
 pub fn Roster.add(edit self) {
-  proved require @has_page()
+  proved require @has_page() and @is_settled()
+  spec added = old @coming_slot()
+  claim @has(added) and @serial(added) == old @arrivals and @arrivals == old @arrivals + 1
+  claim every slot: Slot { slot == added or @keeps(old self, slot) }
+  claim @is_settled() and @has_page() != @needs_page()
 
+  proof setting_a_bit(@live(@filling), @arrivals)
   @pages[@filling].live |= bit_of(@arrivals)
   @arrivals += 1
 }
 
 // Removes a live block.
-pub inline fn Roster.remove(edit self, serial: Int) {
-  if not @is_paged(serial) { return @veterans.remove(serial) }
+pub inline fn Roster.remove(edit self, serial: Int, removed: ProofOnly<Slot>) {
+  proved require @is_settled() and @has(removed) and @serial(removed) == serial
+  claim not @has(removed)
+  claim every slot: Slot { slot == removed or @keeps(old self, slot) }
+  claim @is_settled() and @has_page() == old @has_page() and @arrivals == old @arrivals
 
-  page = @page_for(serial)
-  @pages[page].live &= ~bit_of(serial)
+  proof lookup_is_right(self, removed)
+  prove every slot: Slot {
+    if @has(slot) and @serial(slot) == serial { slot == removed }
+  } by {
+    serials_differ(self, slot, removed)
+  }
+
+  if @is_paged(serial) { @unpage(@page_for(serial), serial) } else { @remove_veteran(serial) }
+}
+
+fn Roster.remove_veteran(edit self, serial: Int) {
+  claim identical(self, Roster { ..old self, veterans: @veterans })
+  claim every slot: Slot {
+    if @is_veterans_page(page_of(slot)) and (old self).serial(slot) == serial {
+      not @has(slot)
+    } else {
+      @keeps(old self, slot)
+    }
+  }
+
+  @veterans.remove(serial)
+}
+
+// Takes a block out of its page, and releases the page if it has no more use.
+inline fn Roster.unpage(edit self, page: PageId, serial: Int) {
+  proved require @is_dated(page) and @first(page) <= serial < @first(page) + 64
+  spec removed = page * 64 + serial % 64
+  claim every slot: Slot {
+    if slot == removed { not @has(slot) } else { @keeps(old self, slot) }
+  }
+
+  claim @has_page() == old @has_page() and @arrivals == old @arrivals
+  claim @boundary == old @boundary and identical(@veterans, old @veterans)
+  claim every other: PageId {
+    other == page
+      or (@first(other) == (old self).first(other) and @live(other) == (old self).live(other))
+  }
+
+  claim @live(page) == (old self).live(page) & ~bit_of(serial)
+  claim if @live(page) == 0 and (old self).first(page) + 64 <= @arrivals {
+    @first(page) == no_serial
+  } else {
+    @first(page) == (old self).first(page) and @newer(ends) == old @newer(ends)
+  }
+
+  proof clearing_a_bit(@live(page), serial)
+  live = @pages[page].live & ~bit_of(serial)
+  prove (serial | 63 < @arrivals) == (@first(page) + 64 <= @arrivals)
   @paged_count -= 1
-  if @pages[page].live == 0 and serial | 63 < @arrivals { @release(page) }
+  if live == 0 and serial | 63 < @arrivals { @release(page) } else { @pages[page].live = live }
 }
 
 fn Roster.release(edit self, page: PageId) {
+  proved require @is_dated(page) and @first(page) + 64 <= @arrivals
+  claim @has_page() == old @has_page() and @arrivals == old @arrivals
+  claim @boundary == old @boundary and identical(@veterans, old @veterans)
+  claim @first(page) == no_serial and @live(page) == 0
+  claim every other: PageId {
+    other == page
+      or (@first(other) == (old self).first(other) and @live(other) == (old self).live(other))
+  }
+
   Page { older, newer, .. } = @pages[page]
   @pages[older].newer = newer
   @pages[newer].older = older
-  @pages[page].newer = @first_vacant
+  @pages[page] = Page { newer: @first_vacant }
   @first_vacant = page
+  @vacant = proof_only(@vacant.with_key(page))
 }
 
-// Starts a page for the next 64 blocks. It may first move the blocks of the oldest page to other
-// slots, and it calls `move` with the old and the new slot of each.
-pub fn Roster.open_page(edit self, move: fn(Slot, Slot)) {
-  require @needs_page()
-  claim @has_page() and @arrivals == old @arrivals
+// Whether the oldest page's blocks should be moved to other slots before a page is opened.
+pub fn Roster.should_retire_page(self) -> Bool {
+  claim if result { @can_retire() }
 
-  is_short_of_room = @first_vacant == ends or @is_directory_full()
-  if is_short_of_room and @is_oldest_page_wasteful() { @retire_oldest_page(move) }
+  (@first_vacant == ends or @is_directory_full()) and @is_oldest_page_wasteful()
+}
+
+pub spec fn Roster.can_retire(self) -> Bool {
+  @newer(ends) != ends and @first(@newer(ends)) + 64 <= @arrivals
+}
+
+// Moves the oldest page's first block to the veterans. It has to be called until it moves the last.
+pub fn Roster.retire_block(edit self) -> Move {
+  proved require @can_retire() and not @has_page()
+  claim (old self).has(result.from) and not (old self).has(result.to) and result.to != seam
+  claim not @has(result.from) and @has(result.to)
+  claim @serial(result.to) == (old self).serial(result.from)
+  claim every slot: Slot {
+    slot == result.from or slot == result.to or @keeps(old self, slot)
+  }
+
+  claim if result.is_last { @is_settled() } else { @can_retire() }
+  claim @arrivals == old @arrivals and not @has_page()
+
+  if @veterans.is_full() { @give_veterans_a_page() }
+  page = @pages[ends].newer
+  Page { first_serial, live, .. } = @pages[page]
+  place = masks.first_set_bit(live)
+  serial = first_serial + place
+  proof clearing_a_bit(live, serial)
+  prove @has(slot_in(page, place)) and @serial(slot_in(page, place)) == serial
+  prove every other: PageId {
+    if @is_dated(other) and other != page { first_serial + 64 <= @first(other) }
+  }
+
+  @unpage(page, serial)
+  prove every later in 0..64 {
+    if has_bit(@live(page), later) { place < later }
+  }
+
+  is_last = @pages[page].live == 0
+  to = @add_veteran(serial, proof_only(if is_last { first_serial + 64 } else { serial + 1 }))
+  Move { from: slot_in(page, place), to, is_last }
+}
+
+fn Roster.add_veteran(edit self, serial: Int, boundary: ProofOnly<Int>) -> Slot {
+  proved require @boundary <= serial < boundary <= @arrivals and @are_pages_from(boundary)
+  claim not (old self).has(result) and @has(result) and @serial(result) == serial
+  claim (old self).is_veterans_page(page_of(result))
+  claim every slot: Slot { slot == result or @keeps(old self, slot) }
+  claim identical(self, Roster { ..old self, veterans: @veterans, boundary })
+
+  slot = @veterans.push(serial)
+  @boundary = boundary
+  slot
+}
+
+// Starts a page for the next 64 blocks.
+pub fn Roster.open_page(edit self) {
+  proved require not @has_page()
+  claim @has_page() and @arrivals == old @arrivals and @is_settled() == old @is_settled()
+  claim every slot: Slot { @keeps(old self, slot) }
+
   if @is_directory_full() { @double_directory() }
-
   page = @take_page()
+  @start_filling(page)
+}
+
+fn Roster.start_filling(edit self, page: PageId) {
+  proved require not @has_page() and @is_spare(page) and @directory_reaches(@arrivals + 64)
+  claim @has_page() and @arrivals == old @arrivals and @boundary == old @boundary
+  claim every slot: Slot { @keeps(old self, slot) }
+
+  prove every other: PageId {
+    if @is_dated(other) {
+      cell(@first(other), @directory.size) != cell(@arrivals, @directory.size)
+    }
+  } by {
+    cells_differ(@first(other), @arrivals, @directory.size)
+  }
+
   older = @pages[ends].older
   @pages[page] = Page { first_serial: @arrivals, older }
   @pages[older].newer = page
   @pages[ends].older = page
-  @enter(page)
+  enter(edit @directory, page, @arrivals)
   @filling = page
   @paged_count += page_size
 }
@@ -170,63 +373,89 @@ fn Roster.is_oldest_page_wasteful(self) -> Bool {
   @span() > grace and (is_sparse or @span() > 2 * @paged_count)
 }
 
-fn Roster.is_directory_full(self) -> Bool { @span() >= @directory.size * page_size }
+fn Roster.is_directory_full(self) -> Bool {
+  claim if @needs_page() and not result { @directory_reaches(@arrivals + 64) }
 
-fn Roster.enter(edit self, page: PageId) {
-  require @needs_page()
+  @span() >= @directory.size * page_size
+}
 
-  @directory[(@pages[page].first_serial >> 6) & (@directory.size - 1)] = page
+fn enter(edit directory: List<PageId>, page: PageId, first_serial: Int) {
+  proved require directory.size > 0 and directory.size.is_power_of_two() and first_serial >= 0
+  claim directory == (old directory).with_item_at(cell(first_serial, directory.size), page)
+
+  directory[(first_serial >> 6) & (directory.size - 1)] = page
 }
 
 fn Roster.double_directory(edit self) {
-  require @needs_page()
+  claim identical(self, Roster { ..old self, directory: @directory })
+  claim @directory_reaches(@arrivals + 64)
 
-  @directory = List.filled(2 * @directory.size, ends)
-  var page = @pages[ends].newer
+  var directory = List.filled(2 * @directory.size, ends), page = @pages[ends].newer
   while page != ends {
-    @enter(page)
+    invariant @is_listed(page) and directory.size == 2 * @directory.size
+    invariant every entered in directory { entered < @pages.size }
+    invariant every other: PageId {
+      if @is_dated(other) and (page == ends or @first(other) < @first(page)) {
+        directory[cell(@first(other), directory.size)] == other
+      }
+    }
+
+    prove every other: PageId {
+      if @is_dated(other) and @first(other) < @first(page) {
+        cell(@first(other), directory.size) != cell(@first(page), directory.size)
+      }
+    } by {
+      cells_differ(@first(other), @first(page), directory.size)
+    }
+
+    enter(edit directory, page, @pages[page].first_serial)
     page = @pages[page].newer
   }
+
+  @directory = directory
 }
 
 fn Roster.take_page(edit self) -> PageId {
+  claim @is_spare(result) and @has_pages_of(old self) and identical(@veterans, old @veterans)
+  claim every slot: Slot { @keeps(old self, slot) }
+
   page = @first_vacant
   if page != ends {
     @first_vacant = @pages[page].newer
+    @vacant = proof_only(@vacant.without(page))
     return page
   }
 
-  @pages.push(Page { first_serial: no_serial })
+  @pages.push(Page {})
   PageId.of(@pages.size - 1) else panic("a ring can't have more than 2^32 records")
 }
 
-fn Roster.retire_oldest_page(edit self, move: fn(Slot, Slot)) {
-  require @needs_page()
-
-  page = @pages[ends].newer
-  var live = @pages[page].live
-  @paged_count -= live.count_ones()
-  while live != 0 {
-    if @veterans.is_full() { @give_veterans_a_page() }
-    place = masks.first_set_bit(live)
-    move(slot_in(page, place), @veterans.push(@pages[page].first_serial + place))
-    live = masks.clear_first_set_bit(live)
-  }
-
-  @release(page)
-  @pages[page] = Page { ..@pages[page], first_serial: no_serial, live: 0 }
-}
-
 fn Roster.give_veterans_a_page(edit self) {
-  require @needs_page()
+  claim @arrivals == old @arrivals and @has_page() == old @has_page()
+  claim @can_retire() == old @can_retire()
+  claim every slot: Slot { @keeps(old self, slot) }
 
   page = @take_page()
-  @pages[page] = Page { first_serial: veteran_mark + @veterans.entry_count() }
+  @house_veterans(page)
+}
+
+fn Roster.house_veterans(edit self, page: PageId) {
+  proved require @is_spare(page)
+  claim @arrivals == old @arrivals and @has_page() == old @has_page()
+  claim @can_retire() == old @can_retire()
+  claim every slot: Slot { @keeps(old self, slot) }
+
+  @pages[page].first_serial = veteran_mark + @veterans.entry_count()
   @veterans.add_slots(slot_in(page, 0), page_size)
 }
 
 // The slot of the block that arrived last, or the seam if there are none.
 pub fn Roster.newest(self) -> Slot {
+  claim result == seam or @has(result)
+  claim every slot: Slot {
+    if @has(slot) { result != seam and @serial(slot) <= @serial(result) }
+  }
+
   last = @pages[ends].older
   page = if @pages[last].live == 0 { @pages[last].older } else { last }
   if page == ends { @veterans.newest() } else { slot_in(page, @pages[page].live.bit_width() - 1) }

@@ -5,11 +5,16 @@ type Class { roster: Roster = Roster.new(0), members: List<(Int, Slot)> = [] }
 
 fn Class.add(edit self) {
   if @roster.needs_page() {
-    @roster.open_page((from, to) => {
+    var is_done = not @roster.should_retire_page()
+    while not is_done {
+      Move { from, to, is_last } = @roster.retire_block()
       expect to != seam and not @members.any(member => member.1 == to)
       at = @members.find_where(member => member.1 == from) else panic("a live block is moved")
       @members[at].1 = to
-    })
+      is_done = is_last
+    }
+
+    @roster.open_page()
   }
 
   serial = @roster.arrivals
@@ -18,8 +23,8 @@ fn Class.add(edit self) {
 }
 
 fn Class.remove(edit self, position: Int) {
-  (serial, _) = @members.remove(position)
-  @roster.remove(serial)
+  (serial, slot) = @members.remove(position)
+  @roster.remove(serial, proof_only(slot))
   expect @roster.find(serial) is none
 }
 

@@ -11,7 +11,7 @@ part report
 import ./finder { Finder }
 import ./laps { Laps }
 import ./layout { Gap, Layout, Record, Slot, seam }
-import ./roster { Roster, page_size }
+import ./roster { Move, Roster, page_size }
 
 // With no more slots than this, the bookkeeping stays in the cache and needs no prefetching.
 const cached_slots = 8192
@@ -123,14 +123,19 @@ fn Ring.step_around(edit self, size: Size) fails Refusal {
 // Gets slots for the next blocks. If that moves old blocks' records, everything that knows them by
 // their slots is told.
 fn Ring.open_page(edit self) {
-  @roster.open_page((from, to) => {
-    @layout.make_room(to + 1)
-    @finder.make_room(to + 1)
-    if from != @head { @finder.remove_gap(@layout.gap_after(from)) }
-    @layout.move(from, to)
-    if from != @head { @finder.add_gap(@layout.gap_after(to)) } else { @head = to }
-  })
+  if @roster.should_retire_page() {
+    loop {
+      Move { from, to, is_last } = @roster.retire_block()
+      @layout.make_room(to + 1)
+      @finder.make_room(to + 1)
+      if from != @head { @finder.remove_gap(@layout.gap_after(from)) }
+      @layout.move(from, to)
+      if from != @head { @finder.add_gap(@layout.gap_after(to)) } else { @head = to }
+      if is_last { break }
+    }
+  }
 
+  @roster.open_page()
   @layout.make_room(@roster.slot_count())
   @finder.keep_up(@layout, @head, @roster.arrivals)
 }
@@ -150,7 +155,7 @@ pub inline fn Ring.free(edit self, block: Block) fails NotLive {
   claim never allocates
 
   slot = @slot_of(block) else fail NotLive {}
-  @roster.remove(block.serial)
+  @roster.remove(block.serial, proof_only(slot))
   (absorbed, joined) = @layout.remove(slot)
 
   // The finder isn't told of the head's own gap.

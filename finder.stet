@@ -5,8 +5,10 @@
 // budget of steps, and a tree takes over when that runs out. Most rings never build the tree.
 //
 // Neither index has the head's own gap, so a request that fits there needn't touch them.
-import ./large_gaps { LargeGaps }
-import ./layout { Gap, Layout, Slot }
+part proofs/finder
+
+import ./large_gaps { LargeGaps, orders_cells_and_grades }
+import ./layout { Gap, Layout, Slot, gap_is_clear, goes_around, seam }
 import ./lazy_tree { LazyTree }
 
 // Each new block pays for this many steps of searching, and so does each search.
@@ -39,19 +41,56 @@ pub type Finder {
   credit: Int = 0,
   credited: Int,  // The serial of the first block that has yet to pay.
 }
+  claim @largest >= 0 and every slot: Slot { @size(slot) <= @largest }
+  claim if @tree is some(tree) {
+    tree.covers(@large.capacity)
+      and every slot: Slot { tree.tracks(slot, @start(slot), @size(slot)) }
+  }
+
+// The size of the gap that it has been told follows a slot, or 0.
+pub spec fn Finder.size(self, slot: Slot) -> Int { @large.size(slot) }
+
+pub spec fn Finder.start(self, slot: Slot) -> Size { @large.start(slot) }
+
+pub spec fn Finder.capacity(self) -> Size { @large.capacity }
+
+pub spec fn Finder.admits(self, gap: Gap) -> Bool { @large.admits(gap) }
+
+pub spec fn Finder.only_changes(self, before: Finder, owner: Slot) -> Bool {
+  @large.only_changes(before.large, owner)
+}
+
+// Whether it has been told of every gap but the head's, and of no others.
+pub spec fn Finder.knows(self, layout: Layout, head: Slot) -> Bool {
+  layout.has(head) and @capacity() == layout.start(seam) and every slot: Slot {
+    @size(slot) == layout.room_apart_from(head, slot)
+      and (@size(slot) == 0 or @start(slot) == layout.end(slot))
+  }
+}
+
+spec fn Finder.can_search(self, layout: Layout, head: Slot, size: Size) -> Bool {
+  @knows(layout, head) and layout.room(head) < size
+}
 
 // Makes a finder for an empty layout.
 pub fn Finder.new(capacity: Size, first_serial: Int) -> Finder {
+  claim result.capacity() == capacity and every slot: Slot { result.size(slot) == 0 }
+
   Finder { large: LargeGaps.new(capacity, first_cells), credited: first_serial }
 }
 
 // Has to be called before a gap is added whose owner has a new slot.
 pub fn Finder.make_room(edit self, slots: Size) {
+  claim identical(@large, old @large)
+
   if edit @tree is some(tree) { tree.make_room(slots) }
 }
 
 // Fits the indexes to the layout as it is now, when `arrivals` is the next block's serial.
 pub fn Finder.keep_up(edit self, layout: Layout, head: Slot, arrivals: Int) {
+  proved require @knows(layout, head)
+  claim @knows(layout, head)
+
   slots = layout.records.size
   if @tree is not none and arrivals - @tree_used > slots { @tree = none }
   @make_room(slots)
@@ -62,12 +101,51 @@ pub fn Finder.keep_up(edit self, layout: Layout, head: Slot, arrivals: Int) {
 }
 
 fn Finder.recut(edit self, layout: Layout, head: Slot) {
-  @large = LargeGaps.new(layout.capacity(), @cells_per_slot * @sized_for)
-  layout.each_other_gap(head, gap => @large.add(gap))
+  proved require @knows(layout, head)
+  claim @knows(layout, head)
+
+  @large = index_gaps(layout, head, @cells_per_slot * @sized_for)
+}
+
+// Indexes every gap but the head's.
+fn index_gaps(layout: Layout, head: Slot, most_cells: Size) -> LargeGaps {
+  proved require layout.has(head)
+  claim result.capacity == layout.start(seam)
+  claim every slot: Slot { result.size(slot) == layout.room_apart_from(head, slot) }
+  claim every slot: Slot {
+    result.size(slot) == 0 or result.start(slot) == layout.end(slot)
+  }
+
+  var large = LargeGaps.new(layout.capacity(), most_cells), slot = layout.records[head].next
+  proof goes_around(layout, head, head)
+  while slot != head {
+    invariant layout.has(slot) and large.capacity == layout.start(seam)
+    invariant every other: Slot {
+      large.size(other) == 0 or large.start(other) == layout.end(other)
+    }
+
+    invariant every other: Slot {
+      large.size(other)
+        == if layout.turn(head, other) < layout.turn(head, slot) { layout.room(other) } else { 0 }
+    }
+
+    proof goes_around(layout, head, slot)
+    proof gap_is_clear(layout, slot)
+    gap = layout.gap_after(slot)
+    if gap.size > 0 { large.add(gap) }
+    slot = layout.records[slot].next
+  }
+
+  large
 }
 
 // Has to be called for the head's gap when the head leaves it, and for a block's when it's moved.
 pub inline fn Finder.add_gap(edit self, gap: Gap) {
+  proved require @admits(gap)
+  claim @only_changes(old self, gap.owner)
+    and @size(gap.owner) == gap.size
+    and @start(gap.owner) == gap.start
+
   @large.add(gap)
   @largest = max(@largest, gap.size)
   if edit @tree is some(tree) { tree.note(gap.owner, has_gap: gap.size > 0) }
@@ -75,12 +153,25 @@ pub inline fn Finder.add_gap(edit self, gap: Gap) {
 
 // Has to be called for a gap that becomes the head's, and for a block's before it's moved.
 pub inline fn Finder.remove_gap(edit self, gap: Gap) {
+  proved require @admits(gap)
+  claim @only_changes(old self, gap.owner) and @size(gap.owner) == 0
+
   @large.remove(gap)
   if edit @tree is some(tree) { tree.note(gap.owner, has_gap: false) }
 }
 
 // Has to be called for each block that's removed. If `joined` is the head's, its size has to be 0.
 pub inline fn Finder.join(edit self, absorbed: Gap, joined: Gap) {
+  proved require @admits(absorbed) and absorbed.owner != joined.owner
+  proved require @large.admits_in_place_of(joined, absorbed.owner)
+  claim @size(absorbed.owner) == 0 and @capacity() == old @capacity()
+  claim @size(joined.owner) == joined.size and @start(joined.owner) == joined.start
+  claim every slot: Slot {
+    slot == absorbed.owner
+      or slot == joined.owner
+      or (@size(slot) == (old self).size(slot) and @start(slot) == (old self).start(slot))
+  }
+
   @large.remove(absorbed)
   @large.add(joined)
   @largest = max(@largest, joined.size)
@@ -96,6 +187,9 @@ pub fn Finder.prefetch(self, offset: Size) { @large.prefetch(offset) }
 // Goes once around the ring from a head whose own gap is too small, and returns the block that's
 // followed by the first gap of at least `size` bytes.
 pub fn Finder.next_fit(edit self, layout: Layout, head: Slot, size: Size, arrivals: Int) -> Slot? {
+  proved require @can_search(layout, head, size)
+  claim layout.is_next_fit(head, size, result) and @knows(layout, head)
+
   if size > @largest { return none }
 
   // Without this limit, a long calm would pay for many laps of walking once the ring filled up.
@@ -114,8 +208,15 @@ pub fn Finder.next_fit(edit self, layout: Layout, head: Slot, size: Size, arriva
 }
 
 fn Finder.walk(edit self, layout: Layout, head: Slot, size: Size) -> Slot? {
+  proved require @can_search(layout, head, size)
+  claim layout.is_next_fit(head, size, result) and @knows(layout, head)
+
   var slot = layout.records[head].next
+  proof goes_around(layout, head, head)
   while slot != head {
+    invariant layout.has(slot) and layout.has_no_fit_before(head, size, slot)
+
+    proof goes_around(layout, head, slot)
     if layout.gap_after(slot).size >= size { return slot }
     if @credit <= 0 { return @stop_walking(layout, head, size) }
     @credit -= 1
@@ -127,6 +228,9 @@ fn Finder.walk(edit self, layout: Layout, head: Slot, size: Size) -> Slot? {
 
 // If smaller cells would make this a large request, they're a cheaper cure than the tree.
 fn Finder.stop_walking(edit self, layout: Layout, head: Slot, size: Size) -> Slot? {
+  proved require @can_search(layout, head, size)
+  claim layout.is_next_fit(head, size, result) and @knows(layout, head)
+
   // A long scan may have left a debt, which mustn't slow down an ordinary request.
   if just_beyond(layout, head, size) is some(slot) { return slot }
 
@@ -142,10 +246,16 @@ fn Finder.stop_walking(edit self, layout: Layout, head: Slot, size: Size) -> Slo
 
 // A gap of the request's own grade may still be too small, so each one that's found is measured.
 fn Finder.scan(edit self, layout: Layout, head: Slot, size: Size) -> Slot? {
+  proved require size >= @large.cell_size
+  proved require @can_search(layout, head, size)
+  claim layout.is_next_fit(head, size, result) and @knows(layout, head)
+
   grade = @large.grade(size)
   var from = @large.cell_at(layout.records[head].end), has_wrapped = false
+  proof scan_starts(self, layout, head, size)
   if @large.near_cell(from, grade) is some(cell) {
     owner = @large.owner(cell)
+    proof scan_step(self, layout, head, size, from, false, cell)
     if layout.gap_after(owner).size >= size { return owner }
   }
 
@@ -153,13 +263,19 @@ fn Finder.scan(edit self, layout: Layout, head: Slot, size: Size) -> Slot? {
   if just_beyond(layout, head, size) is some(slot) { return slot }
 
   while @credit > 0 {
+    invariant identical(self, Finder { ..old self, large: @large, credit: @credit })
+    invariant @large.is_like(old @large)
+      and (old self).has_scanned(layout, head, size, from, has_wrapped)
+
     found = @large.next_cell(from, grade)
     @credit -= 1 + ((found else @large.cell_at(layout.capacity())) - from) / cells_per_step
     if found is some(cell) {
       owner = @large.owner(cell)
+      proof scan_step(old self, layout, head, size, from, has_wrapped, cell)
       if layout.gap_after(owner).size >= size { return owner }
       from = cell + 1
     } else {
+      proof scan_ends(old self, layout, head, size, from, has_wrapped)
       if has_wrapped { return none }
       (from, has_wrapped) = (0, true)
     }
@@ -170,8 +286,16 @@ fn Finder.scan(edit self, layout: Layout, head: Slot, size: Size) -> Slot? {
 
 // Looks for room after each of the three blocks that follow the head.
 fn just_beyond(layout: Layout, head: Slot, size: Size) -> Slot? {
+  proved require layout.has(head) and layout.room(head) < size
+  claim result is none or layout.is_next_fit(head, size, result)
+
   var slot = head
+  proof goes_around(layout, head, head)
   for _ in 0..3 {
+    invariant layout.has(slot) and layout.has_no_fit_before(head, size, layout.next(slot))
+
+    proof goes_around(layout, head, slot)
+    proof goes_around(layout, head, layout.next(slot))
     slot = layout.records[slot].next
     if layout.gap_after(slot).size >= size { return slot }
   }
@@ -180,6 +304,9 @@ fn just_beyond(layout: Layout, head: Slot, size: Size) -> Slot? {
 }
 
 fn Finder.look_up(edit self, layout: Layout, head: Slot, size: Size) -> Slot? {
+  proved require @can_search(layout, head, size)
+  claim layout.is_next_fit(head, size, result) and @knows(layout, head)
+
   @credit = 0
   @tree_used = @credited
   var tree = @tree.take() else LazyTree.new(layout, head)

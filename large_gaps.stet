@@ -64,11 +64,15 @@ pub spec fn LargeGaps.size(self, slot: Slot) -> Int { @told.get(slot)?.size else
 pub spec fn LargeGaps.start(self, slot: Slot) -> Size { @told.get(slot)?.start else 0 }
 
 // Whether a gap is in the region and overlaps no other slot's, and takes in any that its own has.
-pub spec fn LargeGaps.admits(self, gap: Gap) -> Bool {
+pub spec fn LargeGaps.admits(self, gap: Gap) -> Bool { @admits_in_place_of(gap, gap.owner) }
+
+// The same, once the gap after `removed` has gone.
+pub spec fn LargeGaps.admits_in_place_of(self, gap: Gap, removed: Slot) -> Bool {
   0 <= gap.size <= @capacity - gap.start
     and (@size(gap.owner) == 0 or (@start(gap.owner) == gap.start and @size(gap.owner) <= gap.size))
     and every slot: Slot {
       slot == gap.owner
+        or slot == removed
         or @size(slot) == 0
         or gap.size == 0
         or @start(slot) + @size(slot) <= gap.start
@@ -168,11 +172,11 @@ pub simd fn LargeGaps.near_cell(self, from: Size, grade: Grade) -> Size? {
 
 // The first cell from `from` on whose gap has at least this grade.
 pub simd fn LargeGaps.next_cell(edit self, from: Size, grade: Grade) -> Size? {
-  claim identical(self, LargeGaps { ..old self, group_grades: @group_grades })
+  claim @is_like(old self)
   claim if result is some(cell) {
     @is_first_cell(cell, from, grade)
   } else {
-    @are_below(from, @grades.size, grade)
+    @are_below(from, @cell_count(), grade)
   }
 
   if @near_cell(from, grade) is some(cell) { return cell }

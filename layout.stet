@@ -3,6 +3,8 @@
 // Free space isn't stored. It's the gap from one block's end to the next one's start, so removing
 // a block joins the gaps on its two sides with no further work.
 
+part proofs/layout
+
 // Says where a block's record is kept. A slot is used again once its block has been removed.
 pub type Slot = u32
 
@@ -37,27 +39,33 @@ pub spec fn Layout.next(self, slot: Slot) -> Slot { @record(slot).next }
 // Where the gap after a slot ends.
 pub spec fn Layout.limit(self, slot: Slot) -> Int { @start(@next(slot)) }
 
-spec fn Layout.is_linked(self) -> Bool {
-  every slot: Slot {
-    if @has(slot) {
-      slot < @records.size
-        and @has(@next(slot))
-        and @record(@next(slot)).previous == slot
-        and @has(@record(slot).previous)
-        and @next(@record(slot).previous) == slot
-        and (slot == seam or @start(slot) < @end(slot))
-        and @end(slot) <= @limit(slot) <= @start(seam)
+// The size of the gap after a slot, or 0 if the slot isn't in use.
+pub spec fn Layout.room(self, slot: Slot) -> Int {
+  if @has(slot) { @limit(slot) - @end(slot) } else { 0 }
+}
+
+pub spec fn Layout.room_apart_from(self, head: Slot, slot: Slot) -> Int {
+  if slot == head { 0 } else { @room(slot) }
+}
+
+// Numbers the gaps in the order that the head would come to them. Its own is the last.
+pub spec fn Layout.turn(self, head: Slot, slot: Slot) -> Int {
+  if @end(slot) > @end(head) { @end(slot) } else { @end(slot) + (1 << 57) }
+}
+
+// Whether this is the first gap that has `size` bytes, going around from the head, if any has.
+pub spec fn Layout.is_next_fit(self, head: Slot, size: Size, found: Slot?) -> Bool {
+  (if found is some(owner) { @room(owner) >= size } else { true }) and every slot: Slot {
+    if @room(slot) >= size {
+      found is some(owner) and @turn(head, owner) <= @turn(head, slot)
     }
   }
 }
 
-spec fn Layout.is_in_order(self) -> Bool {
-  every a: Slot {
-    every b: Slot {
-      if @has(a) and @has(b) and a != b and @end(a) <= @end(b) {
-        b != seam and @limit(a) <= @start(b)
-      }
-    }
+// Whether no gap that the head would come to before the one after `stop` has `size` bytes.
+pub spec fn Layout.has_no_fit_before(self, head: Slot, size: Size, stop: Slot) -> Bool {
+  every slot: Slot {
+    if @room(slot) >= size { @turn(head, stop) <= @turn(head, slot) }
   }
 }
 
@@ -98,16 +106,6 @@ pub fn Layout.prefetch(self, slot: Slot) { @records.prefetch(slot) }
 pub fn Layout.prefetch_neighbors(self, slot: Slot) {
   @prefetch(@records[slot].previous)
   @prefetch(@records[slot].next)
-}
-
-// Visits every gap that isn't empty, apart from the one that follows `slot`.
-pub fn Layout.each_other_gap(self, slot: Slot, visit: fn(Gap)) {
-  var other = @records[slot].next
-  while other != slot {
-    gap = @gap_after(other)
-    if gap.size > 0 { visit(gap) }
-    other = @records[other].next
-  }
 }
 
 // Puts a new block at the start of the gap that follows `previous`, and returns its offset.

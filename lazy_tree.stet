@@ -1,7 +1,7 @@
 // A GapTree that's only brought up to date when it's searched. Until then, calls just note which
 // gaps they changed.
 import ./gap_tree { GapTree }
-import ./layout { Layout, Slot, seam }
+import ./layout { Layout, Slot, gap_is_clear, goes_around, seam }
 
 // What has become of the gap after a slot, since the tree last caught up.
 type News = unchanged | changed | gone
@@ -14,23 +14,80 @@ pub type LazyTree {
   changed: List<Slot> = [],
   pub readonly changed_count: Size = 0,
   news: List<News> = [],
+  positions: ProofOnly<SpecMap<Slot, Int>> = proof_only(SpecMap<Slot, Int>()),  // In `changed`.
+}
+  claim @tree.is_valid() and @changed_count <= @changed.size
+  claim every at in 0..@changed_count {
+    @news_of(@changed[at]) is not :unchanged and @position(@changed[at]) == at
+  }
+  claim every slot: Slot {
+    @news_of(slot) is :unchanged
+      or (0 <= @position(slot) < @changed_count and @changed[@position(slot)] == slot)
+  }
+
+spec fn LazyTree.news_of(self, slot: Slot) -> News { @news.get(slot) else :unchanged }
+
+spec fn LazyTree.position(self, slot: Slot) -> Int { @positions.get(slot) else 0 }
+
+pub spec fn LazyTree.covers(self, offset: Int) -> Bool { @tree.covers(offset) }
+
+// Whether the tree has this gap after a slot, or will once it has caught up.
+pub spec fn LazyTree.tracks(self, slot: Slot, start: Int, size: Int) -> Bool {
+  match @news_of(slot) {
+    :unchanged => @tree.size(slot) == size and (size == 0 or @tree.start(slot) == start)
+    :changed => size > 0
+    :gone => size == 0
+  }
+}
+
+// Whether it tracks every gap but the head's.
+pub spec fn LazyTree.tracks_all(self, layout: Layout, head: Slot) -> Bool {
+  @covers(layout.start(seam)) and every slot: Slot {
+    @tracks(slot, layout.end(slot), layout.room_apart_from(head, slot))
+  }
 }
 
 pub fn LazyTree.new(layout: Layout, head: Slot) -> LazyTree {
+  proved require layout.has(head)
+  claim result.tracks_all(layout, head)
+
   var lazy = LazyTree { tree: GapTree.new(layout.capacity()) }
   lazy.make_room(layout.records.size)
-  layout.each_other_gap(head, gap => lazy.note(gap.owner, has_gap: true))
+  var slot = layout.records[head].next
+  proof goes_around(layout, head, head)
+  while slot != head {
+    invariant layout.has(slot) and lazy.covers(layout.start(seam))
+    invariant every other: Slot { lazy.tree.size(other) == 0 }
+    invariant every other: Slot {
+      is_noted = layout.room(other) > 0 and layout.turn(head, other) < layout.turn(head, slot)
+      lazy.news_of(other) == if is_noted { :changed } else { :unchanged }
+    }
+
+    proof goes_around(layout, head, slot)
+    if layout.gap_after(slot).size > 0 { lazy.note(slot, has_gap: true) }
+    slot = layout.records[slot].next
+  }
+
   lazy
 }
 
 pub fn LazyTree.make_room(edit self, slots: Size) {
+  claim identical(@tree, old @tree)
+    and every slot: Slot { @news_of(slot) == (old self).news_of(slot) }
+
   @changed.grow_to(slots, seam)
   @news.grow_to(slots, :unchanged)
 }
 
 pub fn LazyTree.note(edit self, slot: Slot, has_gap: Bool) {
+  claim identical(@tree, old @tree) and @news_of(slot) == if has_gap { :changed } else { :gone }
+  claim every other: Slot {
+    other == slot or @news_of(other) == (old self).news_of(other)
+  }
+
   if @news[slot] is :unchanged {
     @changed[@changed_count] = slot
+    @positions = proof_only(@positions.with_entry(slot, @changed_count))
     @changed_count += 1
   }
 
@@ -40,12 +97,38 @@ pub fn LazyTree.note(edit self, slot: Slot, has_gap: Bool) {
 // Goes once around the ring from the head, and returns the block that's followed by the first gap
 // of at least `size` bytes.
 pub fn LazyTree.next_fit(edit self, layout: Layout, head: Slot, size: Size) -> Slot? {
-  for slot in @changed[..@changed_count] {
+  proved require layout.has(head) and layout.room(head) < size and @tracks_all(layout, head)
+  claim layout.is_next_fit(head, size, result) and @has_caught_up(layout, head)
+
+  @catch_up(layout, proof_only(head))
+  proof goes_around(layout, head, head)
+  prove every slot: Slot { @tree.size(slot) == layout.room_apart_from(head, slot) }
+  prove every slot: Slot {
+    @tree.size(slot) == 0 or @tree.start(slot) == layout.end(slot)
+  }
+
+  @tree.first_fit(layout.records[head].end, size) else @tree.first_fit(0, size)
+}
+
+spec fn LazyTree.has_caught_up(self, layout: Layout, head: Slot) -> Bool {
+  @changed_count == 0 and @tracks_all(layout, head)
+}
+
+fn LazyTree.catch_up(edit self, layout: Layout, head: ProofOnly<Slot>) {
+  proved require @tracks_all(layout, head)
+  claim @has_caught_up(layout, head)
+
+  for done, slot in @changed[..@changed_count] {
+    invariant @tree.is_valid() and @tracks_all(layout, head)
+    invariant every other: Slot {
+      @news_of(other)
+        == if @position(other) < done { :unchanged } else { (old self).news_of(other) }
+    }
+
     gap = if @news[slot] is :gone { 0 } else { layout.gap_after(slot).size }
     @tree.set(slot, layout.records[slot].end, gap)
     @news[slot] = :unchanged
   }
 
   @changed_count = 0
-  @tree.first_fit(layout.records[head].end, size) else @tree.first_fit(0, size)
 }

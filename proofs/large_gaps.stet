@@ -34,6 +34,13 @@ pub spec fn LargeGaps.grade_in(self, cell: Int) -> Grade { @grades.get(cell) els
 
 pub spec fn LargeGaps.owner_in(self, cell: Int) -> Slot { @owners.get(cell) else 0 }
 
+pub spec fn LargeGaps.cell_count(self) -> Int { @grades.size }
+
+// Whether the two differ only in the grades of their groups.
+pub spec fn LargeGaps.is_like(self, other: LargeGaps) -> Bool {
+  identical(self, LargeGaps { ..other, group_grades: @group_grades })
+}
+
 pub spec fn LargeGaps.are_below(self, from: Int, to: Int, grade: Grade) -> Bool {
   every cell in from..to { @grade_in(cell) < grade }
 }
@@ -99,4 +106,24 @@ proof fn has_its_own_cell(gaps: LargeGaps, gap: Gap) {
 
   grades_rise(gap.size, gap.size, gaps.cell_bits)
   cells_rise(gap.start, gaps.capacity, gaps.cell_bits)
+}
+
+// A later offset is never in an earlier cell, and a larger gap never has a lower grade.
+pub proof fn orders_cells_and_grades(gaps: LargeGaps) {
+  claim every a: Size {
+    every b: Size {
+      (a > b or gaps.cell(a) <= gaps.cell(b))
+        and (a + gaps.cell_size > b or gaps.cell(a) < gaps.cell(b))
+    }
+  } by {
+    if a <= b { cells_rise(a, b, gaps.cell_bits) }
+  }
+
+  claim every a: Size {
+    every b: Size {
+      if gaps.cell_size <= a <= b { 0 < gaps.grade_for(a) <= gaps.grade_for(b) }
+    }
+  } by {
+    grades_rise(a, b, gaps.cell_bits)
+  }
 }

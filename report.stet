@@ -21,7 +21,9 @@ type Queue { tail: Size, head: Size, first_serial: Int }
 const lookahead = 32
 
 // Lists the islands and the space that's lost beside them. It takes a step for each island.
-pub fn Ring.report(self) -> Report {
+pub fn Ring.report(self) -> Report { @ledger.report() }
+
+fn Ledger.report(self) -> Report {
   (count, oldest) = @roster.count_while(
     (slot, serial) => @laps.has_passed_lap_of(serial)
       or @laps.has_passed(serial, @layout.records[slot].start)
@@ -62,7 +64,7 @@ fn Queue.surrounds(self, offset: Size) -> Bool {
 }
 
 // The gap in front of an island, and the one after it unless another island follows that.
-inline fn Ring.free_beside(self, island: Record, queue: Queue) -> Int {
+inline fn Ledger.free_beside(self, island: Record, queue: Queue) -> Int {
   before = island.start - @layout.records[island.previous].end
   after = @layout.records[island.next].start - island.end
   before + if @roster.is_before(island.next, queue.first_serial) { 0 } else { after }

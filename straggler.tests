@@ -59,12 +59,12 @@ test "a second free can't release the block that took the first one's place" {
 test "a second free can't release a later block that has the same bytes and the same record" {
   var ring = Ring.new(100)
   stale = ring.allocate(10)
-  slot = ring.slot_of(stale)
+  slot = ring.ledger.slot_of(stale)
   ring.free(stale)
   for _ in 0..63 { ring.free(ring.allocate(10)) }
 
   fresh = ring.allocate(10)
-  expect fresh.offset == stale.offset and ring.slot_of(fresh) == slot
+  expect fresh.offset == stale.offset and ring.ledger.slot_of(fresh) == slot
   expect ring.free(stale) fails NotLive {}
   expect ring.is_live(fresh) and ring.live_bytes == 10
 }
@@ -101,7 +101,7 @@ test "another ring's block is refused if it's later than all of this ring's" {
 test "the head goes back to a block whose record has been moved, and that's no island" {
   var ring = Ring.new(100)
   blocks = ring.allocate_all([10, 10])
-  slot = ring.slot_of(blocks[1])
+  slot = ring.ledger.slot_of(blocks[1])
   ring.free(blocks[0])
   for _ in 0..1000 {
     block = ring.allocate(5)
@@ -109,7 +109,7 @@ test "the head goes back to a block whose record has been moved, and that's no i
     ring.free(block)
   }
 
-  expect ring.slot_of(blocks[1]) != slot and not ring.is_island(blocks[1])
+  expect ring.ledger.slot_of(blocks[1]) != slot and not ring.is_island(blocks[1])
   ring.free(blocks[1])
   expect ring.allocate(100).offset == 0
 }

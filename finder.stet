@@ -68,6 +68,13 @@ pub spec fn Finder.knows(self, layout: Layout, head: Slot) -> Bool {
   }
 }
 
+// The same, when there's no head.
+pub spec fn Finder.knows_all(self, layout: Layout) -> Bool {
+  @capacity() == layout.start(seam) and every slot: Slot {
+    @size(slot) == layout.room(slot) and (@size(slot) == 0 or @start(slot) == layout.end(slot))
+  }
+}
+
 spec fn Finder.can_search(self, layout: Layout, head: Slot, size: Size) -> Bool {
   @knows(layout, head) and layout.room(head) < size
 }

@@ -16,6 +16,10 @@ type Ledger {
 }
 
 fn Ledger.new(capacity: Capacity, first_serial: Int) -> Ledger {
+  proved require first_serial % 64 == 0
+  claim result.is_valid() and result.capacity() == capacity
+  claim every block: Block { not result.holds(block) }
+
   Ledger {
     layout: Layout.new(capacity),
     finder: Finder.new(capacity, first_serial),
@@ -25,6 +29,23 @@ fn Ledger.new(capacity: Capacity, first_serial: Int) -> Ledger {
 }
 
 inline fn Ledger.allocate(edit self, size: Int) -> Block fails Refusal {
+  proved require @is_valid()
+  spec before = old self
+  claim @is_valid() and @capacity() == old @capacity()
+  claim if succeeds {
+    result.size == size and @adds(before, result) and before.is_free(result.offset, size)
+  }
+
+  claim if fails { identical(self, Ledger { ..before, finder: @finder }) }
+  claim (fails :not_positive) == (size < 1) and (fails :too_large) == (size > @capacity())
+  claim every offset: Size {
+    if size >= 1 and before.is_free(offset, size) {
+      succeeds and before.distance(result.offset) <= before.distance(offset)
+    }
+  }
+
+  proof gap_is_clear(@layout, @head)
+
   // Most requests end here. A `place` of their own saves measuring the gap a second time.
   if 1 <= size <= @layout.gap_after(@head).size and not @roster.needs_page() { return @place(size) }
 
@@ -37,19 +58,46 @@ inline fn Ledger.allocate(edit self, size: Int) -> Block fails Refusal {
 
 // Makes a block at the head.
 inline fn Ledger.place(edit self, size: Size) -> Block {
-  proved require @roster.has_page()
+  proved require @agrees() and @roster.has_page() and @roster.is_settled()
+  claim @is_valid() and @capacity() == old @capacity()
+  claim result.offset == old @head_offset() and result.size == size
+  claim @adds(old self, result) and (old self).is_free(result.offset, size)
 
   (serial, slot) = (@roster.arrivals, @roster.next_slot())
   offset = @layout.insert_after(@head, slot, size)
   @roster.add()
   @head = slot
-  Block { offset, size, serial }
+  block = Block { offset, size, serial }
+  prove @is_in(block, slot)
+  prove every other: Slot {
+    if other != slot { @keeps(old self, other) }
+  }
+
+  proof gap_is_free(old self, old @head, size)
+  block
 }
 
 // Finds room for a request that doesn't fit at the head, and takes the head and the tail there.
 fn Ledger.step_around(edit self, size: Size) fails Refusal {
+  proved require @is_valid() and @layout.room(@head) < size
+  spec before = old self
+  claim @agrees() and identical(@layout, old @layout) and identical(@roster, old @roster)
+  claim if fails {
+    fails :no_room and @is_valid() and identical(self, Ledger { ..before, finder: @finder })
+  }
+
+  claim @has_blocks_of(before)
+  claim every offset: Size {
+    if before.is_free(offset, size) {
+      succeeds and before.distance(@head_offset()) <= before.distance(offset)
+    }
+  }
+
+  proof free_stretches_are_in_gaps(self, size)
   found = @finder.next_fit(@layout, @head, size, @roster.arrivals) else fail :no_room
   (left, entered) = (@layout.gap_after(@head), @layout.gap_after(found))
+  proof gap_is_clear(@layout, @head)
+  proof gap_is_clear(@layout, found)
   @finder.add_gap(left)
   @finder.remove_gap(entered)
   @laps.skip(left.start, entered.start, @roster.arrivals)
@@ -58,14 +106,28 @@ fn Ledger.step_around(edit self, size: Size) fails Refusal {
 
 // Gets slots for the next blocks.
 fn Ledger.open_page(edit self) {
+  proved require @agrees() and @roster.is_settled() and not @roster.has_page()
+  claim @agrees() and @roster.is_settled() and @roster.has_page() and @looks_like(old self)
+
   if @roster.should_retire_page() { @retire_page() }
+  spec retired = self
   @roster.open_page()
   @layout.make_room(@roster.slot_count())
   @finder.keep_up(@layout, @head, @roster.arrivals)
+  prove every slot: Slot { @keeps(retired, slot) }
+  prove @looks_like(retired)
 }
 
 fn Ledger.retire_page(edit self) {
+  proved require @agrees() and @roster.can_retire() and not @roster.has_page()
+  claim @agrees() and @roster.is_settled() and not @roster.has_page() and @looks_like(old self)
+
   loop {
+    invariant @agrees()
+      and @roster.can_retire()
+      and not @roster.has_page()
+      and @looks_like(old self)
+
     is_last = @retire_block()
     if is_last { return }
   }
@@ -74,23 +136,52 @@ fn Ledger.retire_page(edit self) {
 // Moves an old block's record, and tells everything that knows it by its slot. Returns whether it
 // was the last of its page.
 inline fn Ledger.retire_block(edit self) -> Bool {
+  proved require @agrees() and @roster.can_retire() and not @roster.has_page()
+  claim @agrees() and not @roster.has_page() and @looks_like(old self)
+  claim if result { @roster.is_settled() } else { @roster.can_retire() }
+
   Move { from, to, is_last } = @roster.retire_block()
   @layout.make_room(to + 1)
   @finder.make_room(to + 1)
+  proof gap_is_clear(@layout, from)
   if from != @head { @finder.remove_gap(@layout.gap_after(from)) }
   @layout.move(from, to)
   if from != @head { @finder.add_gap(@layout.gap_after(to)) } else { @head = to }
+  prove every block: Block { @is_in(block, to) == (old self).is_in(block, from) }
+  prove every slot: Slot { slot == from or slot == to or @keeps(old self, slot) }
   is_last
 }
 
 // Removes a live block, which is in this slot.
 inline fn Ledger.release(edit self, block: Block, slot: Slot) {
+  proved require @is_valid() and @is_in(block, slot)
+  claim @is_valid() and @capacity() == old @capacity() and (old self).adds(self, block)
+
+  prove every other: Slot {
+    if @is_in(block, other) { other == slot }
+  } by {
+    serials_differ(@roster, slot, other)
+  }
+
+  proof gap_is_clear(@layout, slot)
   @roster.remove(block.serial, proof_only(slot))
   (absorbed, joined) = @layout.remove(slot)
 
+  proof gap_is_clear(@layout, joined.owner)
+
   // The finder isn't told of the head's own gap.
-  @finder.join(absorbed, Gap { ..joined, size: joined.size & -Int(joined.owner != @head) })
+  size = joined.size & -Int(joined.owner != @head)
+  prove size == @layout.room_apart_from(@head, joined.owner)
+  prove every other: Slot {
+    other == slot
+      or other == joined.owner
+      or @finder.size(other) == @layout.room_apart_from(@head, other)
+  }
+
+  @finder.join(absorbed, Gap { ..joined, size })
+  prove if slot == @head { @finder.knows_all(@layout) } else { @finder.knows(@layout, @head) }
   if slot == @head { @retreat(joined.owner) }
+  prove every other: Slot { other == slot or @keeps(old self, other) }
   if block.serial & (page_size - 1) == 0 and @layout.records.size > cached_slots {
     @prefetch_after(block.serial)
   }
@@ -114,6 +205,9 @@ fn Ledger.prefetch_after(self, serial: Int) {
 // Takes the head back as far as the queue allows, so that no block becomes an island for want of
 // the bytes that were just freed. Those follow `previous`.
 fn Ledger.retreat(edit self, previous: Slot) {
+  proved require @has_same_slots() and @layout.has(previous) and @finder.knows_all(@layout)
+  claim @agrees() and identical(@layout, old @layout) and identical(@roster, old @roster)
+
   newest = @roster.newest()
   if newest == seam or @has_passed(newest) {
     @head = previous
@@ -123,6 +217,7 @@ fn Ledger.retreat(edit self, previous: Slot) {
     @laps.retreat_to(@roster.serial_of(newest))
   }
 
+  proof gap_is_clear(@layout, @head)
   @finder.remove_gap(@layout.gap_after(@head))
 }
 
@@ -132,6 +227,10 @@ fn Ledger.has_passed(self, slot: Slot) -> Bool {
 }
 
 inline fn Ledger.slot_of(self, block: Block) -> Slot? {
+  proved require @is_valid()
+  claim if result is some(slot) { @is_in(block, slot) } else { not @holds(block) }
+  claim never panics
+
   slot = try @roster.find(block.serial)
   Record { start, end, .. } = @layout.records[slot]
   if start == block.offset and end - start == block.size { slot } else { none }

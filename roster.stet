@@ -69,6 +69,9 @@ pub type Roster {
 // Whether a slot has a live block.
 pub spec fn Roster.has(self, slot: Slot) -> Bool {
   opaque
+
+  claim if result { slot != seam and 0 <= @serial(slot) < @arrivals }
+
   if @is_veterans_page(page_of(slot)) {
     @veterans.has(@entry(slot))
   } else {

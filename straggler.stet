@@ -6,12 +6,12 @@
 
 pub module
 
-part ledger, report
+part ledger, report, proofs/ledger
 
 import ./finder { Finder }
 import ./laps { Laps }
-import ./layout { Gap, Layout, Record, Slot, seam }
-import ./roster { Move, Roster, page_size }
+import ./layout { Gap, Layout, Record, Slot, gap_is_clear, seam }
+import ./roster { Move, Roster, page_size, serials_differ }
 
 // The size of a ring's region, in bytes.
 pub type Capacity = Int where 1 <= it <= 1 << 56
@@ -51,8 +51,27 @@ pub unique type Ring {
   pub readonly live_bytes: Size = 0,  // The total size of the blocks that haven't been freed.
   ledger: Ledger,
 }
+  claim @ledger.is_valid() and @capacity == @ledger.capacity()
+
+// Whether these bytes are in the region, and no live block has any of them.
+pub spec fn Ring.is_free(self, offset: Int, size: Int) -> Bool { @ledger.is_free(offset, size) }
+
+// How far the head would go to reach an offset, going around the region's end if it has to.
+pub spec fn Ring.distance(self, offset: Int) -> Int { @ledger.distance(offset) }
+
+// Live blocks are inside the region, so none wraps around its end, and no two share a byte.
+pub proof fn blocks_are_apart(ring: Ring, a: Block, b: Block) {
+  require ring.is_live(a) and ring.is_live(b)
+  claim a.size >= 1 and a.offset + a.size <= ring.capacity
+  claim a == b or a.offset + a.size <= b.offset or b.offset + b.size <= a.offset
+
+  held_blocks_are_apart(ring.ledger, a, b)
+}
 
 pub fn Ring.new(capacity: Capacity) -> Ring uses Random {
+  claim result.capacity == capacity and result.live_bytes == 0
+  claim every block: Block { not result.is_live(block) }
+
   first_serial = Random.below(first_pages) * page_size
   Ring { capacity, ledger: Ledger.new(capacity, first_serial) }
 }
@@ -60,8 +79,32 @@ pub fn Ring.new(capacity: Capacity) -> Ring uses Random {
 // Hands out `size` contiguous bytes from the first free stretch that can hold them, going around
 // the ring from the head. Blocks that it has to pass become islands. If it fails, none do.
 pub fn Ring.allocate(edit self, size: Int) -> Block fails Refusal {
-  claim if succeeds { result.size == size and @is_live(result) }
+  spec before = old self
+  claim if succeeds {
+    result.size == size and @is_live(result) and not before.is_live(result)
+  }
+
   claim if succeeds { @live_bytes == old @live_bytes + size }
+  claim @capacity == old @capacity
+
+  // Its bytes were nobody's, and every other block stays live at the same offset and size.
+  claim if succeeds { before.is_free(result.offset, size) }
+  claim every other: Block {
+    (succeeds and other == result) or @is_live(other) == before.is_live(other)
+  }
+
+  // If any free stretch can hold the request, it gets the nearest.
+  claim (fails :not_positive) == (size < 1) and (fails :too_large) == (size > @capacity)
+  claim every offset: Size {
+    if size >= 1 and before.is_free(offset, size) {
+      succeeds and before.distance(result.offset) <= before.distance(offset)
+    }
+  }
+
+  // Once everything is freed, the whole ring is available in one piece.
+  claim if size == @capacity and every block: Block { not before.is_live(block) } {
+    succeeds and result.offset == 0
+  }
 
   // A refusal may update the finder, but nothing that a caller can see.
   claim if fails {
@@ -74,6 +117,7 @@ pub fn Ring.allocate(edit self, size: Int) -> Block fails Refusal {
       and @ledger.head == old @ledger.head
   }
 
+  prove if every block: Block { not @is_live(block) } { @is_free(0, @capacity) }
   block = @ledger.allocate(size)
   @live_bytes += size
   block
@@ -82,7 +126,8 @@ pub fn Ring.allocate(edit self, size: Int) -> Block fails Refusal {
 // Gives a block back, whether or not it's an island. Blocks may be freed in any order.
 pub inline fn Ring.free(edit self, block: Block) fails NotLive {
   claim fails == not (old self).is_live(block)
-  claim if fails { identical(self, old self) }
+  claim if fails { identical(self, old self) } else { @live_bytes == old @live_bytes - block.size }
+  claim @capacity == old @capacity
 
   // It releases this block, and nobody else's.
   claim not @is_live(block)
@@ -104,4 +149,10 @@ pub fn Ring.is_island(self, block: Block) -> Bool {
 }
 
 // Whether this ring handed out the block, and it hasn't been freed since.
-pub fn Ring.is_live(self, block: Block) -> Bool { @ledger.slot_of(block) is not none }
+pub fn Ring.is_live(self, block: Block) -> Bool {
+  claim result == @ledger.holds(block)
+  claim never panics
+  claim terminates
+
+  @ledger.slot_of(block) is not none
+}

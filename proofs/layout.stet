@@ -54,3 +54,16 @@ pub proof fn gap_is_clear(layout: Layout, slot: Slot) {
     }
   }
 }
+
+// The last block that ends at or before an offset, or else the seam. The search starts at `from`.
+pub spec fn Layout.last_before(self, offset: Int, from: Slot) -> Slot {
+  opaque
+
+  require @has(from) and @end(from) <= offset
+  decreases offset - @end(from)
+  claim @has(result) and @end(result) <= offset
+  claim @next(result) == seam or offset < @end(@next(result))
+
+  next = @next(from)
+  if next == seam or offset < @end(next) { from } else { @last_before(offset, next) }
+}

@@ -1,0 +1,107 @@
+// What's true of a Ledger between calls, and the lemmas that its proofs use.
+part of straggler
+
+spec fn Ledger.is_valid(self) -> Bool {
+  @agrees() and @roster.is_settled() and @roster.has_page() != @roster.needs_page()
+}
+
+// Whether its parts all know the same blocks.
+spec fn Ledger.agrees(self) -> Bool { @has_same_slots() and @finder.knows(@layout, @head) }
+
+spec fn Ledger.has_same_slots(self) -> Bool {
+  every slot: Slot { @layout.has(slot) == (slot == seam or @roster.has(slot)) }
+}
+
+spec fn Ledger.capacity(self) -> Int { @layout.start(seam) }
+
+spec fn Ledger.head_offset(self) -> Int { @layout.end(@head) }
+
+spec fn Ledger.distance(self, offset: Int) -> Int {
+  offset - @head_offset() + if offset < @head_offset() { @capacity() + 1 } else { 0 }
+}
+
+spec fn Ledger.is_in(self, block: Block, slot: Slot) -> Bool {
+  @roster.has(slot)
+    and @roster.serial(slot) == block.serial
+    and @layout.start(slot) == block.offset
+    and @layout.end(slot) == block.offset + block.size
+}
+
+// Whether a block is live. Unlike `is_live`, this is right in the middle of a call too.
+spec fn Ledger.holds(self, block: Block) -> Bool {
+  any slot: Slot { @is_in(block, slot) }
+}
+
+spec fn Ledger.is_free(self, offset: Int, size: Int) -> Bool {
+  0 <= offset and offset + size <= @capacity() and every block: Block {
+    if @holds(block) {
+      block.offset + block.size <= offset or offset + size <= block.offset
+    }
+  }
+}
+
+// Whether a slot has the block that it had before, or is still unused.
+spec fn Ledger.keeps(self, before: Ledger, slot: Slot) -> Bool {
+  @roster.keeps(before.roster, slot) and @layout.keeps(before.layout, slot)
+}
+
+spec fn Ledger.has_blocks_of(self, before: Ledger) -> Bool {
+  every block: Block { @holds(block) == before.holds(block) }
+}
+
+// Whether it has the blocks that it had before, and this new one.
+spec fn Ledger.adds(self, before: Ledger, block: Block) -> Bool {
+  @holds(block)
+    and not before.holds(block)
+    and every other: Block { other == block or @holds(other) == before.holds(other) }
+}
+
+// Whether no caller could tell the two apart.
+spec fn Ledger.looks_like(self, before: Ledger) -> Bool {
+  @has_blocks_of(before)
+    and @laps == before.laps
+    and @roster.arrivals == before.roster.arrivals
+    and @capacity() == before.capacity()
+    and @head_offset() == before.head_offset()
+}
+
+spec fn Ledger.block_in(self, slot: Slot) -> Block {
+  opaque
+
+  require @roster.has(slot) and @layout.has(slot)
+  claim @is_in(result, slot) and @holds(result)
+
+  Record { start, end, .. } = @layout.record(slot)
+  Block { offset: start, size: end - start, serial: @roster.serial(slot) }
+}
+
+proof fn held_blocks_are_apart(ledger: Ledger, a: Block, b: Block) {
+  require ledger.has_same_slots() and ledger.holds(a) and ledger.holds(b)
+  claim a.size >= 1 and a.offset + a.size <= ledger.capacity()
+  claim a == b or a.offset + a.size <= b.offset or b.offset + b.size <= a.offset
+}
+
+proof fn gap_is_free(ledger: Ledger, slot: Slot, size: Int) {
+  require ledger.has_same_slots() and ledger.layout.has(slot) and size <= ledger.layout.room(slot)
+  claim ledger.is_free(ledger.layout.end(slot), size)
+
+  gap_is_clear(ledger.layout, slot)
+}
+
+// The gap that a free stretch is in.
+spec fn Ledger.gap_at(self, offset: Size) -> Slot { @layout.last_before(offset, seam) }
+
+proof fn free_stretches_are_in_gaps(ledger: Ledger, size: Size) {
+  require ledger.agrees()
+  claim every offset: Size {
+    if ledger.is_free(offset, size) {
+      slot = ledger.gap_at(offset)
+      ledger.layout.has(slot)
+        and ledger.layout.end(slot) <= offset
+        and offset + size <= ledger.layout.limit(slot)
+    }
+  } by {
+    next = ledger.layout.next(ledger.gap_at(offset))
+    if next != seam { prove ledger.holds(ledger.block_in(next)) }
+  }
+}

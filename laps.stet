@@ -8,9 +8,10 @@
 pub const no_serial = Int.max_value()
 
 pub type Laps {
-  earlier: Int = 0,        // The first serial of the lap that the tail is in.
-  later: Int = no_serial,  // The first serial of the next lap, if the head is in that one.
-  tail: Size = 0,
+  pub readonly earlier: Int = 0,  // The first serial of the lap that the tail is in.
+  // The first serial of the next lap, if the head is in that one.
+  pub readonly later: Int = no_serial,
+  pub readonly tail: Size = 0,
 }
 
 // Whether the tail has left the block's lap altogether, so that it's an island wherever it is.
@@ -23,6 +24,8 @@ pub fn Laps.has_passed(self, serial: Int, offset: Size) -> Bool {
 
 // The head has gone forward from one offset to another, to find room for the block `serial`.
 pub fn Laps.skip(edit self, from: Size, to: Size, serial: Int) {
+  require serial != no_serial
+
   if to < from {
     if @later != no_serial { self = Laps { earlier: @later } }
     @later = serial

@@ -36,6 +36,11 @@ inline fn Ledger.allocate(edit self, size: Int) -> Block fails Refusal {
     result.size == size and @adds(before, result) and before.is_free(result.offset, size)
   }
 
+  claim if succeeds {
+    result.serial == before.roster.arrivals and not @is_island(result)
+  }
+
+  claim if succeeds { @strands(before, result.offset) }
   claim if fails { identical(self, Ledger { ..before, finder: @finder }) }
   claim (fails :not_positive) == (size < 1) and (fails :too_large) == (size > @capacity())
   claim every offset: Size {
@@ -58,7 +63,8 @@ inline fn Ledger.allocate(edit self, size: Int) -> Block fails Refusal {
 
 // Makes a block at the head.
 inline fn Ledger.place(edit self, size: Size) -> Block {
-  proved require @agrees() and @roster.has_page() and @roster.is_settled()
+  proved require @agrees() and @are_laps_right() and @roster.has_page() and @roster.is_settled()
+  claim result.serial == old @roster.arrivals and @laps == old @laps and not @is_island(result)
   claim @is_valid() and @capacity() == old @capacity()
   claim result.offset == old @head_offset() and result.size == size
   claim @adds(old self, result) and (old self).is_free(result.offset, size)
@@ -74,6 +80,7 @@ inline fn Ledger.place(edit self, size: Size) -> Block {
   }
 
   proof gap_is_free(old self, old @head, size)
+  proof gap_is_clear(old @layout, old @head)
   block
 }
 
@@ -86,7 +93,8 @@ fn Ledger.step_around(edit self, size: Size) fails Refusal {
     fails :no_room and @is_valid() and identical(self, Ledger { ..before, finder: @finder })
   }
 
-  claim @has_blocks_of(before)
+  claim @has_blocks_of(before) and @are_laps_right()
+  claim if succeeds { @strands(before, @head_offset()) }
   claim every offset: Size {
     if before.is_free(offset, size) {
       succeeds and before.distance(@head_offset()) <= before.distance(offset)
@@ -102,12 +110,14 @@ fn Ledger.step_around(edit self, size: Size) fails Refusal {
   @finder.remove_gap(entered)
   @laps.skip(left.start, entered.start, @roster.arrivals)
   @head = found
+  prove entered.start != left.start
 }
 
 // Gets slots for the next blocks.
 fn Ledger.open_page(edit self) {
-  proved require @agrees() and @roster.is_settled() and not @roster.has_page()
+  proved require @agrees() and @are_laps_right() and @roster.is_settled() and not @roster.has_page()
   claim @agrees() and @roster.is_settled() and @roster.has_page() and @looks_like(old self)
+  claim @are_laps_right()
 
   if @roster.should_retire_page() { @retire_page() }
   spec retired = self
@@ -116,6 +126,7 @@ fn Ledger.open_page(edit self) {
   @finder.keep_up(@layout, @head, @roster.arrivals)
   prove every slot: Slot { @keeps(retired, slot) }
   prove @looks_like(retired)
+  proof laps_stay_right(old self, self)
 }
 
 fn Ledger.retire_page(edit self) {
@@ -156,6 +167,9 @@ inline fn Ledger.retire_block(edit self) -> Bool {
 inline fn Ledger.release(edit self, block: Block, slot: Slot) {
   proved require @is_valid() and @is_in(block, slot)
   claim @is_valid() and @capacity() == old @capacity() and (old self).adds(self, block)
+  claim every other: Block {
+    if @holds(other) { @is_island(other) == (old self).is_island(other) }
+  }
 
   prove every other: Slot {
     if @is_in(block, other) { other == slot }
@@ -180,8 +194,10 @@ inline fn Ledger.release(edit self, block: Block, slot: Slot) {
 
   @finder.join(absorbed, Gap { ..joined, size })
   prove if slot == @head { @finder.knows_all(@layout) } else { @finder.knows(@layout, @head) }
-  if slot == @head { @retreat(joined.owner) }
   prove every other: Slot { other == slot or @keeps(old self, other) }
+  prove (old self).adds(self, block)
+  prove @are_laps_right()
+  if slot == @head { @retreat(joined.owner) }
   if block.serial & (page_size - 1) == 0 and @layout.records.size > cached_slots {
     @prefetch_after(block.serial)
   }
@@ -206,9 +222,13 @@ fn Ledger.prefetch_after(self, serial: Int) {
 // the bytes that were just freed. Those follow `previous`.
 fn Ledger.retreat(edit self, previous: Slot) {
   proved require @has_same_slots() and @layout.has(previous) and @finder.knows_all(@layout)
+  proved require @are_laps_right() and @roster.is_settled()
   claim @agrees() and identical(@layout, old @layout) and identical(@roster, old @roster)
+  claim @has_blocks_of(old self) and @are_laps_right() and @is_head_newest()
+  claim every block: Block { @is_island(block) == (old self).is_island(block) }
 
   newest = @roster.newest()
+  proof if newest != seam { newest_comes_last(self, @block_in(newest)) }
   if newest == seam or @has_passed(newest) {
     @head = previous
     @laps = Laps.starting_at(@roster.arrivals)

@@ -9,7 +9,7 @@ pub module
 part ledger, report, proofs/ledger
 
 import ./finder { Finder }
-import ./laps { Laps }
+import ./laps { Laps, no_serial }
 import ./layout { Gap, Layout, Record, Slot, gap_is_clear, seam }
 import ./roster { Move, Roster, page_size, serials_differ }
 
@@ -59,6 +59,31 @@ pub spec fn Ring.is_free(self, offset: Int, size: Int) -> Bool { @ledger.is_free
 // How far the head would go to reach an offset, going around the region's end if it has to.
 pub spec fn Ring.distance(self, offset: Int) -> Int { @ledger.distance(offset) }
 
+// The head is at the end of the newest block, unless there are only islands. The blocks that aren't
+// islands are in arrival order behind it, so the oldest is the first that it would come to.
+pub proof fn queue_is_behind_the_head(ring: Ring, a: Block, b: Block) {
+  require ring.is_live(a) and not ring.is_island(a) and ring.is_live(b) and a.serial < b.serial
+  claim not ring.is_island(b) and ring.distance(a.offset) < ring.distance(b.offset)
+
+  held_blocks_are_queued(ring.ledger, a, b)
+}
+
+pub proof fn head_follows_the_newest(ring: Ring, newest: Block) {
+  require ring.is_live(newest) and not ring.is_island(newest)
+  require every block: Block {
+    if ring.is_live(block) { block.serial <= newest.serial }
+  }
+
+  claim ring.distance(newest.offset + newest.size) == 0
+
+  prove ring.is_live(ring.ledger.block_in(ring.ledger.head))
+  prove every slot: Slot {
+    if ring.ledger.is_in(newest, slot) { slot == ring.ledger.head }
+  } by {
+    serials_differ(ring.ledger.roster, slot, ring.ledger.head)
+  }
+}
+
 // Live blocks are inside the region, so none wraps around its end, and no two share a byte.
 pub proof fn blocks_are_apart(ring: Ring, a: Block, b: Block) {
   require ring.is_live(a) and ring.is_live(b)
@@ -101,6 +126,26 @@ pub fn Ring.allocate(edit self, size: Int) -> Block fails Refusal {
     }
   }
 
+  // The new block is the newest, and no island. Those that the head passes become islands.
+  claim if succeeds {
+    not @is_island(result) and every other: Block {
+      if before.is_live(other) {
+        is_passed = before.distance(other.offset) < before.distance(result.offset)
+        other.serial < result.serial and @is_island(other) == (before.is_island(other) or is_passed)
+      }
+    }
+  }
+
+  // A block becomes an island only if the request would otherwise fail, because it stands between
+  // the head and every stretch that could hold the request.
+  claim every other: Block {
+    if @is_island(other) and not before.is_island(other) {
+      succeeds and every offset: Size {
+        if before.is_free(offset, size) { before.distance(other.offset) < before.distance(offset) }
+      }
+    }
+  }
+
   // Once everything is freed, the whole ring is available in one piece.
   claim if size == @capacity and every block: Block { not before.is_live(block) } {
     succeeds and result.offset == 0
@@ -135,6 +180,11 @@ pub inline fn Ring.free(edit self, block: Block) fails NotLive {
     other == block or @is_live(other) == (old self).is_live(other)
   }
 
+  // It makes no island, and the others stay islands.
+  claim every other: Block {
+    other == block or @is_island(other) == (old self).is_island(other)
+  }
+
   claim terminates
   claim never allocates
 
@@ -145,6 +195,10 @@ pub inline fn Ring.free(edit self, block: Block) fails NotLive {
 
 // Whether the block is live and the tail has passed it. It then stays an island until it's freed.
 pub fn Ring.is_island(self, block: Block) -> Bool {
+  claim result == @ledger.is_island(block)
+  claim never panics
+  claim terminates
+
   @is_live(block) and @ledger.laps.has_passed(block.serial, block.offset)
 }
 

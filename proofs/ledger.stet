@@ -2,7 +2,11 @@
 part of straggler
 
 spec fn Ledger.is_valid(self) -> Bool {
-  @agrees() and @roster.is_settled() and @roster.has_page() != @roster.needs_page()
+  @agrees()
+    and @roster.is_settled()
+    and @roster.has_page() != @roster.needs_page()
+    and @are_laps_right()
+    and @is_head_newest()
 }
 
 // Whether its parts all know the same blocks.
@@ -38,6 +42,64 @@ spec fn Ledger.is_free(self, offset: Int, size: Int) -> Bool {
       block.offset + block.size <= offset or offset + size <= block.offset
     }
   }
+}
+
+spec fn Ledger.is_island(self, block: Block) -> Bool {
+  @holds(block) and @laps.has_passed(block.serial, block.offset)
+}
+
+// Whether the islands among the earlier blocks are those that were, and those on the way to
+// `offset`.
+spec fn Ledger.strands(self, before: Ledger, offset: Int) -> Bool {
+  every block: Block {
+    if before.holds(block) {
+      @is_island(block)
+        == (before.is_island(block) or before.distance(block.offset) < before.distance(offset))
+    }
+  }
+}
+
+// Whether the tail's lap and the head's describe the blocks that arrived in them.
+spec fn Ledger.are_laps_right(self) -> Bool {
+  Laps { earlier, later, tail } = @laps
+  has_wrapped = later != no_serial
+  earlier <= @roster.arrivals
+    and (if has_wrapped { earlier <= later <= @roster.arrivals } else { tail <= @head_offset() })
+    and (every block: Block {
+      if @holds(block) and block.serial >= earlier {
+        if has_wrapped and block.serial < later {
+          block.offset < tail or @head_offset() <= block.offset
+        } else {
+          block.offset + block.size <= @head_offset()
+        }
+      }
+    })
+    and every a: Block {
+      every b: Block {
+        if @holds(a)
+            and @holds(b)
+            and earlier <= a.serial < b.serial
+            and (b.serial < later or later <= a.serial) {
+          a.offset < b.offset
+        }
+      }
+    }
+}
+
+// Whether the head's block is the newest and is no island, or else there are only islands.
+spec fn Ledger.is_head_newest(self) -> Bool {
+  serial = @roster.serial(@head)
+  @laps == Laps.starting_at(@roster.arrivals)
+    or (@roster.has(@head)
+      and serial >= @laps.earlier
+      and (if @laps.later == no_serial {
+        @laps.tail <= @layout.start(@head)
+      } else {
+        @laps.later <= serial
+      })
+      and every slot: Slot {
+        if @roster.has(slot) { @roster.serial(slot) <= serial }
+      })
 }
 
 // Whether a slot has the block that it had before, or is still unused.
@@ -104,4 +166,56 @@ proof fn free_stretches_are_in_gaps(ledger: Ledger, size: Size) {
     next = ledger.layout.next(ledger.gap_at(offset))
     if next != seam { prove ledger.holds(ledger.block_in(next)) }
   }
+}
+
+proof fn laps_stay_right(before: Ledger, after: Ledger) {
+  require before.are_laps_right() and after.looks_like(before)
+  claim after.are_laps_right()
+}
+
+// Blocks that have the same serial are the same block.
+proof fn serial_names_block(ledger: Ledger, a: Block, b: Block) {
+  require ledger.roster.is_settled()
+    and ledger.holds(a)
+    and ledger.holds(b)
+    and a.serial == b.serial
+  claim a == b
+
+  prove every x: Slot {
+    every y: Slot {
+      if ledger.is_in(a, x) and ledger.is_in(b, y) { x == y }
+    }
+  } by {
+    serials_differ(ledger.roster, x, y)
+  }
+}
+
+// The newest block ends its lap, and it's an island only if all the others are.
+proof fn newest_comes_last(ledger: Ledger, newest: Block) {
+  require ledger.has_same_slots() and ledger.are_laps_right() and ledger.roster.is_settled()
+  require ledger.holds(newest)
+  require every block: Block {
+    if ledger.holds(block) { block.serial <= newest.serial }
+  }
+
+  claim every block: Block {
+    if ledger.holds(block) {
+      is_same_lap = ledger.laps.earlier <= block.serial
+        and (newest.serial < ledger.laps.later or ledger.laps.later <= block.serial)
+      (not is_same_lap or block.offset + block.size <= newest.offset + newest.size)
+        and (not ledger.is_island(newest) or ledger.is_island(block))
+    }
+  } by {
+    held_blocks_are_apart(ledger, block, newest)
+    if block.serial == newest.serial { serial_names_block(ledger, block, newest) }
+  }
+}
+
+proof fn held_blocks_are_queued(ledger: Ledger, a: Block, b: Block) {
+  require ledger.is_valid() and ledger.holds(a) and ledger.holds(b)
+  require not ledger.is_island(a) and a.serial < b.serial
+  claim not ledger.is_island(b) and ledger.distance(a.offset) < ledger.distance(b.offset)
+
+  held_blocks_are_apart(ledger, a, b)
+  held_blocks_are_apart(ledger, b, a)
 }

@@ -4,6 +4,8 @@
 // the end of one lap of the head and the start of the next. The tail is an offset in the earlier
 // lap, and it can pass any number of blocks at once.
 
+import ./layout { Layout, Slot }
+
 // This is later than any block's serial. Serials count up by one, in the order that blocks arrive.
 pub const no_serial = Int.max_value()
 
@@ -20,6 +22,17 @@ pub fn Laps.has_passed_lap_of(self, serial: Int) -> Bool { serial < @earlier }
 // Whether a live block is an island.
 pub fn Laps.has_passed(self, serial: Int, offset: Size) -> Bool {
   @has_passed_lap_of(serial) or (serial < @later and offset < @tail)
+}
+
+// The same, for the block in a slot. Its record is only read if that's needed.
+pub inline fn Laps.has_passed_slot(self, layout: Layout, slot: Slot, serial: Int) -> Bool {
+  claim result == @is_past(layout, slot, serial)
+
+  @has_passed_lap_of(serial) or @has_passed(serial, layout.records[slot].start)
+}
+
+pub spec fn Laps.is_past(self, layout: Layout, slot: Slot, serial: Int) -> Bool {
+  serial < @earlier or (serial < @later and layout.start(slot) < @tail)
 }
 
 // The head has gone forward from one offset to another, to find room for the block `serial`.

@@ -27,6 +27,9 @@ fn GradeTable.new() -> GradeTable {
 }
 
 fn grade_of_sixteenths(sixteenths: Int) -> Grade {
+  require 0 <= sixteenths <= most_sixteenths
+  claim never panics
+
   doublings = u64(sixteenths).bit_width() - 1 - sixteenth_bits
   if doublings < 0 { 0 } else { u8(16 * doublings + (sixteenths >> doublings) - 15) }
 }

@@ -48,6 +48,10 @@ pub spec fn Layout.room_apart_from(self, head: Slot, slot: Slot) -> Int {
   if slot == head { 0 } else { @room(slot) }
 }
 
+pub spec fn Layout.has_gap(self, slot: Slot, gap: Gap) -> Bool {
+  gap.owner == slot and gap.start == @end(slot) and gap.size == @limit(slot) - @end(slot)
+}
+
 // Numbers the gaps in the order that the head would come to them. Its own is the last.
 pub spec fn Layout.turn(self, head: Slot, slot: Slot) -> Int {
   if @end(slot) > @end(head) { @end(slot) } else { @end(slot) + (1 << 57) }
@@ -92,8 +96,7 @@ pub fn Layout.make_room(edit self, slots: Size) {
 }
 
 pub fn Layout.gap_after(self, slot: Slot) -> Gap {
-  claim result.owner == slot and result.start == @end(slot)
-  claim result.size == @limit(slot) - @end(slot)
+  claim @has_gap(slot, result)
 
   record = @records[slot]
   Gap { owner: slot, start: record.end, size: @records[record.next].start - record.end }
@@ -158,7 +161,7 @@ pub inline fn Layout.remove(edit self, slot: Slot) -> (Gap, Gap) {
   proved require @has(slot) and slot != seam
   spec owner = (old self).record(slot).previous
   claim @records.size == old @records.size
-  claim result.0 == (old self).gap_after(slot) and result.1 == @gap_after(owner)
+  claim (old self).has_gap(slot, result.0) and @has_gap(owner, result.1)
   claim @has(owner) and (old self).limit(owner) == (old self).start(slot)
   claim @limit(owner) == (old self).limit(slot)
   claim every other: Slot { @has(other) == (other != slot and (old self).has(other)) }

@@ -243,6 +243,8 @@ fn Ledger.retreat(edit self, previous: Slot) {
 
 // The seam's serial is later than any block's, so this is false of the seam.
 fn Ledger.has_passed(self, slot: Slot) -> Bool {
+  proved require slot == seam or @roster.has(slot)
+
   @laps.has_passed(@roster.serial_of(slot), @layout.records[slot].start)
 }
 

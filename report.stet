@@ -21,13 +21,101 @@ type Queue { tail: Size, head: Size, first_serial: Int }
 const lookahead = 32
 
 // Lists the islands and the space that's lost beside them. It takes a step for each island.
-pub fn Ring.report(self) -> Report { @ledger.report() }
+pub fn Ring.report(self) -> Report {
+  // It has every island, and nothing else, oldest first.
+  claim every block: Block { @is_island(block) == result.has(block) }
+  claim result.is_oldest_first()
+
+  claim every island in result.islands { @ledger.loses(island.block, island.lost_bytes) }
+  claim result.adds_up()
+
+  @ledger.report()
+}
+
+pub spec fn Report.has(self, block: Block) -> Bool {
+  any island in @islands { island.block == block }
+}
+
+pub spec fn Report.is_oldest_first(self) -> Bool {
+  every n in 1..@islands.size { @islands[n - 1].block.serial < @islands[n].block.serial }
+}
+
+pub spec fn Report.adds_up(self) -> Bool {
+  @island_bytes == @islands.sum(island => island.block.size)
+    and @lost_bytes == @islands.sum(island => island.lost_bytes)
+}
+
+// Whether this many bytes are lost beside an island. None are unless it's between the tail and the
+// head. Then it's the free bytes in front of it, and those after it unless another island is next.
+spec fn Ledger.loses(self, island: Block, lost_bytes: Int) -> Bool {
+  opaque
+  end = island.offset + island.size
+  if not @is_behind_head(island) { return lost_bytes == 0 }
+  any from: Size {
+    any to: Size {
+      @is_gap(from, island.offset)
+        and @is_gap(end, to)
+        and lost_bytes == island.offset - from + if @has_island_at(to) { 0 } else { to - end }
+    }
+  }
+}
+
+// Whether the head would come to a block that's no island before it came to this one.
+spec fn Ledger.is_behind_head(self, island: Block) -> Bool {
+  any block: Block {
+    @holds(block) and not @is_island(block) and @distance(block.offset) < @distance(island.offset)
+  }
+}
+
+// Whether `from..to` is free, and has a block or the region's edge on each side.
+spec fn Ledger.is_gap(self, from: Int, to: Int) -> Bool {
+  opaque
+  from <= to
+    and @is_free(from, to - from)
+    and (from == 0 or any block: Block { @holds(block) and block.offset + block.size == from })
+    and (to == @capacity() or any block: Block { @holds(block) and block.offset == to })
+}
+
+spec fn Ledger.has_island_at(self, offset: Int) -> Bool {
+  any block: Block { @is_island(block) and block.offset == offset }
+}
 
 fn Ledger.report(self) -> Report {
-  (count, oldest) = @roster.count_while(
-    (slot, serial) => @laps.has_passed_lap_of(serial)
-      or @laps.has_passed(serial, @layout.records[slot].start)
-  )
+  proved require @is_valid()
+  claim every block: Block { @is_island(block) == result.has(block) }
+  claim every island in result.islands { @loses(island.block, island.lost_bytes) }
+  claim result.is_oldest_first() and result.adds_up()
+
+  (count, queue) = @find_queue()
+  var report = Report { islands: [], island_bytes: 0, lost_bytes: 0 }
+  var walk = @roster.start_walk(count), batch = List<Member>()
+  report.islands.reserve_exact(count)
+  batch.reserve_exact(min(count, largest_batch))
+  while @roster.reached(walk) < queue.first_serial {
+    invariant @roster.can_take(walk)
+      and @reports_before(report, min(@roster.position(walk), queue.first_serial))
+
+    from: ProofOnly<Int> = proof_only(@roster.position(walk))
+    @roster.next_batch(edit walk, queue.first_serial, edit batch)
+    @add_islands(
+      edit report,
+      batch,
+      queue,
+      from,
+      proof_only(min(@roster.position(walk), queue.first_serial)),
+    )
+  }
+
+  report
+}
+
+// Returns the number of islands too.
+fn Ledger.find_queue(self) -> (Size, Queue) {
+  proved require @is_valid()
+  claim @has_queue(result.1)
+
+  proof islands_are_oldest(self)
+  (count, oldest) = @roster.count_islands(@laps, @layout)
 
   // If there are only islands, the oldest is the seam, and the queue is the empty stretch there.
   queue = Queue {
@@ -36,26 +124,59 @@ fn Ledger.report(self) -> Report {
     first_serial: @roster.serial_of(oldest),
   }
 
-  var islands = List<Island>(), lost_bytes = 0, island_bytes = 0
-  islands.reserve_exact(count)
-  @roster.oldest_in_batches(count, batch => {
-    for member in batch.first_items(2 * lookahead) { @layout.prefetch(member.slot) }
-    for member in batch.first_items(lookahead) { @layout.prefetch_neighbors(member.slot) }
-    for n, member in batch {
-      if n + lookahead < batch.size { @layout.prefetch_neighbors(batch[n + lookahead].slot) }
-      if n + 2 * lookahead < batch.size { @layout.prefetch(batch[n + 2 * lookahead].slot) }
+  prove every block: Block {
+    if @holds(block) { @is_island(block) == (block.serial < queue.first_serial) }
+  }
 
-      islands.prefetch(islands.size + 2 * lookahead)
-      record = @layout.records[member.slot]
-      block = Block { offset: record.start, size: record.end - record.start, serial: member.serial }
-      lost = if queue.surrounds(record.start) { @free_beside(record, queue) } else { 0 }
-      islands.push(Island { block, lost_bytes: lost })
-      island_bytes += block.size
-      lost_bytes += lost
-    }
-  })
+  proof if oldest != seam { queue_surrounds(self, queue, @block_in(oldest)) }
+  (count, queue)
+}
 
-  Report { islands, island_bytes, lost_bytes }
+// Adds a batch, which has the blocks whose serials are in `from..to`.
+fn Ledger.add_islands(
+  self,
+  edit report: Report,
+  batch: [Member],
+  queue: Queue,
+  from: ProofOnly<Int>,
+  to: ProofOnly<Int>,
+) {
+  proved require @is_valid() and @has_queue(queue) and to <= queue.first_serial
+  proved require @roster.lists(batch, from, to) and @reports_before(report, from)
+  claim @reports_before(report, to)
+
+  for member in batch.first_items(2 * lookahead) { @layout.prefetch(member.slot) }
+  for member in batch.first_items(lookahead) { @layout.prefetch_neighbors(member.slot) }
+  for n, member in batch {
+    invariant @reports_before(report, resumes_at(batch, from, n))
+
+    if n + lookahead < batch.size { @layout.prefetch_neighbors(batch[n + lookahead].slot) }
+    if n + 2 * lookahead < batch.size { @layout.prefetch(batch[n + 2 * lookahead].slot) }
+
+    report.islands.prefetch(report.islands.size + 2 * lookahead)
+    island = @island_for(member, queue)
+    spec earlier = report
+    report.islands.push(island)
+    report.island_bytes += island.block.size
+    report.lost_bytes += island.lost_bytes
+    proof reports_one_more(self, earlier, resumes_at(batch, from, n), island, report)
+  }
+
+  proof reports_further(self, report, resumes_at(batch, from, batch.size), to)
+}
+
+inline fn Ledger.island_for(self, member: Member, queue: Queue) -> Island {
+  proved require @is_valid() and @has_queue(queue) and member.serial < queue.first_serial
+  proved require @roster.has(member.slot) and @roster.serial(member.slot) == member.serial
+  claim @is_in(result.block, member.slot) and @loses(result.block, result.lost_bytes)
+
+  record = @layout.records[member.slot]
+  block = Block { offset: record.start, size: record.end - record.start, serial: member.serial }
+  lost_bytes = if queue.surrounds(record.start) { @free_beside(record, queue) } else { 0 }
+  prove @is_in(block, member.slot) and @is_island(block)
+  prove queue.surrounds(block.offset) == @is_behind_head(block)
+  proof gaps_beside(self, block, member.slot, queue)
+  Island { block, lost_bytes }
 }
 
 // If this is true of an island's start, then it's true of the gaps on its two sides.
@@ -65,6 +186,9 @@ fn Queue.surrounds(self, offset: Size) -> Bool {
 
 // The gap in front of an island, and the one after it unless another island follows that.
 inline fn Ledger.free_beside(self, island: Record, queue: Queue) -> Int {
+  proved require @roster.is_settled() and queue.first_serial >= 0
+  proved require island.next == seam or @roster.has(island.next)
+
   before = island.start - @layout.records[island.previous].end
   after = @layout.records[island.next].start - island.end
   before + if @roster.is_before(island.next, queue.first_serial) { 0 } else { after }

@@ -7,8 +7,8 @@
 part proofs/roster
 
 import masks
-import ./laps { no_serial }
-import ./layout { Slot, seam }
+import ./laps { Laps, no_serial }
+import ./layout { Layout, Slot, seam }
 import ./veterans { Veterans }
 
 pub const page_size = 64
@@ -27,6 +27,7 @@ const veteran_mark = Int.min_value()
 
 // A batch is long enough to prefetch within, and short enough to stay in the cache.
 const batch_size = 1024
+pub const largest_batch = batch_size + page_size
 
 pub data Member { slot: Slot, serial: Int }
 
@@ -158,15 +159,19 @@ pub inline fn Roster.find(self, serial: Int) -> Slot? {
 
 // The serial of the block in a slot. The seam's is later than any block's.
 pub fn Roster.serial_of(self, slot: Slot) -> Int {
-  claim if @has(slot) { result == @serial(slot) }
-  claim if slot == seam { result == no_serial }
+  proved require slot == seam or @has(slot)
+  claim result == if slot == seam { no_serial } else { @serial(slot) }
+  claim never panics
 
   serial = @pages[slot >> 6].first_serial + (slot & 63)
   if serial < 0 { @veterans.serial_at(serial - veteran_mark) } else { serial }
 }
 
-// Whether the block in a slot arrived before the live block `serial`. The seam never did.
+// Whether the block in a slot arrived before the block `serial`. The seam never did.
 pub inline fn Roster.is_before(self, slot: Slot, serial: Int) -> Bool {
+  proved require @is_settled() and serial >= 0 and (slot == seam or @has(slot))
+  claim result == (slot != seam and @serial(slot) < serial)
+
   if not @is_paged(serial) { return @serial_of(slot) < serial }
 
   // Every veteran did, so there's no need for a branch that would be hard to predict.
@@ -464,25 +469,39 @@ pub fn Roster.newest(self) -> Slot {
   if page == ends { @veterans.newest() } else { slot_in(page, @pages[page].live.bit_width() - 1) }
 }
 
-// Counts the oldest blocks for as long as they pass a test of their slot and serial, and returns
-// the first that doesn't, or the seam. No block after that one may pass.
-pub fn Roster.count_while(self, test: fn(Slot, Int) -> Bool) -> (Size, Slot) {
-  var (count, failing) = @veterans.count_while(test)
+// Counts the islands, and returns the oldest block that isn't one, or the seam.
+pub fn Roster.count_islands(self, laps: Laps, layout: Layout) -> (Size, Slot) {
+  proved require @is_settled() and @are_islands_oldest(laps, layout)
+  claim @starts_queue(result.1, laps, layout)
+
+  proof veterans_are_members(self)
+  var (count, failing) = @veterans.count_islands(laps, layout)
   if failing is some(slot) { return (count, slot) }
 
   var page = @pages[ends].newer
   while @pages[page].live != 0 {
+    invariant @is_listed(page) and @are_islands_before(@start_of(page), laps, layout)
+
     var Page { first_serial, live, newer, .. } = @pages[page]
     last = live.bit_width() - 1
-    if not test(slot_in(page, last), first_serial + last) {
+    proof page_has_members(self, page)
+    prove has_bit(live, last) and every place in last + 1..64 { not has_bit(live, place) }
+    prove @has(slot_in(page, last)) and @serial(slot_in(page, last)) == first_serial + last
+    if not laps.has_passed_slot(layout, slot_in(page, last), first_serial + last) {
+      spec var done = 0
       loop {
+        invariant 0 <= done <= last and @has_rest_of(page, done, live)
+        invariant @are_islands_before(first_serial + done, laps, layout)
+
         place = masks.first_set_bit(live)
-        if not test(slot_in(page, place), first_serial + place) {
+        proof next_member(self, page, done, live)
+        if not laps.has_passed_slot(layout, slot_in(page, place), first_serial + place) {
           return (count, slot_in(page, place))
         }
 
         count += 1
         live = masks.clear_first_set_bit(live)
+        spec done = place + 1
       }
     }
 
@@ -490,42 +509,160 @@ pub fn Roster.count_while(self, test: fn(Slot, Int) -> Bool) -> (Size, Slot) {
     page = newer
   }
 
+  proof page_has_members(self, page)
   (count, seam)
 }
 
-// Visits the oldest `count` blocks in order, about a batch at a time.
-pub fn Roster.oldest_in_batches(self, count: Size, visit: fn([Member])) {
-  if count == 0 { return }
+spec fn Roster.is_island(self, slot: Slot, laps: Laps, layout: Layout) -> Bool {
+  laps.is_past(layout, slot, @serial(slot))
+}
 
-  var batch = List<Member>(), left = count
-  batch.reserve_exact(min(count, batch_size) + page_size)
-  @veterans.each_oldest(count, (slot, serial) => {
-    if batch.size == batch_size {
-      visit(batch)
-      left -= batch.size
-      batch.clear()
+pub spec fn Roster.are_islands_oldest(self, laps: Laps, layout: Layout) -> Bool {
+  every a: Slot {
+    every b: Slot {
+      if @has(a) and @has(b) and @serial(a) <= @serial(b) and @is_island(b, laps, layout) {
+        @is_island(a, laps, layout)
+      }
     }
-
-    batch.push(Member { slot, serial })
-  })
-
-  var page = @pages[ends].newer
-  while batch.size < left {
-    if batch.size >= batch_size {
-      visit(batch)
-      left -= batch.size
-      batch.clear()
-    }
-
-    var Page { first_serial, live, newer, .. } = @pages[page]
-    while live != 0 {
-      place = masks.first_set_bit(live)
-      batch.push(Member { slot: slot_in(page, place), serial: first_serial + place })
-      live = masks.clear_first_set_bit(live)
-    }
-
-    page = newer
   }
+}
 
-  visit(batch[..left])
+spec fn Roster.are_islands_before(self, serial: Int, laps: Laps, layout: Layout) -> Bool {
+  every slot: Slot {
+    if @has(slot) and @serial(slot) < serial { @is_island(slot, laps, layout) }
+  }
+}
+
+spec fn Roster.starts_queue(self, slot: Slot, laps: Laps, layout: Layout) -> Bool {
+  if slot == seam {
+    @are_islands_before(no_serial, laps, layout)
+  } else {
+    @has(slot)
+      and not @is_island(slot, laps, layout)
+      and @are_islands_before(@serial(slot), laps, layout)
+  }
+}
+
+// How far a walk through the blocks has got. It goes through the veterans, and then the pages.
+pub type Walk { entry: u32, page: PageId }
+
+// Starts at the oldest block. `most` is about how many will be listed.
+pub fn Roster.start_walk(self, most: Size) -> Walk {
+  proved require @is_settled()
+  claim @can_take(result) and @has_none(0, @position(result))
+
+  proof veterans_are_members(self)
+  proof page_has_members(self, ends)
+  Walk { entry: @veterans.start_walk(most), page: @pages[ends].newer }
+}
+
+// The walk has gone through the serials before this one.
+pub fn Roster.reached(self, walk: Walk) -> Int {
+  proved require @can_take(walk)
+  claim result == @position(walk)
+
+  if walk.entry != 0 { return @veterans.serial_at(walk.entry) }
+  if walk.page != ends { @pages[walk.page].first_serial } else { no_serial }
+}
+
+// Puts a walk's next blocks in `batch`, oldest first, and leaves out those from the serial `end`
+// on.
+pub fn Roster.next_batch(self, edit walk: Walk, end: Int, edit batch: List<Member>) {
+  proved require @is_settled() and @can_take(walk) and @position(walk) < end
+  claim @can_take(walk) and @lists(batch, @position(old walk), min(@position(walk), end))
+
+  batch.clear()
+  if walk.entry != 0 {
+    @list_veterans(edit walk, end, edit batch)
+  } else {
+    @list_pages(edit walk, end, edit batch)
+  }
+}
+
+fn Roster.list_veterans(self, edit walk: Walk, end: Int, edit batch: List<Member>) {
+  proved require @is_settled() and @can_take(walk) and @position(walk) < end and batch.is_empty()
+  claim @can_take(walk) and @lists(batch, @position(old walk), min(@position(walk), end))
+
+  while batch.size < batch_size and @veterans.serial_at(walk.entry) < end {
+    invariant @can_take(walk) and @lists(batch, @position(old walk), min(@position(walk), end))
+
+    member = Member { slot: @veterans.slot_at(walk.entry), serial: @veterans.serial_at(walk.entry) }
+    spec taken = walk.entry
+    walk.entry = @veterans.after(walk.entry)
+    proof next_veteran(self, taken, walk)
+    proof lists_one_more(
+      self,
+      batch,
+      @position(old walk),
+      member.serial,
+      member,
+      min(@position(walk), end),
+    )
+    batch.push(member)
+  }
+}
+
+fn Roster.list_pages(self, edit walk: Walk, end: Int, edit batch: List<Member>) {
+  proved require @is_settled() and @can_take(walk) and @position(walk) < end and batch.is_empty()
+  proved require walk.entry == 0
+  claim @can_take(walk) and @lists(batch, @position(old walk), min(@position(walk), end))
+
+  spec from = @position(walk)
+  while batch.size < batch_size and walk.page != ends and @pages[walk.page].first_serial < end {
+    invariant @can_take(walk) and walk.entry == 0 and @lists(batch, from, min(@position(walk), end))
+
+    var Page { first_serial, live, newer, .. } = @pages[walk.page]
+    spec var done = 0
+    while live != 0 {
+      invariant 0 <= done <= min(64, @arrivals - first_serial)
+        and @has_rest_of(walk.page, done, live)
+      invariant @lists(batch, from, min(first_serial + done, end))
+
+      place = masks.first_set_bit(live)
+      member = Member { slot: slot_in(walk.page, place), serial: first_serial + place }
+      proof next_member(self, walk.page, done, live)
+      proof if member.serial < end {
+        lists_one_more(self, batch, from, first_serial + done, member, member.serial + 1)
+      } else {
+        lists_further(self, batch, from, min(first_serial + done, end), end)
+      }
+
+      if member.serial < end { batch.push(member) }
+      live = masks.clear_first_set_bit(live)
+      spec done = place + 1
+    }
+
+    prove @has_none(first_serial + done, @start_of(newer)) by { page_has_members(self, walk.page) }
+    proof lists_further(
+      self,
+      batch,
+      from,
+      min(first_serial + done, end),
+      min(@start_of(newer), end),
+    )
+    walk.page = newer
+  }
+}
+
+// Whether no live block has a serial in `from..to`.
+pub spec fn Roster.has_none(self, from: Int, to: Int) -> Bool {
+  from <= to and every slot: Slot {
+    if @has(slot) { @serial(slot) < from or to <= @serial(slot) }
+  }
+}
+
+// Whether these are just the live blocks that have serials in `from..to`, in order.
+pub spec fn Roster.lists(self, batch: [Member], from: Int, to: Int) -> Bool {
+  opaque
+  @has_none(resumes_at(batch, from, batch.size), to) and every n, member in batch {
+    @has(member.slot)
+      and @serial(member.slot) == member.serial
+      and member.serial < to
+      and @has_none(resumes_at(batch, from, n), member.serial)
+  }
+}
+
+// The first serial after those of a batch's first `count` members.
+pub spec fn resumes_at(batch: [Member], from: Int, count: Int) -> Int {
+  if batch.get(count - 1) is some(member) { member.serial + 1 } else { from }
 }

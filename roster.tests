@@ -28,6 +28,13 @@ fn Class.remove(edit self, position: Int) {
   expect @roster.find(serial) is none
 }
 
+// It has a record for each slot. Only the serials decide which blocks are islands here.
+fn Class.layout(self) -> Layout {
+  var layout = Layout.new(1)
+  layout.make_room(@roster.slot_count())
+  layout
+}
+
 fn Class.check(self) {
   slots = @members.map(member => member.1)
   expect Set.of(slots).size == slots.size and @roster.find(@roster.arrivals) is none
@@ -37,16 +44,18 @@ fn Class.check(self) {
 
   for count in [0, slots.size / 2, slots.size] {
     cut = @members.get(count)?.0 else no_serial
-    expect @roster.count_while((_, serial) => serial < cut) == (count, slots.get(count) else seam)
+    expect @roster.count_islands(Laps.starting_at(cut), @layout())
+      == (count, slots.get(count) else seam)
 
-    var listed = List<Slot>()
-    @roster.oldest_in_batches(count, batch => {
+    var listed = List<Slot>(), walk = @roster.start_walk(count), batch = List<Member>()
+    while @roster.reached(walk) < cut {
+      @roster.next_batch(edit walk, cut, edit batch)
       for member in batch {
         expect member.serial == @members[listed.size].0
         expect @roster.is_before(member.slot, cut) and not @roster.is_before(seam, cut)
         listed.push(member.slot)
       }
-    })
+    }
 
     expect listed == slots[..count]
     for slot in slots[count..] { expect not @roster.is_before(slot, cut) }
@@ -96,7 +105,8 @@ test "more veterans than fit in a batch are listed in order" {
     if n % 3 != 0 { class.remove(class.members.size - 1) }
   }
 
-  expect class.roster.veterans.count_while((_, _) => true).0 > 2 * batch_size
+  expect class.roster.veterans.count_islands(Laps.starting_at(no_serial), class.layout()).0
+    > 2 * batch_size
   class.check()
 }
 

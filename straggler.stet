@@ -6,12 +6,12 @@
 
 pub module
 
-part ledger, report, proofs/ledger
+part ledger, report, proofs/ledger, proofs/report
 
 import ./finder { Finder }
 import ./laps { Laps, no_serial }
 import ./layout { Gap, Layout, Record, Slot, gap_is_clear, seam }
-import ./roster { Move, Roster, page_size, serials_differ }
+import ./roster { Member, Move, Roster, largest_batch, page_size, resumes_at, serials_differ }
 
 // The size of a ring's region, in bytes.
 pub type Capacity = Int where 1 <= it <= 1 << 56
@@ -22,6 +22,7 @@ const first_pages = 1 << 56
 
 // The bytes `offset..offset + size` of the region of the ring that it came from.
 pub type Block { pub readonly offset: Size, pub readonly size: Size, serial: Int }
+  claim @serial != no_serial  // That marks a vacant record.
 
 pub Block is Equal
 

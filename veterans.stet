@@ -1,6 +1,6 @@
 // The blocks that have outlived their page of the Roster, in arrival order.
-import ./laps { no_serial }
-import ./layout { Slot, seam }
+import ./laps { Laps, no_serial }
+import ./layout { Layout, Slot, seam }
 
 // Each entry keeps its slot for good, and the two are used again together. A vacant one has no
 // serial.
@@ -39,7 +39,7 @@ spec fn Veterans.older(self, entry: Int) -> u32 { @links.get(entry)?.older else 
 
 spec fn Veterans.newer(self, entry: Int) -> u32 { @links.get(entry)?.newer else ends }
 
-spec fn Veterans.is_listed(self, entry: Int) -> Bool { entry == ends or @has(entry) }
+pub spec fn Veterans.is_listed(self, entry: Int) -> Bool { entry == ends or @has(entry) }
 
 spec fn Veterans.is_vacant(self, entry: Int) -> Bool { 0 < entry < @size() and not @has(entry) }
 
@@ -201,25 +201,55 @@ pub fn Veterans.serial_at(self, entry: Size) -> Int { @entries[entry].serial }
 
 // The slot of the block that arrived last, or the seam if there are none.
 pub fn Veterans.newest(self) -> Slot {
-  spec last = @newest_entry()
-  claim result == @slot(last) and (last == ends or @has(last))
-  claim every entry: u32 {
-    if @has(entry) { @has(last) and @serial(entry) <= @serial(last) }
-  }
+  claim result == @slot(@newest_entry())
 
   @entries[@links[ends].older].slot
 }
 
-pub spec fn Veterans.newest_entry(self) -> u32 { @older(ends) }
+pub spec fn Veterans.newest_entry(self) -> u32 {
+  claim result == ends or @has(result)
+  claim every entry: u32 {
+    if @has(entry) { @has(result) and @serial(entry) <= @serial(result) }
+  }
 
-// Counts the oldest blocks for as long as they pass a test of their slot and serial, and returns
-// the first that doesn't. No block after that one may pass.
-pub fn Veterans.count_while(self, test: fn(Slot, Int) -> Bool) -> (Size, Slot?) {
+  @older(ends)
+}
+
+// Counts the islands, and returns the oldest block that isn't one.
+pub fn Veterans.count_islands(self, laps: Laps, layout: Layout) -> (Size, Slot?) {
+  proved require every a: u32 {
+    every b: u32 {
+      if @serial(a) <= @serial(b) and @is_island(b, laps, layout) { @is_island(a, laps, layout) }
+    }
+  }
+
+  claim if result.1 is some(slot) {
+    any first: u32 {
+      @has(first)
+        and @slot(first) == slot
+        and not @is_island(first, laps, layout)
+        and every entry: u32 {
+          if @serial(entry) < @serial(first) { @is_island(entry, laps, layout) }
+        }
+    }
+  } else {
+    every entry: u32 {
+      if @has(entry) { @is_island(entry, laps, layout) }
+    }
+  }
+
   newest = @entries[@links[ends].older]
-  if @by_serial.is_empty() or test(newest.slot, newest.serial) { return (@by_serial.size, none) }
+  if newest.serial == no_serial or laps.has_passed_slot(layout, newest.slot, newest.serial) {
+    return (@by_serial.size, none)
+  }
 
   var count = 0, entry = @links[ends].newer
-  while test(@entries[entry].slot, @entries[entry].serial) {
+  while laps.has_passed_slot(layout, @entries[entry].slot, @entries[entry].serial) {
+    invariant @has(entry)
+    invariant every other: u32 {
+      if @serial(other) < @serial(entry) { @is_island(other, laps, layout) }
+    }
+
     count += 1
     entry = @links[entry].newer
   }
@@ -227,18 +257,31 @@ pub fn Veterans.count_while(self, test: fn(Slot, Int) -> Bool) -> (Size, Slot?) 
   (count, @entries[entry].slot)
 }
 
-// Visits the slots and serials of the oldest blocks in order, up to `most` of them.
-pub fn Veterans.each_oldest(self, most: Size, visit: fn(Slot, Int)) {
-  count = min(most, @by_serial.size)
+pub spec fn Veterans.is_island(self, entry: u32, laps: Laps, layout: Layout) -> Bool {
+  @has(entry) and laps.is_past(layout, @slot(entry), @serial(entry))
+}
+
+// The entry of the oldest block, for a walk that will visit up to `most` of them.
+pub fn Veterans.start_walk(self, most: Size) -> u32 {
+  claim @is_listed(result) and every entry: u32 { @serial(result) <= @serial(entry) }
 
   // The order jumps about, so if much of the list will be read, it's quicker to load it all first.
-  if 4 * count > @entries.size {
+  if 4 * min(most, @by_serial.size) > @entries.size {
     for entry in 0..@links.size by 8 { @links.prefetch(entry) }
   }
 
-  var entry = ends
-  for _ in 0..count {
-    entry = @links[entry].newer
-    visit(@entries[entry].slot, @entries[entry].serial)
-  }
+  @links[ends].newer
 }
+
+// The entry of the block that arrived next. After the last, it's one that has no serial.
+pub fn Veterans.after(self, entry: u32) -> u32 {
+  proved require @has(entry)
+  claim @is_listed(result) and @serial(entry) < @serial(result)
+  claim every other: u32 {
+    @serial(other) <= @serial(entry) or @serial(result) <= @serial(other)
+  }
+
+  @links[entry].newer
+}
+
+pub fn Veterans.slot_at(self, entry: Size) -> Slot { @entries[entry].slot }

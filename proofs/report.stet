@@ -1,0 +1,143 @@
+// Why a report is exact.
+part of straggler
+
+// Whether a Queue tells the islands from the other blocks, and says which are behind the head.
+spec fn Ledger.has_queue(self, queue: Queue) -> Bool {
+  queue.first_serial >= 0
+    and (every block: Block {
+      if @holds(block) { @is_island(block) == (block.serial < queue.first_serial) }
+    })
+    and every block: Block {
+      if @is_island(block) { queue.surrounds(block.offset) == @is_behind_head(block) }
+    }
+}
+
+// Whether a report is right, if the islands are the blocks before this serial.
+spec fn Ledger.reports_before(self, report: Report, serial: Int) -> Bool {
+  report.is_oldest_first()
+    and report.adds_up()
+    and (every island in report.islands {
+      @holds(island.block)
+        and island.block.serial < serial
+        and @loses(island.block, island.lost_bytes)
+    })
+    and every block: Block {
+      if @holds(block) and block.serial < serial { report.has(block) }
+    }
+}
+
+proof fn reports_further(ledger: Ledger, report: Report, from: Int, to: Int) {
+  require ledger.reports_before(report, from) and ledger.roster.has_none(from, to)
+  claim ledger.reports_before(report, to)
+}
+
+proof fn reports_one_more(
+  ledger: Ledger,
+  before: Report,
+  from: Int,
+  island: Island,
+  after: Report,
+) {
+  require ledger.roster.is_settled() and ledger.reports_before(before, from)
+  require ledger.holds(island.block) and ledger.loses(island.block, island.lost_bytes)
+  require ledger.roster.has_none(from, island.block.serial)
+    and after.islands == before.islands + [island]
+  require after.island_bytes == before.island_bytes + island.block.size
+  require after.lost_bytes == before.lost_bytes + island.lost_bytes
+  claim ledger.reports_before(after, island.block.serial + 1)
+
+  reports_further(ledger, before, from, island.block.serial)
+  prove every block: Block {
+    if ledger.holds(block) and block.serial == island.block.serial { block == island.block }
+  } by {
+    serial_names_block(ledger, block, island.block)
+  }
+
+  prove after.islands[before.islands.size] == island and after.has(island.block)
+}
+
+// A block that arrived before an island is one too.
+proof fn islands_are_oldest(ledger: Ledger) {
+  require ledger.is_valid()
+  claim ledger.roster.are_islands_oldest(ledger.laps, ledger.layout)
+
+  prove every a: Slot {
+    every b: Slot {
+      if ledger.roster.has(a)
+          and ledger.roster.has(b)
+          and ledger.roster.serial(a) <= ledger.roster.serial(b) {
+        a == b
+          or (ledger.roster.serial(a) < ledger.roster.serial(b)
+            and ledger.holds(ledger.block_in(a))
+            and ledger.holds(ledger.block_in(b)))
+      }
+    }
+  } by {
+    serials_differ(ledger.roster, a, b)
+  }
+}
+
+proof fn queue_surrounds(ledger: Ledger, queue: Queue, oldest: Block) {
+  require ledger.is_valid() and ledger.holds(oldest)
+  require every block: Block {
+    if ledger.holds(block) { ledger.is_island(block) == (block.serial < oldest.serial) }
+  }
+
+  require queue.tail == oldest.offset and queue.head == ledger.head_offset()
+  claim every island: Block {
+    if ledger.is_island(island) {
+      queue.surrounds(island.offset) == ledger.is_behind_head(island)
+    }
+  } by {
+    held_blocks_are_apart(ledger, island, oldest)
+  }
+
+  held_blocks_are_apart(ledger, oldest, oldest)
+  prove every block: Block {
+    if ledger.holds(block) and not ledger.is_island(block) {
+      ledger.distance(oldest.offset) <= ledger.distance(block.offset)
+    }
+  } by {
+    if block.serial == oldest.serial {
+      serial_names_block(ledger, block, oldest)
+    } else {
+      held_blocks_are_queued(ledger, oldest, block)
+    }
+  }
+}
+
+proof fn layout_gap_is_gap(ledger: Ledger, slot: Slot) {
+  require ledger.has_same_slots() and ledger.layout.has(slot)
+  claim ledger.is_gap(ledger.layout.end(slot), ledger.layout.limit(slot))
+
+  gap_is_free(ledger, slot, ledger.layout.room(slot))
+  next = ledger.layout.next(slot)
+  if slot != seam { prove ledger.holds(ledger.block_in(slot)) }
+  if next != seam { prove ledger.holds(ledger.block_in(next)) }
+}
+
+proof fn gaps_beside(ledger: Ledger, island: Block, slot: Slot, queue: Queue) {
+  require ledger.has_same_slots() and ledger.has_queue(queue) and ledger.is_in(island, slot)
+
+  spec record = ledger.layout.record(slot)
+  spec from = ledger.layout.record(record.previous).end
+  spec to = ledger.layout.record(record.next).start
+  claim ledger.is_gap(from, island.offset) and ledger.is_gap(island.offset + island.size, to)
+  claim ledger.has_island_at(to)
+    == (record.next != seam and ledger.roster.serial(record.next) < queue.first_serial)
+
+  layout_gap_is_gap(ledger, record.previous)
+  layout_gap_is_gap(ledger, slot)
+  prove every block: Block {
+    if ledger.holds(block) and block.offset == to {
+      record.next != seam and block == ledger.block_in(record.next)
+    }
+  } by {
+    held_blocks_are_apart(ledger, block, block)
+    if record.next != seam {
+      held_blocks_are_apart(ledger, block, ledger.block_in(record.next))
+    }
+  }
+
+  if record.next != seam { prove ledger.holds(ledger.block_in(record.next)) }
+}

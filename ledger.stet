@@ -40,7 +40,10 @@ inline fn Ledger.allocate(edit self, size: Int) -> Block fails Refusal {
     result.serial == before.roster.arrivals and not @is_island(result)
   }
 
-  claim if succeeds { @strands(before, result.offset) }
+  claim if succeeds {
+    @strands(before, result.offset) and @roster.arrivals == result.serial + 1
+  }
+
   claim if fails { identical(self, Ledger { ..before, finder: @finder }) }
   claim (fails :not_positive) == (size < 1) and (fails :too_large) == (size > @capacity())
   claim every offset: Size {
@@ -66,7 +69,9 @@ inline fn Ledger.place(edit self, size: Size) -> Block {
   proved require @agrees() and @are_laps_right() and @roster.has_page() and @roster.is_settled()
   claim result.serial == old @roster.arrivals and @laps == old @laps and not @is_island(result)
   claim @is_valid() and @capacity() == old @capacity()
-  claim result.offset == old @head_offset() and result.size == size
+  claim result.offset == old @head_offset()
+    and result.size == size
+    and @roster.arrivals == result.serial + 1
   claim @adds(old self, result) and (old self).is_free(result.offset, size)
 
   (serial, slot) = (@roster.arrivals, @roster.next_slot())
@@ -167,6 +172,7 @@ inline fn Ledger.retire_block(edit self) -> Bool {
 inline fn Ledger.release(edit self, block: Block, slot: Slot) {
   proved require @is_valid() and @is_in(block, slot)
   claim @is_valid() and @capacity() == old @capacity() and (old self).adds(self, block)
+  claim @roster.arrivals == old @roster.arrivals
   claim every other: Block {
     if @holds(other) { @is_island(other) == (old self).is_island(other) }
   }

@@ -54,6 +54,18 @@ pub unique type Ring {
 }
   claim @ledger.is_valid() and @capacity == @ledger.capacity()
 
+  // No call brings a freed block back to life, so a second free can't release somebody else's.
+  claim every pub method {
+    every block: Block {
+      if (old self).has_freed(block) { @has_freed(block) }
+    }
+  }
+
+// Whether the block isn't live, and is too old to be handed out.
+pub spec fn Ring.has_freed(self, block: Block) -> Bool {
+  block.serial < @ledger.roster.arrivals and not @ledger.holds(block)
+}
+
 // Whether these bytes are in the region, and no live block has any of them.
 pub spec fn Ring.is_free(self, offset: Int, size: Int) -> Bool { @ledger.is_free(offset, size) }
 
@@ -176,7 +188,7 @@ pub inline fn Ring.free(edit self, block: Block) fails NotLive {
   claim @capacity == old @capacity
 
   // It releases this block, and nobody else's.
-  claim not @is_live(block)
+  claim not @is_live(block) and (fails or @has_freed(block))
   claim every other: Block {
     other == block or @is_live(other) == (old self).is_live(other)
   }

@@ -75,6 +75,16 @@ pub spec fn Finder.knows_all(self, layout: Layout) -> Bool {
   }
 }
 
+// Whether a call has measured no more than this many gaps, and has neither built an index nor
+// searched one beyond the nearest cells.
+pub spec fn is_quick(most_gaps: Int) -> Bool {
+  Layout.gap_after.calls.size <= most_gaps
+    and not (Finder.look_up called or LargeGaps.next_cell called or index_gaps called)
+}
+
+// Whether `keep_up` would leave the cells as they are, for a layout with this many slots.
+pub spec fn Finder.is_sized_for(self, slots: Int) -> Bool { slots <= @sized_for }
+
 spec fn Finder.can_search(self, layout: Layout, head: Slot, size: Size) -> Bool {
   @knows(layout, head) and layout.room(head) < size
 }
@@ -82,6 +92,7 @@ spec fn Finder.can_search(self, layout: Layout, head: Slot, size: Size) -> Bool 
 // Makes a finder for an empty layout.
 pub fn Finder.new(capacity: Size, first_serial: Int) -> Finder {
   claim result.capacity() == capacity and every slot: Slot { result.size(slot) == 0 }
+  claim result.is_sized_for(1)
 
   Finder { large: LargeGaps.new(capacity, first_cells), credited: first_serial }
 }
@@ -96,7 +107,8 @@ pub fn Finder.make_room(edit self, slots: Size) {
 // Fits the indexes to the layout as it is now, when `arrivals` is the next block's serial.
 pub fn Finder.keep_up(edit self, layout: Layout, head: Slot, arrivals: Int) {
   proved require @knows(layout, head)
-  claim @knows(layout, head)
+  claim @knows(layout, head) and @is_sized_for(layout.records.size)
+  claim if (old self).is_sized_for(layout.records.size) { is_quick(0) }
 
   slots = layout.records.size
   if @tree is not none and arrivals - @tree_used > slots { @tree = none }
@@ -196,6 +208,7 @@ pub fn Finder.prefetch(self, offset: Size) { @large.prefetch(offset) }
 pub fn Finder.next_fit(edit self, layout: Layout, head: Slot, size: Size, arrivals: Int) -> Slot? {
   proved require @can_search(layout, head, size)
   claim layout.is_next_fit(head, size, result) and @knows(layout, head)
+  claim if layout.has_room_nearby(head, size) { is_quick(6) }
 
   if size > @largest { return none }
 
@@ -217,11 +230,19 @@ pub fn Finder.next_fit(edit self, layout: Layout, head: Slot, size: Size, arriva
 fn Finder.walk(edit self, layout: Layout, head: Slot, size: Size) -> Slot? {
   proved require @can_search(layout, head, size)
   claim layout.is_next_fit(head, size, result) and @knows(layout, head)
+  claim if layout.has_room_nearby(head, size) { is_quick(6) }
 
   var slot = layout.records[head].next
   proof goes_around(layout, head, head)
   while slot != head {
     invariant layout.has(slot) and layout.has_no_fit_before(head, size, slot)
+    invariant if layout.has_room_nearby(head, size) {
+      steps = Layout.gap_after.calls.size
+      is_quick(2)
+        and slot == layout.nearby(head, steps)
+        and (steps < 1 or layout.room(layout.nearby(head, 0)) < size)
+        and (steps < 2 or layout.room(layout.nearby(head, 1)) < size)
+    }
 
     proof goes_around(layout, head, slot)
     if layout.gap_after(slot).size >= size { return slot }
@@ -237,6 +258,7 @@ fn Finder.walk(edit self, layout: Layout, head: Slot, size: Size) -> Slot? {
 fn Finder.stop_walking(edit self, layout: Layout, head: Slot, size: Size) -> Slot? {
   proved require @can_search(layout, head, size)
   claim layout.is_next_fit(head, size, result) and @knows(layout, head)
+  claim if layout.has_room_nearby(head, size) { is_quick(3) }
 
   // A long scan may have left a debt, which mustn't slow down an ordinary request.
   if just_beyond(layout, head, size) is some(slot) { return slot }
@@ -256,6 +278,7 @@ fn Finder.scan(edit self, layout: Layout, head: Slot, size: Size) -> Slot? {
   proved require size >= @large.cell_size
   proved require @can_search(layout, head, size)
   claim layout.is_next_fit(head, size, result) and @knows(layout, head)
+  claim if layout.has_room_nearby(head, size) { is_quick(4) }
 
   grade = @large.grade(size)
   var from = @large.cell_at(layout.records[head].end), has_wrapped = false
@@ -295,6 +318,8 @@ fn Finder.scan(edit self, layout: Layout, head: Slot, size: Size) -> Slot? {
 fn just_beyond(layout: Layout, head: Slot, size: Size) -> Slot? {
   proved require layout.has(head) and layout.room(head) < size
   claim result is none or layout.is_next_fit(head, size, result)
+  claim (result is not none) == layout.has_room_nearby(head, size)
+  claim is_quick(3)
 
   var slot = head
   proof goes_around(layout, head, head)

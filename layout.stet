@@ -66,6 +66,18 @@ pub spec fn Layout.is_next_fit(self, head: Slot, size: Size, found: Slot?) -> Bo
   }
 }
 
+// Whether one of the gaps after the three blocks that follow the head has `size` bytes.
+pub spec fn Layout.has_room_nearby(self, head: Slot, size: Int) -> Bool {
+  @room(@nearby(head, 0)) >= size
+    or @room(@nearby(head, 1)) >= size
+    or @room(@nearby(head, 2)) >= size
+}
+
+pub spec fn Layout.nearby(self, head: Slot, steps: Int) -> Slot {
+  first = @next(head)
+  if steps == 0 { first } else if steps == 1 { @next(first) } else { @next(@next(first)) }
+}
+
 // Whether no gap that the head would come to before the one after `stop` has `size` bytes.
 pub spec fn Layout.has_no_fit_before(self, head: Slot, size: Size, stop: Slot) -> Bool {
   every slot: Slot {
@@ -79,7 +91,9 @@ pub spec fn Layout.keeps(self, before: Layout, slot: Slot) -> Bool {
 }
 
 pub fn Layout.new(capacity: Size) -> Layout {
-  claim result.start(seam) == capacity and result.limit(seam) == capacity
+  claim result.start(seam) == capacity
+    and result.limit(seam) == capacity
+    and result.records.size == 1
   claim every slot: Slot { result.has(slot) == (slot == seam) }
 
   Layout { records: [Record { start: capacity }] }

@@ -52,6 +52,11 @@ inline fn Ledger.allocate(edit self, size: Int) -> Block fails Refusal {
     }
   }
 
+  claim if before.is_ordinary(size) and not before.roster.needs_page() { is_quick(11) }
+  claim if succeeds and before.is_ordinary(size) and @slot_count() == before.slot_count() {
+    is_quick(11 + 2 * page_size)
+  }
+
   proof gap_is_clear(@layout, @head)
 
   // Most requests end here. A `place` of their own saves measuring the gap a second time.
@@ -67,6 +72,8 @@ inline fn Ledger.allocate(edit self, size: Int) -> Block fails Refusal {
 // Makes a block at the head.
 inline fn Ledger.place(edit self, size: Size) -> Block {
   proved require @agrees() and @are_laps_right() and @roster.has_page() and @roster.is_settled()
+  proved require @is_sized()
+  claim @slot_count() == old @slot_count() and is_quick(1)
   claim result.serial == old @roster.arrivals and @laps == old @laps and not @is_island(result)
   claim @is_valid() and @capacity() == old @capacity()
   claim result.offset == old @head_offset()
@@ -98,7 +105,8 @@ fn Ledger.step_around(edit self, size: Size) fails Refusal {
     fails :no_room and @is_valid() and identical(self, Ledger { ..before, finder: @finder })
   }
 
-  claim @has_blocks_of(before) and @are_laps_right()
+  claim @has_blocks_of(before) and @are_laps_right() and @is_sized()
+  claim if before.is_ordinary(size) { is_quick(8) }
   claim if succeeds { @strands(before, @head_offset()) }
   claim every offset: Size {
     if before.is_free(offset, size) {
@@ -122,7 +130,8 @@ fn Ledger.step_around(edit self, size: Size) fails Refusal {
 fn Ledger.open_page(edit self) {
   proved require @agrees() and @are_laps_right() and @roster.is_settled() and not @roster.has_page()
   claim @agrees() and @roster.is_settled() and @roster.has_page() and @looks_like(old self)
-  claim @are_laps_right()
+  claim @are_laps_right() and @is_sized()
+  claim if (old self).is_sized() and @slot_count() == old @slot_count() { is_quick(2 * page_size) }
 
   if @roster.should_retire_page() { @retire_page() }
   spec retired = self
@@ -137,8 +146,11 @@ fn Ledger.open_page(edit self) {
 fn Ledger.retire_page(edit self) {
   proved require @agrees() and @roster.can_retire() and not @roster.has_page()
   claim @agrees() and @roster.is_settled() and not @roster.has_page() and @looks_like(old self)
+  claim @slot_count() >= old @slot_count() and is_quick(2 * page_size)
 
   loop {
+    invariant @slot_count() >= old @slot_count() and is_quick(2 * @roster.places_retired())
+    invariant @roster.places_retired() < page_size
     invariant @agrees()
       and @roster.can_retire()
       and not @roster.has_page()
@@ -155,6 +167,8 @@ inline fn Ledger.retire_block(edit self) -> Bool {
   proved require @agrees() and @roster.can_retire() and not @roster.has_page()
   claim @agrees() and not @roster.has_page() and @looks_like(old self)
   claim if result { @roster.is_settled() } else { @roster.can_retire() }
+  claim result or old @roster.places_retired() < @roster.places_retired() < page_size
+  claim @slot_count() >= old @slot_count() and is_quick(2)
 
   Move { from, to, is_last } = @roster.retire_block()
   @layout.make_room(to + 1)
@@ -172,7 +186,7 @@ inline fn Ledger.retire_block(edit self) -> Bool {
 inline fn Ledger.release(edit self, block: Block, slot: Slot) {
   proved require @is_valid() and @is_in(block, slot)
   claim @is_valid() and @capacity() == old @capacity() and (old self).adds(self, block)
-  claim @roster.arrivals == old @roster.arrivals
+  claim @roster.arrivals == old @roster.arrivals and is_quick(1)
   claim every other: Block {
     if @holds(other) { @is_island(other) == (old self).is_island(other) }
   }
@@ -230,7 +244,7 @@ fn Ledger.retreat(edit self, previous: Slot) {
   proved require @has_same_slots() and @layout.has(previous) and @finder.knows_all(@layout)
   proved require @are_laps_right() and @roster.is_settled()
   claim @agrees() and identical(@layout, old @layout) and identical(@roster, old @roster)
-  claim @has_blocks_of(old self) and @are_laps_right() and @is_head_newest()
+  claim @has_blocks_of(old self) and @are_laps_right() and @is_head_newest() and is_quick(1)
   claim every block: Block { @is_island(block) == (old self).is_island(block) }
 
   newest = @roster.newest()

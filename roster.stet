@@ -290,6 +290,9 @@ pub spec fn Roster.can_retire(self) -> Bool {
   @newer(ends) != ends and @first(@newer(ends)) + 64 <= @arrivals
 }
 
+// How many of the oldest page's slots `retire_block` has got past.
+pub spec fn Roster.places_retired(self) -> Int { max(@boundary - @first(@newer(ends)), 0) }
+
 // Moves the oldest page's first block to the veterans. It has to be called until it moves the last.
 pub fn Roster.retire_block(edit self) -> Move {
   proved require @can_retire() and not @has_page()
@@ -302,6 +305,7 @@ pub fn Roster.retire_block(edit self) -> Move {
 
   claim if result.is_last { @is_settled() } else { @can_retire() }
   claim @arrivals == old @arrivals and not @has_page()
+  claim result.is_last or old @places_retired() < @places_retired() < page_size
 
   if @veterans.is_full() { @give_veterans_a_page() }
   page = @pages[ends].newer
@@ -441,6 +445,7 @@ fn Roster.take_page(edit self) -> PageId {
 fn Roster.give_veterans_a_page(edit self) {
   claim @arrivals == old @arrivals and @has_page() == old @has_page()
   claim @can_retire() == old @can_retire()
+    and (not @can_retire() or @places_retired() == old @places_retired())
   claim every slot: Slot { @keeps(old self, slot) }
 
   page = @take_page()
@@ -451,6 +456,7 @@ fn Roster.house_veterans(edit self, page: PageId) {
   proved require @is_spare(page)
   claim @arrivals == old @arrivals and @has_page() == old @has_page()
   claim @can_retire() == old @can_retire()
+    and (not @can_retire() or @places_retired() == old @places_retired())
   claim every slot: Slot { @keeps(old self, slot) }
 
   @pages[page].first_serial = veteran_mark + @veterans.entry_count()

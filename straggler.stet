@@ -8,7 +8,7 @@ pub module
 
 part ledger, report, proofs/ledger, proofs/report
 
-import ./finder { Finder }
+import ./finder { Finder, is_quick }
 import ./laps { Laps, no_serial }
 import ./layout { Gap, Layout, Record, Slot, gap_is_clear, seam }
 import ./roster { Member, Move, Roster, largest_batch, page_size, resumes_at, serials_differ }
@@ -164,6 +164,19 @@ pub fn Ring.allocate(edit self, size: Int) -> Block fails Refusal {
     succeeds and result.offset == 0
   }
 
+  // If there's room at the head or up to three blocks beyond it, a request measures a few gaps and
+  // makes no long search. One in 64 may also move a page of records, and has two more gaps to
+  // measure for each. Only if the records have to grow can it go through all the blocks.
+  claim if before.ledger.is_ordinary(size) and not before.ledger.roster.needs_page() {
+    is_quick(11)
+  }
+
+  claim if succeeds
+      and before.ledger.is_ordinary(size)
+      and @ledger.slot_count() == before.ledger.slot_count() {
+    is_quick(11 + 2 * page_size)
+  }
+
   // A refusal may update the finder, but nothing that a caller can see.
   claim if fails {
     identical(@ledger.layout, old @ledger.layout) and @live_bytes == old @live_bytes
@@ -198,6 +211,7 @@ pub inline fn Ring.free(edit self, block: Block) fails NotLive {
     other == block or @is_island(other) == (old self).is_island(other)
   }
 
+  claim is_quick(1)
   claim terminates
   claim never allocates
 

@@ -7,6 +7,7 @@ spec fn Ledger.is_valid(self) -> Bool {
     and @roster.has_page() != @roster.needs_page()
     and @are_laps_right()
     and @is_head_newest()
+    and @is_sized()
 }
 
 // Whether its parts all know the same blocks.
@@ -16,12 +17,21 @@ spec fn Ledger.has_same_slots(self) -> Bool {
   every slot: Slot { @layout.has(slot) == (slot == seam or @roster.has(slot)) }
 }
 
+spec fn Ledger.is_sized(self) -> Bool { @finder.is_sized_for(@slot_count()) }
+
+spec fn Ledger.slot_count(self) -> Int { @layout.records.size }
+
+// Whether a request fits at the head, or up to three blocks beyond it.
+spec fn Ledger.is_ordinary(self, size: Int) -> Bool {
+  @layout.room(@head) >= size or @layout.has_room_nearby(@head, size)
+}
+
 spec fn Ledger.capacity(self) -> Int { @layout.start(seam) }
 
 spec fn Ledger.head_offset(self) -> Int { @layout.end(@head) }
 
 spec fn Ledger.distance(self, offset: Int) -> Int {
-  offset - @head_offset() + if offset < @head_offset() { @capacity() + 1 } else { 0 }
+  offset - @head_offset() + if offset < @head_offset() { @capacity() } else { 0 }
 }
 
 spec fn Ledger.is_in(self, block: Block, slot: Slot) -> Bool {

@@ -15,6 +15,47 @@ type Ledger {
   head: Slot = seam,
 }
 
+// Ring's claims are written in these terms.
+
+spec fn Ledger.capacity(self) -> Int { @layout.start(seam) }
+
+spec fn Ledger.head_offset(self) -> Int { @layout.end(@head) }
+
+spec fn Ledger.distance(self, offset: Int) -> Int {
+  offset - @head_offset() + if offset < @head_offset() { @capacity() } else { 0 }
+}
+
+spec fn Ledger.is_in(self, block: Block, slot: Slot) -> Bool {
+  @roster.has(slot)
+    and @roster.serial(slot) == block.serial
+    and @layout.start(slot) == block.offset
+    and @layout.end(slot) == block.offset + block.size
+}
+
+// Whether a block is live. Unlike `is_live`, this is right in the middle of a call too.
+spec fn Ledger.holds(self, block: Block) -> Bool {
+  any slot: Slot { @is_in(block, slot) }
+}
+
+spec fn Ledger.is_island(self, block: Block) -> Bool {
+  @holds(block) and @laps.has_passed(block.serial, block.offset)
+}
+
+spec fn Ledger.is_free(self, offset: Int, size: Int) -> Bool {
+  0 <= offset and offset + size <= @capacity() and every block: Block {
+    if @holds(block) {
+      block.offset + block.size <= offset or offset + size <= block.offset
+    }
+  }
+}
+
+// Whether a request fits at the head, or up to three blocks beyond it.
+spec fn Ledger.is_ordinary(self, size: Int) -> Bool {
+  @layout.room(@head) >= size or @layout.has_room_nearby(@head, size)
+}
+
+spec fn Ledger.slot_count(self) -> Int { @layout.records.size }
+
 fn Ledger.new(capacity: Capacity, first_serial: Int) -> Ledger {
   proved require first_serial % 64 == 0
   claim result.is_valid() and result.capacity() == capacity
@@ -200,7 +241,6 @@ inline fn Ledger.release(edit self, block: Block, slot: Slot) {
   proof gap_is_clear(@layout, slot)
   @roster.remove(block.serial, proof_only(slot))
   (absorbed, joined) = @layout.remove(slot)
-
   proof gap_is_clear(@layout, joined.owner)
 
   // The finder isn't told of the head's own gap.

@@ -202,7 +202,7 @@ pub fn Roster.add(edit self) {
   @arrivals += 1
 }
 
-// Removes a live block.
+// Removes a live block. `removed` is its slot.
 pub inline fn Roster.remove(edit self, serial: Int, removed: ProofOnly<Slot>) {
   proved require @is_settled() and @has(removed) and @serial(removed) == serial
   claim not @has(removed)
@@ -328,6 +328,7 @@ pub fn Roster.retire_block(edit self) -> Move {
   Move { from: slot_in(page, place), to, is_last }
 }
 
+// Gives a block that has left its page a slot among the veterans, and moves the boundary past it.
 fn Roster.add_veteran(edit self, serial: Int, boundary: ProofOnly<Int>) -> Slot {
   proved require @boundary <= serial < boundary <= @arrivals and @are_pages_from(boundary)
   claim not (old self).has(result) and @has(result) and @serial(result) == serial
@@ -351,6 +352,7 @@ pub fn Roster.open_page(edit self) {
   @start_filling(page)
 }
 
+// Makes a spare page the newest.
 fn Roster.start_filling(edit self, page: PageId) {
   proved require not @has_page() and @is_spare(page) and @directory_reaches(@arrivals + 64)
   claim @has_page() and @arrivals == old @arrivals and @boundary == old @boundary
@@ -452,6 +454,7 @@ fn Roster.give_veterans_a_page(edit self) {
   @house_veterans(page)
 }
 
+// Adds a spare page's slots to the veterans' vacant ones.
 fn Roster.house_veterans(edit self, page: PageId) {
   proved require @is_spare(page)
   claim @arrivals == old @arrivals and @has_page() == old @has_page()

@@ -72,40 +72,6 @@ pub spec fn Ring.is_free(self, offset: Int, size: Int) -> Bool { @ledger.is_free
 // How far the head would go to reach an offset, going around the region's end if it has to.
 pub spec fn Ring.distance(self, offset: Int) -> Int { @ledger.distance(offset) }
 
-// The head is at the end of the newest block, unless there are only islands. The blocks that aren't
-// islands are in arrival order behind it, so the oldest is the first that it would come to.
-pub proof fn queue_is_behind_the_head(ring: Ring, a: Block, b: Block) {
-  require ring.is_live(a) and not ring.is_island(a) and ring.is_live(b) and a.serial < b.serial
-  claim not ring.is_island(b) and ring.distance(a.offset) < ring.distance(b.offset)
-
-  held_blocks_are_queued(ring.ledger, a, b)
-}
-
-pub proof fn head_follows_the_newest(ring: Ring, newest: Block) {
-  require ring.is_live(newest) and not ring.is_island(newest)
-  require every block: Block {
-    if ring.is_live(block) { block.serial <= newest.serial }
-  }
-
-  claim ring.distance(newest.offset + newest.size) == 0
-
-  prove ring.is_live(ring.ledger.block_in(ring.ledger.head))
-  prove every slot: Slot {
-    if ring.ledger.is_in(newest, slot) { slot == ring.ledger.head }
-  } by {
-    serials_differ(ring.ledger.roster, slot, ring.ledger.head)
-  }
-}
-
-// Live blocks are inside the region, so none wraps around its end, and no two share a byte.
-pub proof fn blocks_are_apart(ring: Ring, a: Block, b: Block) {
-  require ring.is_live(a) and ring.is_live(b)
-  claim a.size >= 1 and a.offset + a.size <= ring.capacity
-  claim a == b or a.offset + a.size <= b.offset or b.offset + b.size <= a.offset
-
-  held_blocks_are_apart(ring.ledger, a, b)
-}
-
 pub fn Ring.new(capacity: Capacity) -> Ring uses Random {
   claim result.capacity == capacity and result.live_bytes == 0
   claim every block: Block { not result.is_live(block) }
@@ -211,6 +177,7 @@ pub inline fn Ring.free(edit self, block: Block) fails NotLive {
     other == block or @is_island(other) == (old self).is_island(other)
   }
 
+  // It makes no search.
   claim is_quick(1)
   claim terminates
   claim never allocates
@@ -236,4 +203,41 @@ pub fn Ring.is_live(self, block: Block) -> Bool {
   claim terminates
 
   @ledger.slot_of(block) is not none
+}
+
+// These hold of every ring, whatever calls it has had.
+
+// Live blocks are inside the region, so none wraps around its end, and no two share a byte.
+pub proof fn blocks_are_apart(ring: Ring, a: Block, b: Block) {
+  require ring.is_live(a) and ring.is_live(b)
+  claim a.size >= 1 and a.offset + a.size <= ring.capacity
+  claim a == b or a.offset + a.size <= b.offset or b.offset + b.size <= a.offset
+
+  held_blocks_are_apart(ring.ledger, a, b)
+}
+
+// The islands are the oldest blocks. The others are in arrival order behind the head, so the oldest
+// of them is the first that it would come to.
+pub proof fn queue_is_behind_the_head(ring: Ring, a: Block, b: Block) {
+  require ring.is_live(a) and not ring.is_island(a) and ring.is_live(b) and a.serial < b.serial
+  claim not ring.is_island(b) and ring.distance(a.offset) < ring.distance(b.offset)
+
+  held_blocks_are_queued(ring.ledger, a, b)
+}
+
+// The head is at the end of the newest block, unless there are only islands.
+pub proof fn head_follows_the_newest(ring: Ring, newest: Block) {
+  require ring.is_live(newest) and not ring.is_island(newest)
+  require every block: Block {
+    if ring.is_live(block) { block.serial <= newest.serial }
+  }
+
+  claim ring.distance(newest.offset + newest.size) == 0
+
+  prove ring.is_live(ring.ledger.block_in(ring.ledger.head))
+  prove every slot: Slot {
+    if ring.ledger.is_in(newest, slot) { slot == ring.ledger.head }
+  } by {
+    serials_differ(ring.ledger.roster, slot, ring.ledger.head)
+  }
 }

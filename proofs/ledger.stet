@@ -19,45 +19,6 @@ spec fn Ledger.has_same_slots(self) -> Bool {
 
 spec fn Ledger.is_sized(self) -> Bool { @finder.is_sized_for(@slot_count()) }
 
-spec fn Ledger.slot_count(self) -> Int { @layout.records.size }
-
-// Whether a request fits at the head, or up to three blocks beyond it.
-spec fn Ledger.is_ordinary(self, size: Int) -> Bool {
-  @layout.room(@head) >= size or @layout.has_room_nearby(@head, size)
-}
-
-spec fn Ledger.capacity(self) -> Int { @layout.start(seam) }
-
-spec fn Ledger.head_offset(self) -> Int { @layout.end(@head) }
-
-spec fn Ledger.distance(self, offset: Int) -> Int {
-  offset - @head_offset() + if offset < @head_offset() { @capacity() } else { 0 }
-}
-
-spec fn Ledger.is_in(self, block: Block, slot: Slot) -> Bool {
-  @roster.has(slot)
-    and @roster.serial(slot) == block.serial
-    and @layout.start(slot) == block.offset
-    and @layout.end(slot) == block.offset + block.size
-}
-
-// Whether a block is live. Unlike `is_live`, this is right in the middle of a call too.
-spec fn Ledger.holds(self, block: Block) -> Bool {
-  any slot: Slot { @is_in(block, slot) }
-}
-
-spec fn Ledger.is_free(self, offset: Int, size: Int) -> Bool {
-  0 <= offset and offset + size <= @capacity() and every block: Block {
-    if @holds(block) {
-      block.offset + block.size <= offset or offset + size <= block.offset
-    }
-  }
-}
-
-spec fn Ledger.is_island(self, block: Block) -> Bool {
-  @holds(block) and @laps.has_passed(block.serial, block.offset)
-}
-
 // Whether the islands among the earlier blocks are those that were, and those on the way to
 // `offset`.
 spec fn Ledger.strands(self, before: Ledger, offset: Int) -> Bool {

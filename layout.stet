@@ -128,7 +128,7 @@ pub fn Layout.prefetch_neighbors(self, slot: Slot) {
 // Puts a new block at the start of the gap that follows `previous`, and returns its offset.
 pub inline fn Layout.insert_after(edit self, previous: Slot, slot: Slot, size: Size) -> Size {
   // Every block is made here, so this keeps blocks off each other and off the seam.
-  require 1 <= size <= @gap_after(previous).size
+  require 1 <= size <= @records[@records[previous].next].start - @records[previous].end
   proved require @has(previous) and not @has(slot)
   claim result == (old self).end(previous) and @records.size == old @records.size
   claim @start(slot) == result and @end(slot) == result + size

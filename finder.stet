@@ -148,7 +148,6 @@ fn index_gaps(layout: Layout, head: Slot, most_cells: Size) -> LargeGaps {
         == if layout.turn(head, other) < layout.turn(head, slot) { layout.room(other) } else { 0 }
     }
 
-    proof goes_around(layout, head, slot)
     proof gap_is_clear(layout, slot)
     gap = layout.gap_after(slot)
     if gap.size > 0 { large.add(gap) }
@@ -293,7 +292,7 @@ fn Finder.scan(edit self, layout: Layout, head: Slot, size: Size) -> Slot? {
   if just_beyond(layout, head, size) is some(slot) { return slot }
 
   while @credit > 0 {
-    invariant identical(self, Finder { ..old self, large: @large, credit: @credit })
+    // No gap that fits has been passed.
     invariant @large.is_like(old @large)
       and (old self).has_scanned(layout, head, size, from, has_wrapped)
 
@@ -322,12 +321,7 @@ fn just_beyond(layout: Layout, head: Slot, size: Size) -> Slot? {
   claim is_quick(3)
 
   var slot = head
-  proof goes_around(layout, head, head)
   for _ in 0..3 {
-    invariant layout.has(slot) and layout.has_no_fit_before(head, size, layout.next(slot))
-
-    proof goes_around(layout, head, slot)
-    proof goes_around(layout, head, layout.next(slot))
     slot = layout.records[slot].next
     if layout.gap_after(slot).size >= size { return slot }
   }

@@ -231,7 +231,6 @@ fn GapTree.remove(
       branch(@nodes, all, top, bit, 1 - side),
       bit >> 1,
     )
-    makes_a_tree(@nodes, top, all, bit, side)
   }
 
   top
@@ -261,10 +260,6 @@ fn GapTree.promote_child(
     (members.has(slot) and slot != top) == (near.has(slot) or far.has(slot))
   }
 
-  prove every slot: Slot {
-    if near.has(slot) or far.has(slot) { 0 < @size(slot) <= @size_of(children[side]) }
-  }
-
   promoted = try children[side]
   children[side] = @promote_child(promoted, proof_only(bit >> 1), near)
   spec second = @nodes
@@ -287,7 +282,6 @@ fn GapTree.promote_child(
       branch(@nodes, all, promoted, bit, 1 - side),
       bit >> 1,
     )
-    makes_a_tree(@nodes, promoted, all, bit, side)
   }
 
   promoted

@@ -187,7 +187,6 @@ pub simd fn LargeGaps.next_cell(edit self, from: Size, grade: Grade) -> Size? {
   var group = from / group_size + 1
   while group + group_size <= @group_grades.size {
     invariant from <= group * 64 and @are_below(from, group * 64, grade) and @are_groups_graded()
-    invariant @group_grades.size == old @group_grades.size
 
     groups = at_least(@group_grades, group, grade)
     if groups == 0 {

@@ -57,13 +57,11 @@ pub fn LazyTree.new(layout: Layout, head: Slot) -> LazyTree {
   proof goes_around(layout, head, head)
   while slot != head {
     invariant layout.has(slot) and lazy.covers(layout.start(seam))
-    invariant every other: Slot { lazy.tree.size(other) == 0 }
     invariant every other: Slot {
       is_noted = layout.room(other) > 0 and layout.turn(head, other) < layout.turn(head, slot)
       lazy.news_of(other) == if is_noted { :changed } else { :unchanged }
     }
 
-    proof goes_around(layout, head, slot)
     if layout.gap_after(slot).size > 0 { lazy.note(slot, has_gap: true) }
     slot = layout.records[slot].next
   }

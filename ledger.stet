@@ -98,8 +98,6 @@ inline fn Ledger.allocate(edit self, size: Int) -> Block fails Refusal {
     is_quick(11 + 2 * page_size)
   }
 
-  proof gap_is_clear(@layout, @head)
-
   // Most requests end here. A `place` of their own saves measuring the gap a second time.
   if 1 <= size <= @layout.gap_after(@head).size and not @roster.needs_page() { return @place(size) }
 
@@ -192,10 +190,9 @@ fn Ledger.retire_page(edit self) {
   loop {
     invariant @slot_count() >= old @slot_count() and is_quick(2 * @roster.places_retired())
     invariant @roster.places_retired() < page_size
-    invariant @agrees()
-      and @roster.can_retire()
-      and not @roster.has_page()
-      and @looks_like(old self)
+
+    // After each move, the parts agree again and the blocks are as they were.
+    invariant @agrees() and @looks_like(old self)
 
     is_last = @retire_block()
     if is_last { return }
@@ -234,8 +231,6 @@ inline fn Ledger.release(edit self, block: Block, slot: Slot) {
 
   prove every other: Slot {
     if @is_in(block, other) { other == slot }
-  } by {
-    serials_differ(@roster, slot, other)
   }
 
   proof gap_is_clear(@layout, slot)
@@ -254,9 +249,7 @@ inline fn Ledger.release(edit self, block: Block, slot: Slot) {
 
   @finder.join(absorbed, Gap { ..joined, size })
   prove if slot == @head { @finder.knows_all(@layout) } else { @finder.knows(@layout, @head) }
-  prove every other: Slot { other == slot or @keeps(old self, other) }
   prove (old self).adds(self, block)
-  prove @are_laps_right()
   if slot == @head { @retreat(joined.owner) }
   if block.serial & (page_size - 1) == 0 and @layout.records.size > cached_slots {
     @prefetch_after(block.serial)

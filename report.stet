@@ -174,7 +174,6 @@ inline fn Ledger.island_for(self, member: Member, queue: Queue) -> Island {
   block = Block { offset: record.start, size: record.end - record.start, serial: member.serial }
   lost_bytes = if queue.surrounds(record.start) { @free_beside(record, queue) } else { 0 }
   prove @is_in(block, member.slot) and @is_island(block)
-  prove queue.surrounds(block.offset) == @is_behind_head(block)
   proof gaps_beside(self, block, member.slot, queue)
   Island { block, lost_bytes }
 }

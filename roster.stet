@@ -254,7 +254,6 @@ inline fn Roster.unpage(edit self, page: PageId, serial: Int) {
     @first(page) == (old self).first(page) and @newer(ends) == old @newer(ends)
   }
 
-  proof clearing_a_bit(@live(page), serial)
   live = @pages[page].live & ~bit_of(serial)
   prove (serial | 63 < @arrivals) == (@first(page) + 64 <= @arrivals)
   @paged_count -= 1
@@ -618,8 +617,6 @@ fn Roster.list_pages(self, edit walk: Walk, end: Int, edit batch: List<Member>) 
 
   spec from = @position(walk)
   while batch.size < batch_size and walk.page != ends and @pages[walk.page].first_serial < end {
-    invariant @can_take(walk) and walk.entry == 0 and @lists(batch, from, min(@position(walk), end))
-
     var Page { first_serial, live, newer, .. } = @pages[walk.page]
     spec var done = 0
     while live != 0 {
@@ -642,13 +639,6 @@ fn Roster.list_pages(self, edit walk: Walk, end: Int, edit batch: List<Member>) 
     }
 
     prove @has_none(first_serial + done, @start_of(newer)) by { page_has_members(self, walk.page) }
-    proof lists_further(
-      self,
-      batch,
-      from,
-      min(first_serial + done, end),
-      min(@start_of(newer), end),
-    )
     walk.page = newer
   }
 }

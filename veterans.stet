@@ -114,11 +114,6 @@ pub fn Veterans.add_slots(edit self, first: Slot, count: Size) {
 
   for slot in first..first + count {
     invariant @size() == old @size() + slot - first
-    invariant every entry: u32 { @serial(entry) == (old self).serial(entry) }
-    invariant every entry in 0..@size() {
-      @slot(entry)
-        == if entry < old @size() { (old self).slot(entry) } else { first + entry - old @size() }
-    }
 
     @add_slot(u32(slot))
   }

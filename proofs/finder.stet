@@ -22,8 +22,6 @@ spec fn Finder.has_scanned(
 
 proof fn scan_starts(finder: Finder, layout: Layout, head: Slot, size: Size) {
   claim finder.has_scanned(layout, head, size, finder.large.cell(layout.record(head).end), false)
-
-  orders_cells_and_grades(finder.large)
 }
 
 // Each gap that fits is in its own cell, with a grade that a scan will stop at.
@@ -63,8 +61,6 @@ proof fn scan_step(
   }
 
   fits_are_graded(finder, layout, head, size)
-  prove layout.room(owner) >= finder.large.cell_size
-    and finder.large.cell(layout.record(owner).end) == cell
   prove has_wrapped or layout.end(owner) > layout.end(head) by {
     gap_is_clear(layout, owner)
     orders_cells_and_grades(finder.large)
@@ -74,8 +70,6 @@ proof fn scan_step(
     if layout.room(slot) >= size and layout.end(slot) < layout.end(owner) {
       finder.large.cell(layout.record(slot).end) < cell
     }
-  } by {
-    orders_cells_and_grades(finder.large)
   }
 }
 

@@ -71,12 +71,6 @@ spec fn LargeGaps.are_groups_graded(self) -> Bool {
   every cell in 0..@grades.size { @grade_in(cell) <= (@group_grades.get(cell / 64) else 0) }
 }
 
-proof fn cells_rise(a: Size, b: Size, bits: Int) {
-  require a <= b and 4 <= bits <= 56
-  claim cell_of(a, bits) <= cell_of(b, bits)
-  claim if a + cell_size_for(bits) <= b { cell_of(a, bits) < cell_of(b, bits) }
-}
-
 proof fn grades_rise(a: Int, b: Int, bits: Int) {
   require 0 <= a <= b <= 1 << 56 and 4 <= bits <= 56
   claim grade_of(a, bits) <= grade_of(b, bits)
@@ -100,12 +94,9 @@ proof fn has_its_own_cell(gaps: LargeGaps, gap: Gap) {
     if slot != gap.owner and gap.size >= gaps.cell_size and gaps.size(slot) >= gaps.cell_size {
       gaps.cell(gaps.start(slot)) != gaps.cell(gap.start)
     }
-  } by {
-    cells_rise(min(gaps.start(slot), gap.start), max(gaps.start(slot), gap.start), gaps.cell_bits)
   }
 
   grades_rise(gap.size, gap.size, gaps.cell_bits)
-  cells_rise(gap.start, gaps.capacity, gaps.cell_bits)
 }
 
 // A later offset is never in an earlier cell, and a larger gap never has a lower grade.
@@ -115,8 +106,6 @@ pub proof fn orders_cells_and_grades(gaps: LargeGaps) {
       (a > b or gaps.cell(a) <= gaps.cell(b))
         and (a + gaps.cell_size > b or gaps.cell(a) < gaps.cell(b))
     }
-  } by {
-    if a <= b { cells_rise(a, b, gaps.cell_bits) }
   }
 
   claim every a: Size {

@@ -117,8 +117,6 @@ proof fn held_blocks_are_apart(ledger: Ledger, a: Block, b: Block) {
 proof fn gap_is_free(ledger: Ledger, slot: Slot, size: Int) {
   require ledger.has_same_slots() and ledger.layout.has(slot) and size <= ledger.layout.room(slot)
   claim ledger.is_free(ledger.layout.end(slot), size)
-
-  gap_is_clear(ledger.layout, slot)
 }
 
 // The gap that a free stretch is in.
@@ -177,7 +175,6 @@ proof fn newest_comes_last(ledger: Ledger, newest: Block) {
         and (not ledger.is_island(newest) or ledger.is_island(block))
     }
   } by {
-    held_blocks_are_apart(ledger, block, newest)
     if block.serial == newest.serial { serial_names_block(ledger, block, newest) }
   }
 }
@@ -186,7 +183,4 @@ proof fn held_blocks_are_queued(ledger: Ledger, a: Block, b: Block) {
   require ledger.is_valid() and ledger.holds(a) and ledger.holds(b)
   require not ledger.is_island(a) and a.serial < b.serial
   claim not ledger.is_island(b) and ledger.distance(a.offset) < ledger.distance(b.offset)
-
-  held_blocks_are_apart(ledger, a, b)
-  held_blocks_are_apart(ledger, b, a)
 }

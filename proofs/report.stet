@@ -46,14 +46,11 @@ proof fn reports_one_more(
   require after.lost_bytes == before.lost_bytes + island.lost_bytes
   claim ledger.reports_before(after, island.block.serial + 1)
 
-  reports_further(ledger, before, from, island.block.serial)
   prove every block: Block {
     if ledger.holds(block) and block.serial == island.block.serial { block == island.block }
   } by {
     serial_names_block(ledger, block, island.block)
   }
-
-  prove after.islands[before.islands.size] == island and after.has(island.block)
 }
 
 // A block that arrived before an island is one too.
@@ -88,21 +85,14 @@ proof fn queue_surrounds(ledger: Ledger, queue: Queue, oldest: Block) {
     if ledger.is_island(island) {
       queue.surrounds(island.offset) == ledger.is_behind_head(island)
     }
-  } by {
-    held_blocks_are_apart(ledger, island, oldest)
   }
 
-  held_blocks_are_apart(ledger, oldest, oldest)
   prove every block: Block {
     if ledger.holds(block) and not ledger.is_island(block) {
       ledger.distance(oldest.offset) <= ledger.distance(block.offset)
     }
   } by {
-    if block.serial == oldest.serial {
-      serial_names_block(ledger, block, oldest)
-    } else {
-      held_blocks_are_queued(ledger, oldest, block)
-    }
+    if block.serial == oldest.serial { serial_names_block(ledger, block, oldest) }
   }
 }
 
@@ -110,7 +100,6 @@ proof fn layout_gap_is_gap(ledger: Ledger, slot: Slot) {
   require ledger.has_same_slots() and ledger.layout.has(slot)
   claim ledger.is_gap(ledger.layout.end(slot), ledger.layout.limit(slot))
 
-  gap_is_free(ledger, slot, ledger.layout.room(slot))
   next = ledger.layout.next(slot)
   if slot != seam { prove ledger.holds(ledger.block_in(slot)) }
   if next != seam { prove ledger.holds(ledger.block_in(next)) }
@@ -126,18 +115,14 @@ proof fn gaps_beside(ledger: Ledger, island: Block, slot: Slot, queue: Queue) {
   claim ledger.has_island_at(to)
     == (record.next != seam and ledger.roster.serial(record.next) < queue.first_serial)
 
-  layout_gap_is_gap(ledger, record.previous)
   layout_gap_is_gap(ledger, slot)
   prove every block: Block {
     if ledger.holds(block) and block.offset == to {
       record.next != seam and block == ledger.block_in(record.next)
     }
   } by {
-    held_blocks_are_apart(ledger, block, block)
     if record.next != seam {
       held_blocks_are_apart(ledger, block, ledger.block_in(record.next))
     }
   }
-
-  if record.next != seam { prove ledger.holds(ledger.block_in(record.next)) }
 }

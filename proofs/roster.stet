@@ -299,14 +299,5 @@ proof fn next_veteran(roster: Roster, entry: u32, walk: Walk) {
     and roster.serial(roster.veterans.slot(entry)) == serial
   claim roster.has_none(serial + 1, roster.position(walk))
 
-  veterans_are_members(roster)
-  prove every slot: Slot {
-    if roster.has(slot) and serial < roster.serial(slot) < roster.boundary {
-      roster.veterans.serial(walk.entry) <= roster.serial(slot)
-    }
-  } by {
-    prove roster.veterans.serial(u32(roster.entry(slot))) == roster.serial(slot)
-  }
-
   if walk.entry == 0 { page_has_members(roster, ends) }
 }

@@ -116,6 +116,11 @@ pub fn Layout.gap_after(self, slot: Slot) -> Gap {
   Gap { owner: slot, start: record.end, size: @records[record.next].start - record.end }
 }
 
+// For a contract, since a proof can't count the calls of `gap_after` if one makes any.
+fn Layout.gap_size(self, slot: Slot) -> Int {
+  @records[@records[slot].next].start - @records[slot].end
+}
+
 // Starts loading a record into the cache.
 pub fn Layout.prefetch(self, slot: Slot) { @records.prefetch(slot) }
 
@@ -128,7 +133,7 @@ pub fn Layout.prefetch_neighbors(self, slot: Slot) {
 // Puts a new block at the start of the gap that follows `previous`, and returns its offset.
 pub inline fn Layout.insert_after(edit self, previous: Slot, slot: Slot, size: Size) -> Size {
   // Every block is made here, so this keeps blocks off each other and off the seam.
-  require 1 <= size <= @records[@records[previous].next].start - @records[previous].end
+  require 1 <= size <= @gap_size(previous)
   proved require @has(previous) and not @has(slot)
   claim result == (old self).end(previous) and @records.size == old @records.size
   claim @start(slot) == result and @end(slot) == result + size

@@ -69,7 +69,7 @@ fn Ledger.new(capacity: Capacity, first_serial: Int) -> Ledger {
   }
 }
 
-inline fn Ledger.allocate(edit self, size: Int) -> Block fails Refusal {
+fn Ledger.allocate(edit self, size: Int) -> Block fails Refusal {
   proved require @is_valid()
   spec before = old self
   claim @is_valid() and @capacity() == old @capacity()

@@ -64,23 +64,30 @@ bench/main.stet has blocks of 1 byte to 4 MB, and gave these times for one alloc
 | 30,000 | 50 ns | 70 ns | 0.3 µs |
 | 1,000,000 | 60 ns | 80 ns | 2.8 µs |
 
-Leave the ring some slack. One that's crowded fills any hole that it can, so most of its blocks become islands, as they do in the picture pipeline. The call that builds the tree, or rebuilds the index as the ring grows, goes through every block.
+Leave the ring some slack. One that's crowded fills any hole that it can, so most of its blocks become islands, as they do in the picture pipeline. The call that builds the tree, or rebuilds the index as the ring grows, goes through every block. In a full ring of a million blocks that are freed in no order, such a request has taken up to about 200 ms, while no free took more than 10 µs. test/pauses.stet measures those, and takes the number of blocks as its argument.
 
 The bookkeeping is on the heap. It starts at 4 KB, and grows with the most blocks that have been live at once: about 30 bytes for each in a pipeline, and 50 more for each straggler. Blocks that are freed in no order can take up to three times as many records. If searches run long, the index can take up to 50 bytes more for each record, and the tree takes 32 while it's in use. A ring panics beyond 2^32 records, which is at least 1.4 billion live blocks.
 
 ## What's proved, and what's tested
-Proved, for calls that return:
-- A block that's handed out has the size that was asked for, and is live.
-- A refused request changes no block, makes no island, and leaves the head and the tail where they were.
-- A free succeeds exactly when its block is live. It releases that block, and every other stays live at the same offset and size. A free that fails changes nothing.
-- A free always ends, and never allocates.
+Proved, for any calls on a ring of any size:
+- A new block has the size that was asked for. It's inside the region, so it never wraps around the end, and it shares no byte with another live block.
+- A block stays live, at the same offset and size, until it's freed.
+- A request for 1 byte or more succeeds if any free stretch can hold it, and gets the nearest one, going around from the head. So once everything is freed, the whole ring is available in one piece. A refusal gives the right reason, and changes nothing that a caller can see.
+- A block becomes an island only if it stands between the head and every stretch that could hold a request, and then it does. The head is at the end of the newest block, unless only islands are left.
+- A free succeeds exactly when its block is live. It releases that block alone, makes no island, and leaves the other islands as they are. A freed block never becomes live again, and a free that fails changes nothing.
+- `live_bytes` starts at 0, and goes up and down by the size of each block that's handed out or freed.
+- A report lists every island and nothing else, oldest first, with the right number of bytes lost beside each, and its totals add up.
+- A free makes no search, always ends, and never allocates.
+- A request that has room at the head, or up to three blocks beyond it, measures at most 11 gaps and makes no long search. If it starts a page of records, it measures at most 139, unless the records have to grow.
+- `is_live` and `is_island` always return.
 
-Checked on every allocation: the new block fits between the two neighbors that the ring has on record. Indexes into the bookkeeping are checked at run time too.
+Where the proofs stop:
+- They cover the calls that return. That `allocate`, `free` and `report` don't panic is only tested, and so is that `allocate` and `report` end. Indexes into the bookkeeping are checked at run time, and so is that a new block fits between its two neighbors.
+- They count gaps and searches, and not time. They leave out the hash table of stragglers, the prefetching, and the growth of a list. The times above and the average cost of long searches are only measured, and so is the memory.
+- They're about one ring. That another ring's block is refused rests on the random number, and is only tested.
+- Where the head goes when only islands are left is only tested.
+- The ring only hands out offsets, so it can't stop you from writing outside your block, or after you've freed it.
 
-Only tested:
-- Blocks never overlap, cross the end, or move when another is allocated.
-- A block becomes an island only when a request would otherwise fail, and a request is refused only when no free stretch can hold it.
-- Once everything is freed, the whole ring is available in one piece.
-- The report is exact.
+The claims are in straggler.stet and report.stet. proofs/ has the lemmas, and the longer searches that `stet prove` has saved.
 
-The tests check those rules on real bytes after every call, and compare the ring with a plain one whose head moves a byte at a time. They try generated calls, runs of many laps, and every run of seven calls from a small set on a five-byte ring. Longer runs with real sizes are compared with a second plain ring, which keeps sorted lists. One script checks for overlaps in a full ring of a million blocks, and another checks a digest of all the answers to 8 million pictures of the pipeline. The time that a call takes is measured, and not proved.
+The tests also check the rules on real bytes after every call, and compare the ring with a plain one whose head moves a byte at a time. They try generated calls, runs of many laps, and every run of seven calls from a small set on a five-byte ring. Longer runs with real sizes are compared with a second plain ring, which keeps sorted lists. One script checks for overlaps in a full ring of a million blocks, and another checks a digest of all the answers to 8 million pictures of the pipeline. A third times every call in a full ring of 300,000 blocks, and fails if a free takes over half a millisecond, or a request that fits at the head and starts no page.

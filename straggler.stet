@@ -132,7 +132,7 @@ pub fn Ring.allocate(edit self, size: Int) -> Block fails Refusal {
 
   // If there's room at the head or up to three blocks beyond it, a request measures a few gaps and
   // makes no long search. One in 64 may also move a page of records, and has two more gaps to
-  // measure for each. Only if the records have to grow can it go through all the blocks.
+  // measure for each. Only if the records have to grow can it measure every gap.
   claim if before.ledger.is_ordinary(size) and not before.ledger.roster.needs_page() {
     is_quick(11)
   }

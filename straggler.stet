@@ -132,16 +132,12 @@ pub fn Ring.allocate(edit self, size: Int) -> Block fails Refusal {
 
   // If there's room at the head or up to three blocks beyond it, a request measures a few gaps and
   // makes no long search. One in 64 may also move a page of records, and has two more gaps to
-  // measure for each. Only if the records have to grow can it measure every gap.
+  // measure for each.
   claim if before.ledger.is_ordinary(size) and not before.ledger.roster.needs_page() {
     is_quick(11)
   }
 
-  claim if succeeds
-      and before.ledger.is_ordinary(size)
-      and @ledger.slot_count() == before.ledger.slot_count() {
-    is_quick(11 + 2 * page_size)
-  }
+  claim if before.ledger.is_ordinary(size) { is_quick(11 + 2 * page_size) }
 
   // A refusal may update the finder, but nothing that a caller can see.
   claim if fails {

@@ -3,7 +3,7 @@
 ## Open questions
 - **How old must a block be to become an island?** SPEC.md gives no age, and the ring can't tell a straggler from a block that's about to be freed. So any block that stands between the head and the nearest room becomes one. A ring that's kept full therefore makes islands of young blocks too, rather than refuse a request that it has room for.
 - **What is "space lost beside islands"?** It's taken to be the free bytes that touch an island and lie behind the head, where the tail hasn't reclaimed them yet. It's a reading of the present, and not a running total.
-- **Which calls are "ordinary"?** Every free, and every request that fits at the head or just past the end of the region or an island. A request that has to look further may take longer, and so may one that makes the bookkeeping grow. That can be a fifth of a second in a full ring of a million blocks. A report takes a step for each island.
+- **Which calls are "ordinary"?** Every free, and every request that fits at the head or just past the end of the region or an island. A request that has to look further may take a fifth of a second in a full ring of a million blocks. An ordinary one may still have to double a list or the hash table. A report takes a step for each island.
 - **May the package use a random number?** SPEC.md doesn't say. Without one, two new rings are the same value, so neither could refuse the other's blocks. The price is that each importer has to grant it `Random`.
 
 ## Rules that must always hold

@@ -2,12 +2,13 @@
 //
 // A large request looks in LargeGaps, and a small one walks from block to block. Either usually
 // takes a few steps, but some layouts would make every search a whole lap. So searches have a
-// budget of steps, and a tree takes over when that runs out. Most rings never build the tree.
+// budget of steps. When that runs out, the cells of LargeGaps are made smaller, or a tree takes
+// over. Those go through every block, so nothing but a long search does them.
 //
 // Neither index has the head's own gap, so a request that fits there needn't touch them.
 part proofs/finder
 
-import ./large_gaps { LargeGaps, orders_cells_and_grades }
+import ./large_gaps { LargeGaps, cells_needed, orders_cells_and_grades }
 import ./layout { Gap, Layout, Slot, gap_is_clear, goes_around, seam }
 import ./lazy_tree { LazyTree }
 
@@ -17,18 +18,14 @@ const credit_per_call = 8
 // Passing this many cells costs about as much as a step from one block to the next.
 const cells_per_step = 1 << 15
 
-// A new finder has this many cells, and keeps them until there are more slots than this. So a ring
-// that only ever has a few blocks is cheap to make.
+// A new finder has only this many cells, so that it's cheap to make.
 const first_cells = 32
-const first_slots = 128
 
 // With this many cells for each slot, LargeGaps takes about as much memory as the tree would.
 const most_cells_per_slot = 8
 
 pub type Finder {
   large: LargeGaps,
-  sized_for: Size = first_slots,  // `large` has enough cells until there are more slots than this.
-  cells_per_slot: Int = 1,
   tree: LazyTree? = none,
   tree_used: Int = 0,  // What the next serial was when the tree was last searched.
 
@@ -82,9 +79,6 @@ pub spec fn is_quick(most_gaps: Int) -> Bool {
     and not (Finder.look_up called or LargeGaps.next_cell called or index_gaps called)
 }
 
-// Whether `keep_up` would leave the cells as they are, for a layout with this many slots.
-pub spec fn Finder.is_sized_for(self, slots: Int) -> Bool { slots <= @sized_for }
-
 spec fn Finder.can_search(self, layout: Layout, head: Slot, size: Size) -> Bool {
   @knows(layout, head) and layout.room(head) < size
 }
@@ -92,7 +86,6 @@ spec fn Finder.can_search(self, layout: Layout, head: Slot, size: Size) -> Bool 
 // Makes a finder for an empty layout.
 pub fn Finder.new(capacity: Size, first_serial: Int) -> Finder {
   claim result.capacity() == capacity and every slot: Slot { result.size(slot) == 0 }
-  claim result.is_sized_for(1)
 
   Finder { large: LargeGaps.new(capacity, first_cells), credited: first_serial }
 }
@@ -104,26 +97,19 @@ pub fn Finder.make_room(edit self, slots: Size) {
   if edit @tree is some(tree) { tree.make_room(slots) }
 }
 
-// Fits the indexes to the layout as it is now, when `arrivals` is the next block's serial.
-pub fn Finder.keep_up(edit self, layout: Layout, head: Slot, arrivals: Int) {
-  proved require @knows(layout, head)
-  claim @knows(layout, head) and @is_sized_for(layout.records.size)
-  claim if (old self).is_sized_for(layout.records.size) { is_quick(0) }
+// Makes room, and drops a tree that has long gone unused. `arrivals` is the next block's serial.
+pub fn Finder.keep_up(edit self, slots: Size, arrivals: Int) {
+  claim identical(@large, old @large)
 
-  slots = layout.records.size
   if @tree is not none and arrivals - @tree_used > slots { @tree = none }
   @make_room(slots)
-  if slots <= @sized_for { return }
-
-  @sized_for = slots + slots / 4
-  @recut(layout, head)
 }
 
-fn Finder.recut(edit self, layout: Layout, head: Slot) {
+fn Finder.recut(edit self, layout: Layout, head: Slot, most_cells: Size) {
   proved require @knows(layout, head)
   claim @knows(layout, head)
 
-  @large = index_gaps(layout, head, @cells_per_slot * @sized_for)
+  @large = index_gaps(layout, head, most_cells)
 }
 
 // Indexes every gap but the head's.
@@ -262,11 +248,10 @@ fn Finder.stop_walking(edit self, layout: Layout, head: Slot, size: Size) -> Slo
   // A long scan may have left a debt, which mustn't slow down an ordinary request.
   if just_beyond(layout, head, size) is some(slot) { return slot }
 
-  factor = 1 << u64((@large.cell_size - 1) / size).bit_width()
-  if factor <= most_cells_per_slot / @cells_per_slot {
-    @cells_per_slot *= factor
-    @recut(layout, head)
-    @credit = layout.records.size
+  slots = layout.records.size
+  if cells_needed(layout.capacity(), size) is some(cells) and cells <= most_cells_per_slot * slots {
+    @recut(layout, head, max(cells, slots))
+    @credit = slots
   }
 
   if size >= @large.cell_size { @scan(layout, head, size) } else { @look_up(layout, head, size) }

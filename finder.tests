@@ -20,7 +20,10 @@ fn Region.insert_after(edit self, previous: Slot, size: Size) -> Slot {
   @layout.make_room(slot + 1)
   _ = @layout.insert_after(previous, slot, size)
   @arrivals += 1
-  @finder.keep_up(@layout, slot, @arrivals)
+  @finder.keep_up(@layout.records.size, @arrivals)
+
+  // This gives it about a cell for each slot, as if there had been long searches.
+  if slot % 64 == 0 { @finder.recut(@layout, slot, @layout.records.size) }
   @add_gap(slot)
   slot
 }

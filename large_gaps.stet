@@ -111,6 +111,12 @@ pub fn LargeGaps.new(capacity: Size, most_cells: Size) -> LargeGaps {
   }
 }
 
+// How many cells a new index needs for a gap of this size to be large, unless it's too short.
+pub fn cells_needed(capacity: Size, size: Size) -> Size? {
+  cell_bits = u64(size).bit_width() - 1
+  if cell_bits < sixteenth_bits { none } else { capacity.ceil_div(1 << cell_bits) }
+}
+
 pub fn LargeGaps.cell_at(self, offset: Size) -> Int {
   claim result == @cell(offset)
 

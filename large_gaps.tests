@@ -38,3 +38,16 @@ test "it agrees with a search of a plain list" {
     expect found == starts.filter(at => at >= from and sizes[at] >= size).min()
   }
 }
+
+// Otherwise every long search for that size would go through the blocks to cut the cells again.
+test "the cells that a size needs make it large, and half as many don't" {
+  capacity = each(32, 33, 1000, 1023, 1024, 1025, 100_000)
+  size = each(16, 17, 31, 32)
+  cells = cells_needed(capacity, size) else panic("a cell can be this small")
+  expect LargeGaps.new(capacity, cells).cell_size <= size
+  if cells > 1 { expect LargeGaps.new(capacity, cells / 2).cell_size > size }
+}
+
+test "no cells are small enough for under 16 bytes" {
+  expect cells_needed(1000, each(1, 15)) is none and LargeGaps.new(1000, 1000).cell_size == 16
+}

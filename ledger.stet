@@ -54,8 +54,6 @@ spec fn Ledger.is_ordinary(self, size: Int) -> Bool {
   @layout.room(@head) >= size or @layout.has_room_nearby(@head, size)
 }
 
-spec fn Ledger.slot_count(self) -> Int { @layout.records.size }
-
 fn Ledger.new(capacity: Capacity, first_serial: Int) -> Ledger {
   proved require first_serial % 64 == 0
   claim result.is_valid() and result.capacity() == capacity
@@ -94,9 +92,7 @@ fn Ledger.allocate(edit self, size: Int) -> Block fails Refusal {
   }
 
   claim if before.is_ordinary(size) and not before.roster.needs_page() { is_quick(11) }
-  claim if succeeds and before.is_ordinary(size) and @slot_count() == before.slot_count() {
-    is_quick(11 + 2 * page_size)
-  }
+  claim if before.is_ordinary(size) { is_quick(11 + 2 * page_size) }
 
   // Most requests end here. A `place` of their own saves measuring the gap a second time.
   if 1 <= size <= @layout.gap_after(@head).size and not @roster.needs_page() { return @place(size) }
@@ -111,8 +107,7 @@ fn Ledger.allocate(edit self, size: Int) -> Block fails Refusal {
 // Makes a block at the head.
 inline fn Ledger.place(edit self, size: Size) -> Block {
   proved require @agrees() and @are_laps_right() and @roster.has_page() and @roster.is_settled()
-  proved require @is_sized()
-  claim @slot_count() == old @slot_count() and is_quick(1)
+  claim is_quick(1)
   claim result.serial == old @roster.arrivals and @laps == old @laps and not @is_island(result)
   claim @is_valid() and @capacity() == old @capacity()
   claim result.offset == old @head_offset()
@@ -144,7 +139,7 @@ fn Ledger.step_around(edit self, size: Size) fails Refusal {
     fails :no_room and @is_valid() and identical(self, Ledger { ..before, finder: @finder })
   }
 
-  claim @has_blocks_of(before) and @are_laps_right() and @is_sized()
+  claim @has_blocks_of(before) and @are_laps_right()
   claim if before.is_ordinary(size) { is_quick(8) }
   claim if succeeds { @strands(before, @head_offset()) }
   claim every offset: Size {
@@ -169,14 +164,13 @@ fn Ledger.step_around(edit self, size: Size) fails Refusal {
 fn Ledger.open_page(edit self) {
   proved require @agrees() and @are_laps_right() and @roster.is_settled() and not @roster.has_page()
   claim @agrees() and @roster.is_settled() and @roster.has_page() and @looks_like(old self)
-  claim @are_laps_right() and @is_sized()
-  claim if (old self).is_sized() and @slot_count() == old @slot_count() { is_quick(2 * page_size) }
+  claim @are_laps_right() and is_quick(2 * page_size)
 
   if @roster.should_retire_page() { @retire_page() }
   spec retired = self
   @roster.open_page()
   @layout.make_room(@roster.slot_count())
-  @finder.keep_up(@layout, @head, @roster.arrivals)
+  @finder.keep_up(@roster.slot_count(), @roster.arrivals)
   prove every slot: Slot { @keeps(retired, slot) }
   prove @looks_like(retired)
   proof laps_stay_right(old self, self)
@@ -185,10 +179,10 @@ fn Ledger.open_page(edit self) {
 fn Ledger.retire_page(edit self) {
   proved require @agrees() and @roster.can_retire() and not @roster.has_page()
   claim @agrees() and @roster.is_settled() and not @roster.has_page() and @looks_like(old self)
-  claim @slot_count() >= old @slot_count() and is_quick(2 * page_size)
+  claim is_quick(2 * page_size)
 
   loop {
-    invariant @slot_count() >= old @slot_count() and is_quick(2 * @roster.places_retired())
+    invariant is_quick(2 * @roster.places_retired())
     invariant @roster.places_retired() < page_size
 
     // After each move, the parts agree again and the blocks are as they were.
@@ -206,7 +200,7 @@ inline fn Ledger.retire_block(edit self) -> Bool {
   claim @agrees() and not @roster.has_page() and @looks_like(old self)
   claim if result { @roster.is_settled() } else { @roster.can_retire() }
   claim result or old @roster.places_retired() < @roster.places_retired() < page_size
-  claim @slot_count() >= old @slot_count() and is_quick(2)
+  claim is_quick(2)
 
   Move { from, to, is_last } = @roster.retire_block()
   @layout.make_room(to + 1)

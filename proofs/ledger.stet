@@ -7,7 +7,6 @@ spec fn Ledger.is_valid(self) -> Bool {
     and @roster.has_page() != @roster.needs_page()
     and @are_laps_right()
     and @is_head_newest()
-    and @is_sized()
 }
 
 // Whether its parts all know the same blocks.
@@ -16,8 +15,6 @@ spec fn Ledger.agrees(self) -> Bool { @has_same_slots() and @finder.knows(@layou
 spec fn Ledger.has_same_slots(self) -> Bool {
   every slot: Slot { @layout.has(slot) == (slot == seam or @roster.has(slot)) }
 }
-
-spec fn Ledger.is_sized(self) -> Bool { @finder.is_sized_for(@slot_count()) }
 
 // Whether the islands among the earlier blocks are those that were, and those on the way to
 // `offset`.

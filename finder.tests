@@ -149,3 +149,14 @@ test "the tree is dropped once it has gone unused for long enough" {
   for _ in 0..2000 { region.remove(region.insert_after(slots[1000], 1)) }
   expect region.finder.tree is none
 }
+
+test "a scan of many cells is paid for before the next one" {
+  var region = Region.new(1 << 30), last = seam
+  for _ in 0..4 { last = region.insert_after(last, 1 << 27) }
+  region.finder.recut(region.layout, seam, 1 << 24)
+
+  // The first scan passes millions of cells, which costs more than ten searches earn.
+  for _ in 0..10 {
+    expect region.next_fit(seam, 1000) == last and region.finder.credit < 0
+  }
+}

@@ -90,4 +90,4 @@ Where the proofs stop:
 
 The claims are in straggler.stet and report.stet. proofs/ has the lemmas, and the longer searches that `stet prove` has saved.
 
-The tests also check the rules on real bytes after every call, and compare the ring with a plain one whose head moves a byte at a time. They try generated calls, runs of many laps, and every run of seven calls from a small set on a five-byte ring. Longer runs with real sizes are compared with a second plain ring, which keeps sorted lists. One script checks for overlaps in a full ring of a million blocks, and another checks a digest of all the answers to 8 million pictures of the pipeline. A third times every call in a full ring of 300,000 blocks, and fails if a free takes over half a millisecond, or a request that fits at the head and starts no page. A fourth fails if any request takes over 2 ms while a roomy pipeline grows to two million blocks.
+The tests also check the rules on real bytes after every call, and compare the ring with a plain one whose head moves a byte at a time. They try generated calls, runs of many laps, and every run of seven calls from a small set on a five-byte ring. Longer runs with real sizes are compared with a second plain ring, which keeps sorted lists. One script checks for overlaps in a full ring of a million blocks, and another checks a digest of all the answers to 8 million pictures of the pipeline. A third times every call in a full ring of 300,000 blocks, and fails if a free takes over half a millisecond, or a request that fits at the head and starts no page. A fourth fails if any request takes over 2 ms while a roomy pipeline grows to two million blocks. A fifth fails if the slowest kind of long search averages eight times as long past four million islands than past 20,000.

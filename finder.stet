@@ -34,7 +34,8 @@ pub type Finder {
   largest: Int = 0,
 
   // How many more steps may be taken before a search uses the tree. It's saved up, and not a limit
-  // on each search, so that a run of islands needn't make the tree catch up on a whole lap.
+  // on each search, so that a run of islands needn't make the tree catch up on a whole lap. A scan
+  // can overdraw it, and then searches use the tree until the debt is paid.
   credit: Int = 0,
   credited: Int,  // The serial of the first block that has yet to pay.
 }
@@ -318,7 +319,6 @@ fn Finder.look_up(edit self, layout: Layout, head: Slot, size: Size) -> Slot? {
   proved require @can_search(layout, head, size)
   claim layout.is_next_fit(head, size, result) and @knows(layout, head)
 
-  @credit = 0
   @tree_used = @credited
   var tree = @tree.take() else LazyTree.new(layout, head)
   found = tree.next_fit(layout, head, size)

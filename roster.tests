@@ -131,3 +131,14 @@ test "stragglers don't keep a page each" {
   class.check()
   expect class.roster.slot_count() <= 12 * page_size and class.roster.directory.size <= 8
 }
+
+test "stragglers that come and go need no more slots, however long that lasts" {
+  var class = Class {}
+  for n in 0..64 * 1000 {
+    class.add()
+    if n % 16 != 0 { class.remove(class.members.size - 1) }
+    if class.members.size > 100 { class.remove(0) }
+  }
+
+  expect class.roster.veterans.entry_count() > 1 and class.roster.slot_count() <= 10 * page_size
+}

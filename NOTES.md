@@ -1,9 +1,9 @@
 # Notes
 
 ## Open questions
-- **How old must a block be to become an island?** SPEC.md gives no age, and the ring can't tell a straggler from a block that's about to be freed. So any block that stands between the head and the nearest room becomes one. A ring that's kept full therefore makes islands of young blocks too, rather than refuse a request that it has room for.
+- **How old must a block be to become an island?** SPEC.md gives no age, and the ring can't tell a straggler from a block that's about to be freed. So any block that stands between the head and the nearest room becomes one. A ring that's kept full therefore makes islands of young blocks too, rather than refuse a request that it has room for. In a trial at 91% full, nearly every block became one, though only 5% were stragglers. The alternative is a minimum age, below which the request is refused.
 - **What is "space lost beside islands"?** It's taken to be the free bytes that touch an island and lie behind the head, where the tail hasn't reclaimed them yet. It's a reading of the present, and not a running total.
-- **Which calls are "ordinary"?** Every free, and every request that fits at the head or just past the end of the region or an island. A request that has to look further may take a fifth of a second in a full ring of a million blocks. An ordinary one may still have to double a list or the hash table. A report takes a step for each island.
+- **Which calls are "ordinary"?** Every free, and every request that fits at the head or just past the end of the region or an island. A report takes a step for each island. Two kinds of call are only quick on average. A request that has to look further may take a quarter of a second in a full ring of a million blocks. The alternative is to keep the tree of gaps up to date, which would cost every free a step for each bit of the capacity. And an ordinary request may have to double a list or the hash table, which takes 3 ms with a million stragglers. The alternative there is for the caller to say how many blocks a new ring should have room for.
 - **May the package use a random number?** SPEC.md doesn't say. Without one, two new rings are the same value, so neither could refuse the other's blocks. The price is that each importer has to grant it `Random`.
 
 ## Rules that must always hold

@@ -45,7 +45,7 @@ There's no padding, so for aligned blocks, round every size up to a multiple of 
 To run the demo: `stet build demo/main.stet -o tmp/demo && tmp/demo`.
 
 ## Speed
-A free takes a fixed few steps, with a hash lookup for a block that has long outlived its neighbors. So does a request whose room is at the head or up to three blocks beyond it. One request in 64 also starts a page of records, and may move up to 64 old ones, or double a list or the hash table. A longer search uses an index of the large gaps, or walks from block to block. If that takes more steps than earlier calls have paid for, it makes the index finer, or builds a tree of all the gaps. So averaged over a run, a call takes a few steps for each bit of the capacity at worst, however many blocks there are.
+A free takes a fixed few steps, with a hash lookup for a block that has long outlived its neighbors. So does a request whose room is at the head or up to three blocks beyond it, where the region's end counts as a block. One request in 64 also starts a page of records, and may move up to 64 old ones, or double a list or the hash table. That took at most 0.4 ms in a roomy pipeline of two million blocks, and 3 ms in a ring that had about a million stragglers. A longer search uses an index of the large gaps, or walks from block to block. If that takes more steps than earlier calls have paid for, it makes the index finer, or builds a tree of all the gaps. So averaged over a run, a call takes a few steps for each bit of the capacity at worst, however many blocks there are.
 
 bench/pictures.stet, which is built like the demo, runs a pipeline of 50 million pictures from 20 KB to 70 MB. 1% wait for review, the ring is two thirds full apart from rushes that fill it, and a report is read every 100,000 pictures. On a shared machine whose times vary by a third, it gave:
 
@@ -64,7 +64,7 @@ bench/main.stet has blocks of 1 byte to 4 MB, and gave these times for one alloc
 | 30,000 | 50 ns | 70 ns | 0.3 µs |
 | 1,000,000 | 60 ns | 80 ns | 2.8 µs |
 
-Leave the ring some slack. One that's crowded fills any hole that it can, so most of its blocks become islands, as they do in the picture pipeline. A search that builds the tree or rebuilds the index goes through every block. In a full ring of a million blocks that are freed in no order, such a request has taken up to about 200 ms, while no free took more than 10 µs. test/pauses.stet measures those, and takes the number of blocks as its argument.
+Leave the ring some slack. One that's crowded fills any hole that it can, so most of its blocks become islands, as they do in the picture pipeline. A search that builds the tree or rebuilds the index goes through every block. In a full ring of a million blocks that are freed in no order, such a request has taken up to 270 ms, while no free took more than 10 µs. test/pauses.stet measures those, and takes the number of blocks as its argument.
 
 The bookkeeping is on the heap. It starts at 4 KB, and grows with the most blocks that have been live at once: about 30 bytes for each in a pipeline, and 50 more for each straggler. Blocks that are freed in no order can take up to three times as many records. If searches run long, the index can take up to 40 bytes more for each record, and the tree takes 32 while it's in use. A ring panics beyond 2^32 records, which is at least 1.4 billion live blocks.
 
@@ -77,13 +77,13 @@ Proved, for any calls on a ring of any size:
 - A free succeeds exactly when its block is live. It releases that block alone, makes no island, and leaves the other islands as they are. A freed block never becomes live again, and a free that fails changes nothing.
 - `live_bytes` starts at 0, and goes up and down by the size of each block that's handed out or freed.
 - A report lists every island and nothing else, oldest first, with the right number of bytes lost beside each, and its totals add up.
-- A free makes no search, always ends, and never allocates.
-- A request that has room at the head, or up to three blocks beyond it, measures at most 11 gaps and makes no long search. If it starts a page of records, it measures at most 139.
+- A free measures at most one gap, searches no index, always ends, and never allocates.
+- A request that has room at the head, or up to three blocks beyond it, measures at most 11 gaps and builds no index. The region's end counts as one of those blocks. If it starts a page of records, it measures at most 139.
 - `is_live` and `is_island` always return.
 
 Where the proofs stop:
 - They cover the calls that return. That `allocate`, `free` and `report` don't panic is only tested, and so is that `allocate` and `report` end. Indexes into the bookkeeping are checked at run time, and so is that a new block fits between its two neighbors.
-- They count gaps and searches, and not time. They leave out the hash table of stragglers, the prefetching, and the growth of a list. The times above and the average cost of long searches are only measured, and so is the memory.
+- They count gaps and searches, and not time. They leave out any loop that measures no gap, such as those that prefetch, or that grow a list or the hash table of stragglers. The times above and the average cost of long searches are only measured, and so is the memory.
 - They're about one ring. That another ring's block is refused rests on the random number, and is only tested.
 - Where the head goes when only islands are left is only tested.
 - The ring only hands out offsets, so it can't stop you from writing outside your block, or after you've freed it.

@@ -49,7 +49,7 @@ spec fn Ledger.is_free(self, offset: Int, size: Int) -> Bool {
   }
 }
 
-// Whether a request fits at the head, or up to three blocks beyond it.
+// Whether a request fits at the head, or up to three blocks beyond it, counting the seam as one.
 spec fn Ledger.is_ordinary(self, size: Int) -> Bool {
   @layout.room(@head) >= size or @layout.has_room_nearby(@head, size)
 }

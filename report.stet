@@ -1,8 +1,8 @@
 // Lists a ring's islands, and works out what's lost beside each.
 part of straggler
 
-// Lost bytes are free, touch an island, and lie between the tail and the head, so that no request
-// can have them yet. They come back when the tail passes them.
+// Lost bytes are free, touch an island, and lie between the tail and the head. A request can only
+// have them once the tail has passed them, or by making islands of the blocks in its way.
 pub data Report {
   islands: List<Island>,  // Oldest first.
   island_bytes: Int,      // The total size of the islands themselves.

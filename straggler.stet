@@ -130,9 +130,9 @@ pub fn Ring.allocate(edit self, size: Int) -> Block fails Refusal {
     succeeds and result.offset == 0
   }
 
-  // If there's room at the head or up to three blocks beyond it, a request measures a few gaps and
-  // makes no long search. One in 64 may also move a page of records, and has two more gaps to
-  // measure for each.
+  // If there's room at the head or up to three blocks beyond it, counting the seam as one, a
+  // request measures a few gaps and makes no long search. One in 64 may also move a page of
+  // records, and has two more gaps to measure for each.
   claim if before.ledger.is_ordinary(size) and not before.ledger.roster.needs_page() {
     is_quick(11)
   }
@@ -173,7 +173,7 @@ pub inline fn Ring.free(edit self, block: Block) fails NotLive {
     other == block or @is_island(other) == (old self).is_island(other)
   }
 
-  // It makes no search.
+  // It measures one gap at most, and searches no index.
   claim is_quick(1)
   claim terminates
   claim never allocates

@@ -62,10 +62,10 @@ proof fn scan_step(
 
   fits_are_graded(finder, layout, head, size)
   prove has_wrapped or layout.end(owner) > layout.end(head) by {
-    gap_is_clear(layout, owner)
     orders_cells_and_grades(finder.large)
   }
 
+  // A gap that fits and lies below this one is in an earlier cell.
   prove every slot: Slot {
     if layout.room(slot) >= size and layout.end(slot) < layout.end(owner) {
       finder.large.cell(layout.record(slot).end) < cell

@@ -1,4 +1,4 @@
-// Finds the next gap that can hold a request.
+// Finds the next gap that can hold a request, or the highest.
 //
 // A large request looks in LargeGaps, and a small one walks from block to block. Either usually
 // takes a few steps, but some layouts would make every search a whole lap. So searches have a
@@ -77,7 +77,8 @@ pub spec fn Finder.knows_all(self, layout: Layout) -> Bool {
 // searched one beyond the nearest cells.
 pub spec fn is_quick(most_gaps: Int) -> Bool {
   Layout.gap_after.calls.size <= most_gaps
-    and not (Finder.look_up called or LargeGaps.next_cell called or index_gaps called)
+    and not (Finder.look_up called or Finder.last_fit called)
+    and not (LargeGaps.next_cell called or index_gaps called)
 }
 
 spec fn Finder.can_search(self, layout: Layout, head: Slot, size: Size) -> Bool {
@@ -322,6 +323,19 @@ fn Finder.look_up(edit self, layout: Layout, head: Slot, size: Size) -> Slot? {
   @tree_used = @credited
   var tree = @tree.take() else LazyTree.new(layout, head)
   found = tree.next_fit(layout, head, size)
+  @tree = tree
+  found
+}
+
+// Returns the block that's followed by the highest gap of at least `size` bytes, even if that's the
+// head's. It always uses the tree, since the top of the region is where small holes gather.
+pub fn Finder.last_fit(edit self, layout: Layout, head: Slot, size: Size, arrivals: Int) -> Slot? {
+  proved require @knows(layout, head) and size > 0
+  claim layout.is_last_fit(size, result) and @knows(layout, head)
+
+  @tree_used = arrivals
+  var tree = @tree.take() else LazyTree.new(layout, head)
+  found = tree.last_fit(layout, head, size)
   @tree = tree
   found
 }

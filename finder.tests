@@ -41,6 +41,11 @@ fn Region.next_fit(edit self, head: Slot, size: Size) -> Slot? {
   found
 }
 
+fn Region.highest_fit(self, slots: [Slot], size: Size) -> Slot? {
+  gaps = slots.map(slot => @layout.gap_after(slot)).filter(gap => gap.size >= size)
+  gaps.max_by(gap => gap.start)?.owner
+}
+
 // So much of it is one block that all the other gaps are small.
 fn Region.with_ones(count: Int) -> (Region, List<Slot>) {
   var region = Region.new((1 << 30) + count + 1), slots = List<Slot>()
@@ -73,8 +78,19 @@ test "the tree, the cells and the walk find the same gap, however far behind the
     }
 
     expect region.finder.look_up(region.layout, head, size) == walked
+    expect region.finder.last_fit(region.layout, head, size, region.arrivals)
+      == region.highest_fit(slots, size)
     region.add_gap(head)
   }
+}
+
+test "the highest gap that fits may be above the head's, or below it, or the head's own" {
+  var (region, slots) = Region.with_ones(100)
+  for n in [10, 11, 12, 50, 51] { region.remove(slots[n]) }
+  head = slots[49]
+  region.remove_gap(head)
+  found = [1, 2, 3, 4].map(size => region.finder.last_fit(region.layout, head, size, 101))
+  expect found == [slots[100], head, slots[9], none]
 }
 
 test "a run of blocks is walked past without the tree, but a full ring isn't walked twice" {

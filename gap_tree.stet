@@ -1,4 +1,4 @@
-// An index of gaps, which finds the first one from some offset on that can hold a request.
+// An index of gaps, which finds the first from some offset on that can hold a request, or the last.
 //
 // It's a radix priority search tree. No gap is larger than its parent, and the bits of a gap's
 // start, from the highest down, choose the branches that lead to it. So it needs no balancing, and
@@ -79,6 +79,17 @@ pub fn GapTree.first_fit(self, from: Size, size: Size) -> Slot? {
   @search(@root, from, size, @top_bit, @members, proof_only(0))
 }
 
+// Of the gaps that have at least `size` bytes, finds the last.
+pub fn GapTree.last_fit(self, size: Size) -> Slot? {
+  proved require @is_valid() and size > 0
+  claim if result is some(found) { @size(found) >= size }
+  claim every slot: Slot {
+    if @size(slot) >= size { result is some(found) and @start(slot) <= @start(found) }
+  }
+
+  @search_down(@root, size, proof_only(@top_bit), @members, proof_only(0))
+}
+
 pub spec fn GapTree.fits(self, slot: Slot, from: Size, size: Size) -> Bool {
   @start(slot) >= from and @size(slot) >= size
 }
@@ -132,6 +143,42 @@ fn GapTree.search(
   } else {
     top
   }
+}
+
+// Searches from the highest start down. A subtree that has no fit says so at its top, so this
+// follows a single path.
+// allow(may-not-terminate): each call goes one level down, and there's a level for each bit.
+fn GapTree.search_down(
+  self,
+  subtree: Slot?,
+  size: Size,
+  bit: ProofOnly<Size>,
+  members: ProofOnly<Slots>,
+  base: ProofOnly<Int>,
+) -> Slot? {
+  proved require is_tree(@nodes, subtree, members, bit) and is_aligned(base, bit)
+  proved require every slot: Slot {
+    if members.has(slot) { is_within(@start(slot), base, bit) }
+  }
+
+  claim if result is some(found) { members.has(found) and @size(found) >= size }
+  claim every slot: Slot {
+    if members.has(slot) and @size(slot) >= size {
+      result is some(found) and @start(slot) <= @start(found)
+    }
+  }
+
+  top = try subtree
+  node = @nodes[top]
+  if node.size < size { return none }
+
+  [low, high] = node.children
+  lows: ProofOnly<Slots> = proof_only(branch(@nodes, members, top, bit, 0))
+  highs: ProofOnly<Slots> = proof_only(branch(@nodes, members, top, bit, 1))
+  proof halves(base, bit)
+  below = @search_down(high, size, proof_only(bit >> 1), highs, proof_only(base + bit))
+    else @search_down(low, size, proof_only(bit >> 1), lows, base)
+  if below is some(other) and @nodes[other].start > node.start { below } else { top }
 }
 
 // Adds a node that has no children, and returns the subtree's new top.

@@ -20,6 +20,16 @@ test "it finds the first gap that fits, and not the largest or the tightest" {
   expect tree.first_fit(0, 10) == 3
 }
 
+test "it finds the last gap that fits, and not the largest or the tightest" {
+  var tree = GapTree.new(100)
+  for slot, (start, size) in [(0, 30), (90, 5), (60, 12), (40, 10)] {
+    tree.set(u32(slot), start, size)
+  }
+
+  expect tree.last_fit(5) == 1 and tree.last_fit(10) == 2 and tree.last_fit(13) == 0
+  expect tree.last_fit(31) is none
+}
+
 // Starts may repeat here, as they do while a batch of changes is only partly recorded.
 test "it agrees with a search of a plain list" {
   capacity = each(1, 2, 31, 32, 33, 1000)
@@ -35,6 +45,10 @@ test "it agrees with a search of a plain list" {
     found = tree.first_fit(from, size).map(owner => gaps[owner])
     expect found.map(gap => gap.0) == expected
     if found is some(gap) { expect gap.1 >= size }
+
+    last = tree.last_fit(size).map(owner => gaps[owner])
+    expect last.map(gap => gap.0) == gaps.filter(gap => gap.1 >= size).map(gap => gap.0).max()
+    if last is some(gap) { expect gap.1 >= size }
   }
 }
 

@@ -66,6 +66,13 @@ pub spec fn Layout.is_next_fit(self, head: Slot, size: Size, found: Slot?) -> Bo
   }
 }
 
+// Whether this is the highest gap that has `size` bytes, if any has.
+pub spec fn Layout.is_last_fit(self, size: Size, found: Slot?) -> Bool {
+  (if found is some(owner) { @room(owner) >= size } else { true }) and every slot: Slot {
+    if @room(slot) >= size { found is some(owner) and @end(slot) <= @end(owner) }
+  }
+}
+
 // Whether one of the gaps after the three blocks that follow the head has `size` bytes.
 pub spec fn Layout.has_room_nearby(self, head: Slot, size: Int) -> Bool {
   @room(@nearby(head, 0)) >= size

@@ -108,6 +108,19 @@ pub fn LazyTree.next_fit(edit self, layout: Layout, head: Slot, size: Size) -> S
   @tree.first_fit(layout.records[head].end, size) else @tree.first_fit(0, size)
 }
 
+// Returns the block that's followed by the highest gap of at least `size` bytes. That may be the
+// head, though its gap isn't in the tree.
+pub fn LazyTree.last_fit(edit self, layout: Layout, head: Slot, size: Size) -> Slot? {
+  proved require layout.has(head) and size > 0 and @tracks_all(layout, head)
+  claim layout.is_last_fit(size, result) and @has_caught_up(layout, head)
+
+  @catch_up(layout, proof_only(head))
+  found = @tree.last_fit(size)
+  at_head = layout.gap_after(head)
+  is_higher = found is some(owner) and layout.records[owner].end > at_head.start
+  if is_higher or at_head.size < size { found } else { head }
+}
+
 spec fn LazyTree.has_caught_up(self, layout: Layout, head: Slot) -> Bool {
   @changed_count == 0 and @tracks_all(layout, head)
 }

@@ -4,6 +4,9 @@
 // through its records in order, which memory is quick at, and a block's serial and its place in the
 // order needn't be stored. A page is used again when it's empty. A straggler would hold on to a
 // whole page, so the last blocks of old pages are moved to slots that the Veterans keep track of.
+//
+// A parked block joins the Veterans at once. Its serial is negative, and lower than any before it,
+// so it counts as older than every other block and never stands between the head and the newest.
 part proofs/roster
 
 import masks
@@ -25,6 +28,9 @@ const ends: PageId = 0
 // A page of veterans has this plus the entry of its first slot in place of a serial.
 const veteran_mark = Int.min_value()
 
+// Parked blocks' serials stay above those marks.
+type Earliest = Int where veteran_mark + (1 << 33) <= it <= 0
+
 // A batch is long enough to prefetch within, and short enough to stay in the cache.
 const batch_size = 1024
 pub const largest_batch = batch_size + page_size
@@ -43,7 +49,8 @@ type Page {
 pub data Move { from: Slot, to: Slot, is_last: Bool }
 
 pub type Roster {
-  pub readonly arrivals: Int,  // The next block's serial.
+  pub readonly arrivals: Int,       // The next block's serial.
+  pub readonly earliest: Earliest,  // The next parked block's serial is one less than this.
   pages: List<Page> = [Page { first_serial: veteran_mark }],
   filling: PageId = ends,  // The page that new blocks go in.
   first_vacant: PageId = ends,  // Vacant pages are chained by `newer`.
@@ -71,7 +78,7 @@ pub type Roster {
 pub spec fn Roster.has(self, slot: Slot) -> Bool {
   opaque
 
-  claim if result { slot != seam and 0 <= @serial(slot) < @arrivals }
+  claim if result { slot != seam and @earliest <= @serial(slot) < @arrivals }
 
   if @is_veterans_page(page_of(slot)) {
     @veterans.has(@entry(slot))
@@ -106,7 +113,7 @@ pub fn Roster.new(first_serial: Int) -> Roster {
   claim result.arrivals == first_serial and result.is_settled() and not result.has_page()
   claim every slot: Slot { not result.has(slot) }
 
-  Roster { arrivals: first_serial }
+  Roster { arrivals: first_serial, earliest: -first_serial }
 }
 
 pub fn Roster.slot_count(self) -> Size { @pages.size * page_size }
@@ -200,6 +207,18 @@ pub fn Roster.add(edit self) {
   proof setting_a_bit(@live(@filling), @arrivals)
   @pages[@filling].live |= bit_of(@arrivals)
   @arrivals += 1
+}
+
+// Adds a parked block, and returns its slot. Its serial is then `earliest`.
+pub fn Roster.add_parked(edit self) -> Slot {
+  claim not (old self).has(result) and @has(result) and @serial(result) == @earliest
+  claim every slot: Slot { slot == result or @keeps(old self, slot) }
+  claim @earliest == old @earliest - 1 and @arrivals == old @arrivals
+  claim @is_settled() == old @is_settled() and @has_page() == old @has_page()
+
+  if @veterans.is_full() { @give_veterans_a_page() }
+  @earliest -= 1
+  @veterans.add(@earliest, is_newest: false)
 }
 
 // Removes a live block. `removed` is its slot.
@@ -335,7 +354,7 @@ fn Roster.add_veteran(edit self, serial: Int, boundary: ProofOnly<Int>) -> Slot 
   claim every slot: Slot { slot == result or @keeps(old self, slot) }
   claim identical(self, Roster { ..old self, veterans: @veterans, boundary })
 
-  slot = @veterans.push(serial)
+  slot = @veterans.add(serial, is_newest: true)
   @boundary = boundary
   slot
 }
@@ -557,7 +576,7 @@ pub type Walk { entry: u32, page: PageId }
 // Starts at the oldest block. `most` is about how many will be listed.
 pub fn Roster.start_walk(self, most: Size) -> Walk {
   proved require @is_settled()
-  claim @can_take(result) and @has_none(0, @position(result))
+  claim @can_take(result) and @has_none(@earliest, @position(result))
 
   proof veterans_are_members(self)
   proof page_has_members(self, ends)

@@ -22,6 +22,11 @@ fn Class.add(edit self) {
   @roster.add()
 }
 
+fn Class.add_parked(edit self) {
+  slot = @roster.add_parked()
+  @members.insert(0, (@roster.earliest, slot))
+}
+
 fn Class.remove(edit self, position: Int) {
   (serial, slot) = @members.remove(position)
   @roster.remove(serial, proof_only(slot))
@@ -66,6 +71,7 @@ test "it agrees with a plain list, whichever blocks go first" {
   depth = each(0, 3, 64, 300)
   spread = each(1, 8, 1000)
   is_from_front = each(true, false)
+  has_parked = each(false, true)
   var rng = random.new(1), class = Class {}, kept = 0
   for step in 0..3000 {
     class.add()
@@ -76,6 +82,11 @@ test "it agrees with a plain list, whichever blocks go first" {
       } else {
         class.remove(if is_from_front { kept + near } else { class.members.size - 1 - near })
       }
+    }
+
+    if has_parked and rng.chance(0.05) {
+      class.add_parked()
+      kept += 1
     }
 
     if kept > 0 and rng.chance(0.02) {
@@ -141,4 +152,15 @@ test "stragglers that come and go need no more slots, however long that lasts" {
   }
 
   expect class.roster.veterans.entry_count() > 1 and class.roster.slot_count() <= 10 * page_size
+}
+
+test "parked blocks that come and go need no more slots" {
+  var class = Class {}
+  for _ in 0..10_000 {
+    class.add_parked()
+    if class.members.size > 100 { class.remove(100) }
+  }
+
+  class.check()
+  expect class.roster.slot_count() == 3 * page_size
 }

@@ -1,4 +1,5 @@
-// The blocks that have outlived their page of the Roster, in arrival order.
+// The blocks that have no page of the Roster, because they've outlived theirs or are parked.
+// They're in the order of their serials, and "older" means a lower one.
 import ./laps { Laps, no_serial }
 import ./layout { Layout, Slot, seam }
 
@@ -129,19 +130,19 @@ fn Veterans.add_slot(edit self, slot: Slot) {
   @first_vacant = u32(@entries.size - 1)
 }
 
-// The entry that `push` will use.
+// The entry that `add` will use.
 pub spec fn Veterans.vacancy(self) -> u32 { @first_vacant }
 
 pub spec fn Veterans.has_slots_of(self, before: Veterans) -> Bool {
   @size() == before.size() and every entry: u32 { @slot(entry) == before.slot(entry) }
 }
 
-// Adds a block that's newer than all the others, and returns its slot.
-pub fn Veterans.push(edit self, serial: Int) -> Slot {
+// Adds a block that's newer than all the others, or else older, and returns its slot.
+pub fn Veterans.add(edit self, serial: Int, is_newest: Bool) -> Slot {
   require not @is_full()
   proved require serial != no_serial
   proved require every entry: u32 {
-    if @has(entry) { @serial(entry) < serial }
+    not @has(entry) or if is_newest { @serial(entry) < serial } else { serial < @serial(entry) }
   }
 
   spec taken = old @vacancy()
@@ -150,12 +151,12 @@ pub fn Veterans.push(edit self, serial: Int) -> Slot {
   claim every entry: u32 { entry == taken or @serial(entry) == (old self).serial(entry) }
 
   entry = @first_vacant
-  older = @links[ends].older
+  (older, newer) = if is_newest { (@links[ends].older, ends) } else { (ends, @links[ends].newer) }
   @first_vacant = @links[entry].newer
   @entries[entry].serial = serial
-  @links[entry] = Links { older }
+  @links[entry] = Links { older, newer }
   @links[older].newer = entry
-  @links[ends].older = entry
+  @links[newer].older = entry
   @by_serial[serial] = entry
   @entries[entry].slot
 }

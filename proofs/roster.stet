@@ -120,7 +120,7 @@ spec fn Roster.directory_reaches(self, end: Int) -> Bool {
 // The veterans' entries and the slots of their pages match one to one.
 spec fn Roster.are_veterans_housed(self) -> Bool {
   (every entry: u32 {
-    if @veterans.has(entry) { 0 <= @veterans.serial(entry) < @boundary }
+    if @veterans.has(entry) { @earliest <= @veterans.serial(entry) < @boundary }
   })
     and (every entry in 1..@veterans.size() {
       @is_veterans_page(page_of(@veterans.slot(entry))) and @entry(@veterans.slot(entry)) == entry
@@ -152,7 +152,7 @@ spec fn Roster.leads_to(self, serial: Int, slot: Slot) -> Bool {
 
 proof fn lookup_is_right(roster: Roster, slot: Slot) {
   require roster.is_settled() and roster.has(slot)
-  claim 0 <= roster.serial(slot) < roster.arrivals
+  claim roster.earliest <= roster.serial(slot) < roster.arrivals
   claim roster.leads_to(roster.serial(slot), slot)
 }
 

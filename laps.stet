@@ -1,8 +1,8 @@
 // Says which blocks the tail has passed, with no need to visit them.
 //
-// The blocks that aren't islands are the queue. It's never longer than the ring, so it's made of
-// the end of one lap of the head and the start of the next. The tail is an offset in the earlier
-// lap, and it can pass any number of blocks at once.
+// The blocks that are neither islands nor parked are the queue. It's never longer than the ring, so
+// it's made of the end of one lap of the head and the start of the next. The tail is an offset in
+// the earlier lap, and it can pass any number of blocks at once.
 
 import ./layout { Layout, Slot }
 
@@ -16,10 +16,10 @@ pub type Laps {
   pub readonly tail: Size = 0,
 }
 
-// Whether the tail has left the block's lap altogether, so that it's an island wherever it is.
+// Whether the tail has left the block's lap altogether, and so has passed it wherever it is.
 pub fn Laps.has_passed_lap_of(self, serial: Int) -> Bool { serial < @earlier }
 
-// Whether a live block is an island.
+// Whether a live block is out of the queue. A parked one always is, since its serial is negative.
 pub fn Laps.has_passed(self, serial: Int, offset: Size) -> Bool {
   @has_passed_lap_of(serial) or (serial < @later and offset < @tail)
 }

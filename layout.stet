@@ -137,12 +137,18 @@ pub fn Layout.prefetch_neighbors(self, slot: Slot) {
   @prefetch(@records[slot].next)
 }
 
-// Puts a new block at the start of the gap that follows `previous`, and returns its offset.
-pub inline fn Layout.insert_after(edit self, previous: Slot, slot: Slot, size: Size) -> Size {
+// Puts a new block in the gap that follows `previous`, `skipped` bytes in, and returns its offset.
+pub inline fn Layout.insert_after(
+  edit self,
+  previous: Slot,
+  slot: Slot,
+  size: Size,
+  skipped: Size = 0,
+) -> Size {
   // Every block is made here, so this keeps blocks off each other and off the seam.
-  require 1 <= size <= @gap_size(previous)
+  require 1 <= size <= @gap_size(previous) - skipped
   proved require @has(previous) and not @has(slot)
-  claim result == (old self).end(previous) and @records.size == old @records.size
+  claim result == (old self).end(previous) + skipped and @records.size == old @records.size
   claim @start(slot) == result and @end(slot) == result + size
   claim @limit(previous) == result and @limit(slot) == (old self).limit(previous)
   claim every other: Slot { @has(other) == (other == slot or (old self).has(other)) }
@@ -151,7 +157,8 @@ pub inline fn Layout.insert_after(edit self, previous: Slot, slot: Slot, size: S
     if (old self).has(other) and other != previous { @limit(other) == (old self).limit(other) }
   }
 
-  Record { end: start, next, .. } = @records[previous]
+  Record { end, next, .. } = @records[previous]
+  start = end + skipped
   link(edit @records, slot, Record { start, end: start + size, previous, next })
   @used = proof_only(@used.with_key(slot))
   start

@@ -10,8 +10,8 @@ type Ledger {
   roster: Roster,
   laps: Laps,
 
-  // The blocks that aren't islands are the queue. The head is at the end of this block, which is
-  // the queue's newest. If the queue is empty, it's an island or the seam.
+  // The blocks that are neither islands nor parked are the queue. The head is at the end of this
+  // block, which is the queue's newest. If the queue is empty, it may be any block, or the seam.
   head: Slot = seam,
 }
 
@@ -38,7 +38,13 @@ spec fn Ledger.holds(self, block: Block) -> Bool {
 }
 
 spec fn Ledger.is_island(self, block: Block) -> Bool {
-  @holds(block) and @laps.has_passed(block.serial, block.offset)
+  @holds(block) and block.serial >= 0 and @laps.has_passed(block.serial, block.offset)
+}
+
+spec fn Ledger.is_parked(self, block: Block) -> Bool { @holds(block) and block.serial < 0 }
+
+spec fn Ledger.is_queued(self, block: Block) -> Bool {
+  @holds(block) and not @is_island(block) and not @is_parked(block)
 }
 
 spec fn Ledger.is_free(self, offset: Int, size: Int) -> Bool {
@@ -128,6 +134,53 @@ inline fn Ledger.place(edit self, size: Size) -> Block {
   proof gap_is_free(old self, old @head, size)
   proof gap_is_clear(old @layout, old @head)
   block
+}
+
+fn Ledger.park(edit self, size: Int) -> Block fails Refusal {
+  proved require @is_valid()
+  spec before = old self
+  claim @is_valid() and @capacity() == old @capacity()
+  claim @laps == old @laps and @head_offset() == old @head_offset()
+  claim if succeeds {
+    result.size == size and @adds(before, result) and before.is_free(result.offset, size)
+  }
+
+  claim if succeeds {
+    result.serial == @roster.earliest and result.serial < before.roster.earliest
+  }
+
+  claim @roster.arrivals == before.roster.arrivals
+  claim if fails { identical(self, Ledger { ..before, finder: @finder }) }
+  claim (fails :not_positive) == (size < 1) and (fails :too_large) == (size > @capacity())
+  claim every offset: Size {
+    if size >= 1 and before.is_free(offset, size) { succeeds and offset <= result.offset }
+  }
+
+  if size < 1 { fail :not_positive }
+  if size > @layout.capacity() { fail :too_large }
+  proof free_stretches_are_in_gaps(self, size)
+  owner = @finder.last_fit(@layout, @head, size, @roster.arrivals) else fail :no_room
+  @place_parked(owner, size)
+}
+
+// Makes a parked block at the top of the gap that follows `owner`.
+fn Ledger.place_parked(edit self, owner: Slot, size: Size) -> Block {
+  proved require @is_valid() and @layout.has(owner)
+  claim @is_valid() and @capacity() == old @capacity()
+  claim @laps == old @laps and @head_offset() == old @head_offset()
+  claim result.offset == (old @layout).limit(owner) - size and result.size == size
+  claim result.serial == @roster.earliest and result.serial < old @roster.earliest
+  claim @roster.arrivals == old @roster.arrivals
+  claim @adds(old self, result) and (old self).is_free(result.offset, size)
+
+  slot = @roster.add_parked()
+  @layout.make_room(@roster.slot_count())
+  @finder.make_room(@roster.slot_count())
+  gap = @layout.gap_after(owner)
+  if owner != @head { @finder.remove_gap(gap) }
+  offset = @layout.insert_after(owner, slot, size, skipped: gap.size - size)
+  if owner != @head { @finder.add_gap(@layout.gap_after(owner)) }
+  Block { offset, size, serial: @roster.earliest }
 }
 
 // Finds room for a request that doesn't fit at the head, and takes the head and the tail there.

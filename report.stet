@@ -1,26 +1,34 @@
-// Lists a ring's islands, and works out what's lost beside each.
+// Lists a ring's islands and parked blocks, and works out what's lost beside each island.
 part of straggler
 
-// Lost bytes are free, touch an island, and lie between the tail and the head. A request can only
-// have them once the tail has passed them, or by making islands of the blocks in its way.
+// Lost bytes are free, touch an island, and lie between the tail and the head. A plain request can
+// only have them once the tail has passed them, or by making islands of the blocks in its way.
 pub data Report {
   islands: List<Island>,  // Oldest first.
   island_bytes: Int,      // The total size of the islands themselves.
   lost_bytes: Int,
+  parked: List<Block> = [],  // Oldest first.
+  parked_bytes: Int = 0,     // Their total size.
 }
 
 // A stretch between two islands counts toward the one that it's in front of, so that the islands'
 // lost bytes add up to the report's.
 pub data Island { block: Block, lost_bytes: Int }
 
-// The stretch of the ring from the start of the oldest block that's no island to the head.
-type Queue { tail: Size, head: Size, first_serial: Int }
+// The stretch of the ring from the start of the oldest queued block to the head.
+type Queue {
+  tail: Size,
+  head: Size,
+  first_serial: Int,
+  has_parked: Bool,  // Anywhere in the ring. If not, a neighbor's serial needn't be looked up.
+}
 
 // How many islands ahead a report starts loading an island's neighbors. It starts on the island's
 // own record twice as far ahead.
 const lookahead = 32
 
-// Lists the islands and the space that's lost beside them. It takes a step for each island.
+// Lists the islands, the space that's lost beside them, and the parked blocks. It takes a step for
+// each block that it lists.
 pub fn Ring.report(self) -> Report {
   // It has every island, and nothing else, oldest first.
   claim every block: Block { @is_island(block) == result.has(block) }
@@ -28,6 +36,11 @@ pub fn Ring.report(self) -> Report {
 
   claim every island in result.islands { @ledger.loses(island.block, island.lost_bytes) }
   claim result.adds_up()
+
+  // It has every parked block likewise.
+  claim every block: Block { @is_parked(block) == result.parked.has(block) }
+  claim is_in_parking_order(result.parked)
+  claim result.parked_bytes == result.parked.sum(block => block.size)
 
   @ledger.report()
 }
@@ -45,6 +58,10 @@ pub spec fn Report.adds_up(self) -> Bool {
     and @lost_bytes == @islands.sum(island => island.lost_bytes)
 }
 
+pub spec fn is_in_parking_order(blocks: [Block]) -> Bool {
+  every n in 1..blocks.size { blocks[n - 1].was_parked_before(blocks[n]) }
+}
+
 // Whether this many bytes are lost beside an island. None are unless it's between the tail and the
 // head. Then it's the free bytes in front of it, and those after it unless another island is next.
 spec fn Ledger.loses(self, island: Block, lost_bytes: Int) -> Bool {
@@ -60,10 +77,10 @@ spec fn Ledger.loses(self, island: Block, lost_bytes: Int) -> Bool {
   }
 }
 
-// Whether the head would come to a block that's no island before it came to this one.
+// Whether the head would come to a queued block before it came to this one.
 spec fn Ledger.is_behind_head(self, island: Block) -> Bool {
   any block: Block {
-    @holds(block) and not @is_island(block) and @distance(block.offset) < @distance(island.offset)
+    @is_queued(block) and @distance(block.offset) < @distance(island.offset)
   }
 }
 
@@ -85,11 +102,16 @@ fn Ledger.report(self) -> Report {
   claim every block: Block { @is_island(block) == result.has(block) }
   claim every island in result.islands { @loses(island.block, island.lost_bytes) }
   claim result.is_oldest_first() and result.adds_up()
+  claim every block: Block { @is_parked(block) == result.parked.has(block) }
+  claim is_in_parking_order(result.parked)
+  claim result.parked_bytes == result.parked.sum(block => block.size)
 
   (count, queue) = @find_queue()
-  var report = Report { islands: [], island_bytes: 0, lost_bytes: 0 }
   var walk = @roster.start_walk(count), batch = List<Member>()
-  report.islands.reserve_exact(count)
+  parked = @list_parked(edit walk)
+  parked_bytes = parked.sum(block => block.size)
+  var report = Report { islands: [], island_bytes: 0, lost_bytes: 0, parked, parked_bytes }
+  report.islands.reserve_exact(count - report.parked.size)
   batch.reserve_exact(min(count, largest_batch))
   while @roster.reached(walk) < queue.first_serial {
     invariant @roster.can_take(walk)
@@ -109,7 +131,26 @@ fn Ledger.report(self) -> Report {
   report
 }
 
-// Returns the number of islands too.
+// Takes a new walk past the parked blocks, and returns them oldest first.
+fn Ledger.list_parked(self, edit walk: Walk) -> List<Block> {
+  proved require @is_valid() and @roster.can_take(walk)
+  proved require @roster.has_none(@roster.earliest, @roster.position(walk))
+  claim @roster.can_take(walk) and @roster.has_none(0, @roster.position(walk))
+  claim every block: Block { @is_parked(block) == result.has(block) }
+  claim is_in_parking_order(result)
+
+  var parked = List<Block>()
+  while @roster.reached(walk) < 0 {
+    Member { slot, serial } = @roster.take_veteran(edit walk)
+    Record { start, end, .. } = @layout.records[slot]
+    parked.push(Block { offset: start, size: end - start, serial })
+  }
+
+  parked.reverse()
+  parked
+}
+
+// Returns the number of islands and parked blocks too.
 fn Ledger.find_queue(self) -> (Size, Queue) {
   proved require @is_valid()
   claim @has_queue(result.1)
@@ -117,11 +158,12 @@ fn Ledger.find_queue(self) -> (Size, Queue) {
   proof islands_are_oldest(self)
   (count, oldest) = @roster.count_islands(@laps, @layout)
 
-  // If there are only islands, the oldest is the seam, and the queue is the empty stretch there.
+  // If no block is queued, the oldest is the seam, and the queue is the empty stretch there.
   queue = Queue {
     tail: @layout.records[oldest].start,
     head: if oldest == seam { 0 } else { @layout.records[@head].end },
     first_serial: @roster.serial_of(oldest),
+    has_parked: @roster.has_parked(),
   }
 
   prove every block: Block {
@@ -190,5 +232,6 @@ inline fn Ledger.free_beside(self, island: Record, queue: Queue) -> Int {
 
   before = island.start - @layout.records[island.previous].end
   after = @layout.records[island.next].start - island.end
+  if queue.has_parked and @roster.serial_of(island.next) < 0 { return before + after }
   before + if @roster.is_before(island.next, queue.first_serial) { 0 } else { after }
 }

@@ -185,6 +185,12 @@ pub inline fn Roster.is_before(self, slot: Slot, serial: Int) -> Bool {
   (@pages[slot >> 6].first_serial + (slot & 63) < serial) & (slot != seam)
 }
 
+pub fn Roster.has_parked(self) -> Bool {
+  claim result or every slot: Slot { not @has(slot) or @serial(slot) >= 0 }
+
+  @veterans.lowest_serial() < 0
+}
+
 pub fn Roster.needs_page(self) -> Bool { @arrivals & 63 == 0 }
 
 // The next block's slot. If that needs a page, `open_page` has to be called first.
@@ -484,7 +490,8 @@ fn Roster.house_veterans(edit self, page: PageId) {
   @veterans.add_slots(slot_in(page, 0), page_size)
 }
 
-// The slot of the block that arrived last, or the seam if there are none.
+// The slot of the block with the highest serial, or the seam if there are none. It's only a parked
+// one if they all are.
 pub fn Roster.newest(self) -> Slot {
   claim result == seam or @has(result)
   claim every slot: Slot {
@@ -496,7 +503,8 @@ pub fn Roster.newest(self) -> Slot {
   if page == ends { @veterans.newest() } else { slot_in(page, @pages[page].live.bit_width() - 1) }
 }
 
-// Counts the islands, and returns the oldest block that isn't one, or the seam.
+// Counts the islands, and returns the oldest block that isn't one, or the seam. Here and below, a
+// parked block counts as an island.
 pub fn Roster.count_islands(self, laps: Laps, layout: Layout) -> (Size, Slot) {
   proved require @is_settled() and @are_islands_oldest(laps, layout)
   claim @starts_queue(result.1, laps, layout)
@@ -573,6 +581,8 @@ spec fn Roster.starts_queue(self, slot: Slot, laps: Laps, layout: Layout) -> Boo
 // How far a walk through the blocks has got. It goes through the veterans, and then the pages.
 pub type Walk { entry: u32, page: PageId }
 
+pub spec fn Walk.is_at_veteran(self) -> Bool { @entry != 0 }
+
 // Starts at the oldest block. `most` is about how many will be listed.
 pub fn Roster.start_walk(self, most: Size) -> Walk {
   proved require @is_settled()
@@ -613,10 +623,7 @@ fn Roster.list_veterans(self, edit walk: Walk, end: Int, edit batch: List<Member
   while batch.size < batch_size and @veterans.serial_at(walk.entry) < end {
     invariant @can_take(walk) and @lists(batch, @position(old walk), min(@position(walk), end))
 
-    member = Member { slot: @veterans.slot_at(walk.entry), serial: @veterans.serial_at(walk.entry) }
-    spec taken = walk.entry
-    walk.entry = @veterans.after(walk.entry)
-    proof next_veteran(self, taken, walk)
+    member = @take_veteran(edit walk)
     proof lists_one_more(
       self,
       batch,
@@ -627,6 +634,19 @@ fn Roster.list_veterans(self, edit walk: Walk, end: Int, edit batch: List<Member
     )
     batch.push(member)
   }
+}
+
+// Moves a walk past the veteran that it has reached.
+pub inline fn Roster.take_veteran(self, edit walk: Walk) -> Member {
+  proved require @is_settled() and @can_take(walk) and walk.is_at_veteran()
+  claim @has(result.slot) and @serial(result.slot) == result.serial
+  claim result.serial == @position(old walk)
+  claim @can_take(walk) and @has_none(result.serial + 1, @position(walk))
+
+  taken = walk.entry
+  walk.entry = @veterans.after(taken)
+  proof next_veteran(self, taken, walk)
+  Member { slot: @veterans.slot_at(taken), serial: @veterans.serial_at(taken) }
 }
 
 fn Roster.list_pages(self, edit walk: Walk, end: Int, edit batch: List<Member>) {

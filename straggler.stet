@@ -3,6 +3,8 @@
 // A Ring hands out offsets into a region of bytes that its caller owns. New blocks go at the head,
 // and space comes back at the tail. When a request doesn't fit between the two, the tail moves past
 // the blocks that hold it up. They stay where they are as islands, which the head steps around.
+// A block that's known to be a straggler can be parked instead, as near the region's top as it
+// fits.
 
 pub module
 
@@ -11,13 +13,14 @@ part ledger, report, proofs/ledger, proofs/report
 import ./finder { Finder, is_quick }
 import ./laps { Laps, no_serial }
 import ./layout { Gap, Layout, Record, Slot, gap_is_clear, seam }
-import ./roster { Member, Move, Roster, largest_batch, page_size, resumes_at, serials_differ }
+import ./roster { Member, Move, Roster, Walk, largest_batch, page_size, resumes_at, serials_differ }
 
 // The size of a ring's region, in bytes.
 pub type Capacity = Int where 1 <= it <= 1 << 56
 
 // Each ring numbers its blocks from one of this many pages of serials, chosen at random, so that it
-// can't mistake another ring's for its own. That leaves at least 2^62 serials for its blocks.
+// can't mistake another ring's for its own. Plain blocks count up from there, and parked ones down
+// from its negative, which leaves about 2^62 serials for each kind.
 const first_pages = 1 << 56
 
 // The bytes `offset..offset + size` of the region of the ring that it came from.
@@ -63,14 +66,20 @@ pub unique type Ring {
 
 // Whether the block isn't live, and is too old to be handed out.
 pub spec fn Ring.has_freed(self, block: Block) -> Bool {
-  block.serial < @ledger.roster.arrivals and not @ledger.holds(block)
+  @ledger.roster.earliest <= block.serial < @ledger.roster.arrivals and not @ledger.holds(block)
 }
+
+// Whether the block is live, and neither an island nor parked.
+pub spec fn Ring.is_queued(self, block: Block) -> Bool { @ledger.is_queued(block) }
 
 // Whether these bytes are in the region, and no live block has any of them.
 pub spec fn Ring.is_free(self, offset: Int, size: Int) -> Bool { @ledger.is_free(offset, size) }
 
 // How far the head would go to reach an offset, going around the region's end if it has to.
 pub spec fn Ring.distance(self, offset: Int) -> Int { @ledger.distance(offset) }
+
+// Which of two parked blocks is the older.
+pub spec fn Block.was_parked_before(self, other: Block) -> Bool { other.serial < @serial }
 
 pub fn Ring.new(capacity: Capacity) -> Ring uses Random {
   claim result.capacity == capacity and result.live_bytes == 0
@@ -81,7 +90,8 @@ pub fn Ring.new(capacity: Capacity) -> Ring uses Random {
 }
 
 // Hands out `size` contiguous bytes from the first free stretch that can hold them, going around
-// the ring from the head. Blocks that it has to pass become islands. If it fails, none do.
+// the ring from the head. Blocks that it has to pass become islands, unless they're parked. If it
+// fails, none do.
 pub fn Ring.allocate(edit self, size: Int) -> Block fails Refusal {
   spec before = old self
   claim if succeeds {
@@ -105,12 +115,16 @@ pub fn Ring.allocate(edit self, size: Int) -> Block fails Refusal {
     }
   }
 
-  // The new block is the newest, and no island. Those that the head passes become islands.
+  // The new block is the newest, and neither an island nor parked. Those that the head passes
+  // become islands, unless they're parked.
   claim if succeeds {
-    not @is_island(result) and every other: Block {
+    not @is_island(result) and not @is_parked(result) and every other: Block {
       if before.is_live(other) {
         is_passed = before.distance(other.offset) < before.distance(result.offset)
-        other.serial < result.serial and @is_island(other) == (before.is_island(other) or is_passed)
+        other.serial < result.serial
+          and @is_parked(other) == before.is_parked(other)
+          and @is_island(other)
+            == (before.is_island(other) or (is_passed and not @is_parked(other)))
       }
     }
   }
@@ -156,7 +170,56 @@ pub fn Ring.allocate(edit self, size: Int) -> Block fails Refusal {
   block
 }
 
-// Gives a block back, whether or not it's an island. Blocks may be freed in any order.
+// Hands out the highest `size` contiguous bytes that are free, for a block that's going to wait. So
+// such blocks gather at the region's top, and don't cut up the rest of it.
+pub fn Ring.park(edit self, size: Int) -> Block fails Refusal {
+  spec before = old self
+  claim if succeeds {
+    result.size == size and @is_live(result) and @is_parked(result) and not before.is_live(result)
+  }
+
+  claim @live_bytes == old @live_bytes + if succeeds { size } else { 0 }
+  claim @capacity == old @capacity
+
+  // Its bytes were nobody's, and every other block stays as it was.
+  claim if succeeds { before.is_free(result.offset, size) }
+  claim every other: Block {
+    (succeeds and other == result)
+      or (@is_live(other) == before.is_live(other) and @is_parked(other) == before.is_parked(other))
+  }
+
+  // If any free stretch can hold the request, it gets the highest.
+  claim (fails :not_positive) == (size < 1) and (fails :too_large) == (size > @capacity)
+  claim every offset: Size {
+    if size >= 1 and before.is_free(offset, size) { succeeds and offset <= result.offset }
+  }
+
+  // It makes no island, and moves neither the head nor the tail.
+  claim every block: Block { @is_island(block) == before.is_island(block) }
+  claim @ledger.head_offset() == before.ledger.head_offset() and @ledger.laps == before.ledger.laps
+
+  // A report will list it after the other parked blocks.
+  claim every other: Block {
+    if succeeds and before.is_parked(other) { other.was_parked_before(result) }
+  }
+
+  // Once everything is freed, the whole ring is available in one piece.
+  claim if size == @capacity and every block: Block { not before.is_live(block) } {
+    succeeds and result.offset == 0
+  }
+
+  // A refusal may update the finder, but nothing that a caller can see.
+  claim if fails {
+    identical(@ledger, Ledger { ..before.ledger, finder: @ledger.finder })
+  }
+
+  prove if every block: Block { not @is_live(block) } { @is_free(0, @capacity) }
+  block = @ledger.park(size)
+  @live_bytes += size
+  block
+}
+
+// Gives a block back, even if it's an island or parked. Blocks may be freed in any order.
 pub inline fn Ring.free(edit self, block: Block) fails NotLive {
   claim fails == not (old self).is_live(block)
   claim if fails { identical(self, old self) } else { @live_bytes == old @live_bytes - block.size }
@@ -168,9 +231,13 @@ pub inline fn Ring.free(edit self, block: Block) fails NotLive {
     other == block or @is_live(other) == (old self).is_live(other)
   }
 
-  // It makes no island, and the others stay islands.
+  // It makes no island, and the others stay islands, or parked.
   claim every other: Block {
     other == block or @is_island(other) == (old self).is_island(other)
+  }
+
+  claim every other: Block {
+    other == block or @is_parked(other) == (old self).is_parked(other)
   }
 
   // It measures one gap at most, and searches no index.
@@ -189,7 +256,17 @@ pub fn Ring.is_island(self, block: Block) -> Bool {
   claim never panics
   claim terminates
 
-  @is_live(block) and @ledger.laps.has_passed(block.serial, block.offset)
+  block.serial >= 0 and @is_live(block) and @ledger.laps.has_passed(block.serial, block.offset)
+}
+
+// Whether the block is live and came from `park`.
+pub fn Ring.is_parked(self, block: Block) -> Bool {
+  claim result == @ledger.is_parked(block)
+  claim if result { @is_live(block) and not @is_island(block) }
+  claim never panics
+  claim terminates
+
+  block.serial < 0 and @is_live(block)
 }
 
 // Whether this ring handed out the block, and it hasn't been freed since.
@@ -212,18 +289,18 @@ pub proof fn blocks_are_apart(ring: Ring, a: Block, b: Block) {
   held_blocks_are_apart(ring.ledger, a, b)
 }
 
-// The islands are the oldest blocks. The others are in arrival order behind the head, so the oldest
-// of them is the first that it would come to.
+// Apart from parked blocks, the islands are the oldest. The others are in arrival order behind the
+// head, so the oldest of them is the first that it would come to.
 pub proof fn queue_is_behind_the_head(ring: Ring, a: Block, b: Block) {
-  require ring.is_live(a) and not ring.is_island(a) and ring.is_live(b) and a.serial < b.serial
-  claim not ring.is_island(b) and ring.distance(a.offset) < ring.distance(b.offset)
+  require ring.is_queued(a) and ring.is_live(b) and a.serial < b.serial
+  claim ring.is_queued(b) and ring.distance(a.offset) < ring.distance(b.offset)
 
   held_blocks_are_queued(ring.ledger, a, b)
 }
 
-// The head is at the end of the newest block, unless there are only islands.
+// The head is at the end of the newest block, unless there are only islands and parked blocks.
 pub proof fn head_follows_the_newest(ring: Ring, newest: Block) {
-  require ring.is_live(newest) and not ring.is_island(newest)
+  require ring.is_queued(newest)
   require every block: Block {
     if ring.is_live(block) { block.serial <= newest.serial }
   }

@@ -91,6 +91,15 @@ test "a ring works from the first and the last serials that it can draw" {
   expect ring.report().islands.map(island => island.block) == [straggler]
 }
 
+test "parking works from the first and the last serials that a ring can draw" {
+  var (ring, _) = twins(each(0, first_pages - 1))
+  (plain, first) = (ring.allocate(10), ring.park(10))
+  var latest = ring.park(30)
+  for _ in 0..1000 { ring.free(replace(edit latest, ring.park(30))) }
+  expect ring.report().parked == [first, latest] and latest.offset == 60
+  expect ring.is_live(plain) and not ring.is_parked(plain)
+}
+
 test "another ring's block is refused if it's later than all of this ring's" {
   var (ring, other) = twins(7)
   for _ in 0..65 { ring.free(ring.allocate(10)) }  // These leave their records behind.

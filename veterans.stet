@@ -195,7 +195,13 @@ pub fn Veterans.remove(edit self, serial: Int) {
 
 pub fn Veterans.serial_at(self, entry: Size) -> Int { @entries[entry].serial }
 
-// The slot of the block that arrived last, or the seam if there are none.
+pub fn Veterans.lowest_serial(self) -> Int {
+  claim every entry: u32 { result <= @serial(entry) }
+
+  @entries[@links[ends].newer].serial
+}
+
+// The slot of the newest block, or the seam if there are none.
 pub fn Veterans.newest(self) -> Slot {
   claim result == @slot(@newest_entry())
 
@@ -211,7 +217,7 @@ pub spec fn Veterans.newest_entry(self) -> u32 {
   @older(ends)
 }
 
-// Counts the islands, and returns the oldest block that isn't one.
+// Counts the islands, and returns the oldest block that isn't one. Parked blocks count as islands.
 pub fn Veterans.count_islands(self, laps: Laps, layout: Layout) -> (Size, Slot?) {
   proved require every a: u32 {
     every b: u32 {

@@ -10,6 +10,7 @@ pub type ListedRing {
   by_address: List<Span> = [],
   islands: List<Span> = [],  // Oldest first.
   queue: List<Span> = [],    // Likewise.
+  parked: List<Span> = [],   // Likewise.
   head: Int = 0,
 }
 
@@ -52,10 +53,30 @@ pub fn ListedRing.allocate(edit self, size: Int) -> Int? {
   none
 }
 
+pub fn ListedRing.park(edit self, size: Int) -> Int? {
+  for position in reverse 0..=@by_address.size {
+    Span { start, end } = @gap(position)
+    if end - start < size { continue }
+
+    block = Span { start: end - size, end }
+    @by_address.insert(position, block)
+    @parked.push(block)
+    return block.start
+  }
+
+  none
+}
+
+// The offset and size of each, oldest first.
+pub fn ListedRing.parked_blocks(self) -> List<(Int, Int)> {
+  @parked.map(span => (span.start, span.end - span.start))
+}
+
 pub fn ListedRing.free(edit self, offset: Int) {
   freed = @by_address.remove(@count_below(offset))
   if @queue.find(freed) is some(at) { @queue.remove(at) }
   if @islands.find(freed) is some(at) { @islands.remove(at) }
+  if @parked.find(freed) is some(at) { @parked.remove(at) }
   @head = @queue.last()?.end else @gap(@count_below(@head)).start
 }
 

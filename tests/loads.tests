@@ -25,6 +25,14 @@ fn Sizes.draw(self, edit rng: random.Rng) -> Int {
   }
 }
 
+// How many plain requests there are to each park.
+table Parking | spacing: Int? {
+  unused      | none
+  rare        | 700
+  steady      | 30
+  heavy       | 2
+}
+
 // Which block finishes next.
 type Order = nearly_oldest | nearly_newest | any
 
@@ -46,6 +54,18 @@ fn Pair.allocate(edit self, size: Int) -> Block? {
 
   expect block.offset == expected and block.size == size
   block
+}
+
+// A parked block waits with the stragglers.
+fn Pair.park(edit self, size: Int) {
+  expected = @listed.park(size)
+  block = @ring.park(size) catch :no_room {
+    expect expected is none
+    return
+  }
+
+  expect block.offset == expected and block.size == size
+  @stragglers.push(block)
 }
 
 fn Pair.free(edit self, block: Block) {
@@ -83,14 +103,19 @@ fn Pair.compare_reports(self) {
   expect report.island_bytes == expected.sum(island => island.size)
   expect report.lost_bytes == expected.sum(island => island.lost_bytes)
   expect report.islands.all(island => @ring.is_island(island.block))
+
+  parked = @listed.parked_blocks()
+  expect parked == report.parked.map(block => (Int(block.offset), Int(block.size)))
+  expect report.parked_bytes == parked.sum(block => block.1)
+  expect report.parked.all(block => @ring.is_parked(block))
 }
 
 // Each spell has its own order and depth, so the ring fills up, stays full and drains.
-fn compare_on(sizes: Sizes, seed: Int, spells: Int) {
+fn compare_on(sizes: Sizes, seed: Int, spells: Int, parking: Parking) {
   ring = Ring.new(sizes.capacity)
   var pair = Pair { ring, listed: ListedRing.new(sizes.capacity), rng: random.new(seed) }
   giant = if sizes is :specks { pair.allocate(sizes.capacity - 3000) } else { none }
-  for _ in 0..spells {
+  for spell in 0..spells {
     order = Order.all[pair.rng.below(Order.all.size)]
     depth = [1, 10, 200, 600][pair.rng.below(4)]
     for step in 0..500 {
@@ -98,6 +123,10 @@ fn compare_on(sizes: Sizes, seed: Int, spells: Int) {
         pair.working.push(block)
       } else {
         pair.finish_one(order)
+      }
+
+      if parking.spacing is some(spacing) and (500 * spell + step) % spacing == 0 {
+        pair.park(sizes.draw(edit pair.rng))
       }
 
       while pair.working.size > depth { pair.finish_one(order) }
@@ -113,10 +142,10 @@ fn compare_on(sizes: Sizes, seed: Int, spells: Int) {
 
 test "long runs give the listed ring's answers" {
   set_time_limit(120s)
-  compare_on(each(Sizes.all), seed: 1, spells: 24)
+  compare_on(each(Sizes.all), seed: 1, spells: 24, parking: each(Parking.all))
 }
 
-test "generated runs give the listed ring's answers" (sizes: Sizes, seed: Int) {
+test "generated runs give the listed ring's answers" (sizes: Sizes, seed: Int, parking: Parking) {
   set_time_limit(120s)
-  compare_on(sizes, seed, spells: 3)
+  compare_on(sizes, seed, spells: 3, parking: parking)
 }

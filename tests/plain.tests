@@ -1,6 +1,8 @@
 // A slow, obvious ring, whose head moves one byte at a time. It shares no code with the package.
 
-pub data PlainBlock { offset: Int, size: Int, is_island: Bool = false }
+pub data PlainBlock { offset: Int, size: Int, is_island: Bool = false, is_parked: Bool = false }
+
+fn PlainBlock.is_queued(self) -> Bool { not @is_island and not @is_parked }
 
 pub type PlainRing {
   pub readonly blocks: List<PlainBlock> = [],  // The live blocks, oldest first.
@@ -19,7 +21,7 @@ pub fn PlainRing.allocate(edit self, size: Int) -> Int? {
     offset = (@head + distance) % @is_taken.size
     if @is_free(offset, size) {
       for edit block in @blocks {
-        if is_passed[block.offset] { block.is_island = true }
+        if is_passed[block.offset] and not block.is_parked { block.is_island = true }
       }
 
       @blocks.push(PlainBlock { offset, size })
@@ -34,6 +36,19 @@ pub fn PlainRing.allocate(edit self, size: Int) -> Int? {
   none
 }
 
+// Tries every offset, from the top down.
+pub fn PlainRing.park(edit self, size: Int) -> Int? {
+  for offset in reverse 0..@is_taken.size {
+    if @is_free(offset, size) {
+      @blocks.push(PlainBlock { offset, size, is_parked: true })
+      @is_taken[offset..offset + size].fill(true)
+      return offset
+    }
+  }
+
+  none
+}
+
 fn PlainRing.is_free(self, offset: Int, size: Int) -> Bool {
   offset + size <= @is_taken.size and not @is_taken[offset..offset + size].has(true)
 }
@@ -42,14 +57,17 @@ fn PlainRing.is_free(self, offset: Int, size: Int) -> Bool {
 pub fn PlainRing.free(edit self, position: Int) {
   freed = @blocks.remove(position)
   @is_taken[freed.offset..freed.offset + freed.size].fill(false)
-  if @blocks.last() is some(newest) and not newest.is_island { @head = newest.offset + newest.size }
+  if @blocks.last_where(block => block.is_queued()) is some(newest) {
+    @head = newest.offset + newest.size
+  }
+
   while @head > 0 and not @is_taken[@head - 1] { @head -= 1 }
 }
 
 // Counts the free bytes that can be reached from an island without crossing a block or the
 // region's end, and that the tail would pass on its way to the head.
 pub fn PlainRing.lost_bytes(self) -> Int {
-  oldest = @blocks.first_where(block => not block.is_island) else return 0
+  oldest = @blocks.first_where(block => block.is_queued()) else return 0
   capacity = @is_taken.size
 
   var is_beside_island = List.filled(capacity, false)

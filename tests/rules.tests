@@ -37,9 +37,26 @@ fn Trial.allocate(edit self, size: Int) {
 
   expect block.offset == expected and block.size == size
   expect (@island_count() == islands_before) == needs_no_island
+  @fill(block)
+}
 
+fn Trial.park(edit self, size: Int) {
+  before = @ring.report()
+  expected = @plain.park(size)
+  block = @ring.park(size) catch refusal {
+    expect refusal == :no_room and expected is none
+    expect not has_run(@region, size) and @ring.report() == before
+    return
+  }
+
+  expect block.offset == expected and block.size == size
+  expect not has_run(@region[block.offset + 1..], size) and @island_count() == before.islands.size
+  @fill(block)
+}
+
+fn Trial.fill(edit self, block: Block) {
   mark = @live.size + @freed.size + 1
-  edit bytes = @region[block.offset..block.offset + size]
+  edit bytes = @region[block.offset..block.offset + block.size]
   expect bytes.all(byte => byte == unused)
   bytes.fill(mark)
   @live.push(Buffer { block, mark })
@@ -58,10 +75,12 @@ fn Trial.free(edit self, position: Int) {
   @compare()
 }
 
-// Frees what's left, and then asks for the whole ring.
+// Frees what's left, and then asks for the whole ring in both ways.
 fn Trial.finish(edit self) {
   for block in @freed { expect @ring.free(block) fails NotLive {} }
   while not @live.is_empty() { @free(@live.size / 2) }
+  @park(@region.size)
+  @free(0)
   expect @ring.allocate(@region.size).offset == 0
 }
 
@@ -71,6 +90,7 @@ fn Trial.compare(self) {
     offset: buffer.block.offset,
     size: buffer.block.size,
     is_island: @ring.is_island(buffer.block),
+    is_parked: @ring.is_parked(buffer.block),
   })
 
   report = @ring.report()
@@ -78,13 +98,19 @@ fn Trial.compare(self) {
   expect report.islands.map(island => island.block) == islands
   expect report.island_bytes == islands.sum(block => block.size)
   expect report.lost_bytes == @plain.lost_bytes()
+
+  parked = @live.map(buffer => buffer.block).filter(block => @ring.is_parked(block))
+  expect report.parked == parked and report.parked_bytes == parked.sum(block => block.size)
 }
 
 fn Trial.island_count(self) -> Int { @live.count(buffer => @ring.is_island(buffer.block)) }
 
-// Whether the request fits between the newest and the oldest of the blocks that aren't islands.
+// Whether the request fits between the newest and the oldest of the blocks that are neither islands
+// nor parked.
 fn Trial.has_room_outside_queue(self, size: Int) -> Bool {
-  queue = @live.map(buffer => buffer.block).filter(block => not @ring.is_island(block))
+  queue = @live
+    .map(buffer => buffer.block)
+    .filter(block => not @ring.is_island(block) and not @ring.is_parked(block))
   [oldest, ..] = queue else return has_run(@region, size)
   newest = queue[queue.size - 1]
   head = newest.offset + newest.size
@@ -103,7 +129,7 @@ fn has_run(bytes: [Int], size: Int) -> Bool {
 }
 
 type SmallCapacity = Int where 1 <= it <= 24
-type Step = allocate(u8) | allocate_byte | free(u8)
+type Step = allocate(u8) | allocate_byte | park(u8) | park_byte | free(u8)
 
 test "any calls keep the rules" (capacity: SmallCapacity, steps: List<Step>) {
   var trial = Trial.new(capacity)
@@ -111,6 +137,8 @@ test "any calls keep the rules" (capacity: SmallCapacity, steps: List<Step>) {
     match step {
       :allocate(pick) => trial.allocate(1 + Int(pick) % capacity)
       :allocate_byte => trial.allocate(1)
+      :park(pick) => trial.park(1 + Int(pick) % capacity)
+      :park_byte => trial.park(1)
       :free(pick) => if not trial.live.is_empty() { trial.free(Int(pick) % trial.live.size) }
     }
   }
@@ -140,6 +168,23 @@ test "many laps keep the rules, whether the ring is roomy or full" {
   trial.finish()
 }
 
+test "many laps keep the rules among parked blocks and islands" {
+  set_time_limit(120s)
+  most_live = each(3, 12, 60)
+  largest = each(3, 12)
+  parked_share = each(0.1, 0.5)
+  var rng = random.new(u64(most_live + largest)), trial = Trial.new(80)
+  for _ in 0..2000 {
+    size = rng.between(1, largest)
+    if rng.chance(parked_share) { trial.park(size) } else { trial.allocate(size) }
+    while trial.live.size > most_live or (trial.live.size > 0 and rng.chance(0.3)) {
+      trial.free(rng.below(trial.live.size))
+    }
+  }
+
+  trial.finish()
+}
+
 // Each digit of `calls` is a request for 1 to 3 bytes, or frees one of the three oldest blocks.
 test "every run of seven calls on a five-byte ring keeps the rules" {
   set_time_limit(120s)
@@ -151,6 +196,24 @@ test "every run of seven calls on a five-byte ring keeps the rules" {
         trial.allocate(digit + 1)
       } else if digit - 3 < trial.live.size {
         trial.free(digit - 3)
+      }
+    }
+
+    trial.finish()
+  }
+}
+
+// Each digit is a request for 1 or 2 bytes, or parks as many, or frees one of the three oldest.
+test "every run of six calls that may park keeps the rules on a five-byte ring" {
+  set_time_limit(120s)
+  for calls in 0..7.pow(6) {
+    var trial = Trial.new(5)
+    for place in 0..6 {
+      digit = calls / 7.pow(place) % 7
+      match digit {
+        0 | 1 => trial.allocate(digit + 1)
+        2 | 3 => trial.park(digit - 1)
+        else => if digit - 4 < trial.live.size { trial.free(digit - 4) }
       }
     }
 

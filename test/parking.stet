@@ -1,0 +1,62 @@
+// Checks that parking stays quick among a million parked blocks.
+import straggler { Block, Ring }
+
+const few = 5000
+const many = 1_000_000
+const batches = 8
+const batch_size = 10_000
+const most_slowdown = 8
+
+// Each plain block is the only one, so the head has to go back with a million blocks parked.
+fn time_turnover() -> Duration {
+  start = Clock.monotonic()
+  var ring = Ring.new(200_000_000), parked = List<Block>()
+  for _ in 0..many { parked.push(ring.park(100)) }
+  if parked[0].offset != 199_999_900 or parked[many - 1].offset != 100_000_000 {
+    panic("the parked blocks aren't at the top")
+  }
+
+  for oldest in parked {
+    ring.free(oldest)
+    plain = ring.allocate(100)
+    if plain.offset != 0 { panic("a plain block is at {plain.offset}") }
+    if ring.park(100).offset != oldest.offset { panic("the hole at {oldest.offset} wasn't used") }
+    if ring.is_island(plain) { panic("parking made an island") }
+    ring.free(plain)
+  }
+
+  report = ring.report()
+  if not report.islands.is_empty() or report.parked.size != many { panic("the report is wrong") }
+  Clock.monotonic() - start
+}
+
+// The only room is below all the parked blocks, and each of those has a hole above it that's a byte
+// too small. The quickest batch counts, to leave out the machine's own pauses.
+fn time_past_holes(count: Int) -> Duration {
+  var ring = Ring.new(200 * count + 100), fillers = List<Block>(), times = List<Duration>()
+  for _ in 0..count {
+    fillers.push(ring.park(99))
+    _ = ring.park(101)
+  }
+
+  for filler in fillers { ring.free(filler) }
+  for _ in 0..batches {
+    start = Clock.monotonic()
+    for _ in 0..batch_size { ring.free(ring.park(100)) }
+    times.push(Clock.monotonic() - start)
+  }
+
+  times.min() else panic("there were batches")
+}
+
+fn main() {
+  turnover = time_turnover()
+  Console.print("parking a million blocks, and replacing each: {turnover}")
+  if turnover >= 10s { panic("that's too slow") }
+
+  (past_few, past_many) = (time_past_holes(few), time_past_holes(many))
+  Console.print("{batch_size} parks past {few} holes: {past_few}, past {many}: {past_many}")
+  if past_many > past_few * most_slowdown {
+    panic("parking gets slower as the ring gets more blocks")
+  }
+}

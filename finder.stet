@@ -5,6 +5,9 @@
 // budget of steps. When that runs out, the cells of LargeGaps are made smaller, or a tree takes
 // over. Those go through every block, so nothing but a long search does them.
 //
+// Every lap has to pass the parked blocks, however many there are. So a ring that has any keeps the
+// tree that parking built, and only walks for as long as it would take that to catch up.
+//
 // Neither index has the head's own gap, so a request that fits there needn't touch them.
 part proofs/finder
 
@@ -27,7 +30,8 @@ const most_cells_per_slot = 8
 pub type Finder {
   large: LargeGaps,
   tree: LazyTree? = none,
-  tree_used: Int = 0,  // What the next serial was when the tree was last searched.
+  tree_used: Int = 0,        // What the next serial was when the tree was last searched.
+  keeps_tree: Bool = false,  // From a park until `keep_up` hears that no block is parked.
 
   // No gap but the head's is larger than this. So a refused caller, who frees a block and asks
   // again, needs no search until that can succeed.
@@ -100,10 +104,11 @@ pub fn Finder.make_room(edit self, slots: Size) {
 }
 
 // Makes room, and drops a tree that has long gone unused. `arrivals` is the next block's serial.
-pub fn Finder.keep_up(edit self, slots: Size, arrivals: Int) {
+pub fn Finder.keep_up(edit self, slots: Size, arrivals: Int, has_parked: Bool) {
   claim identical(@large, old @large)
 
-  if @tree is not none and arrivals - @tree_used > slots { @tree = none }
+  @keeps_tree = has_parked
+  if @tree is not none and not has_parked and arrivals - @tree_used > slots { @tree = none }
   @make_room(slots)
 }
 
@@ -201,7 +206,8 @@ pub fn Finder.next_fit(edit self, layout: Layout, head: Slot, size: Size, arriva
 
   // Without this limit, a long calm would pay for many laps of walking once the ring filled up.
   earned = credit_per_call * (arrivals - @credited)
-  @credit = min(@credit + earned, layout.records.size) + credit_per_call
+  most = if @keeps_tree and @tree is some(tree) { tree.changed_count } else { layout.records.size }
+  @credit = min(@credit + earned, most) + credit_per_call
   @credited = arrivals
 
   found = if size >= @large.cell_size {
@@ -249,6 +255,8 @@ fn Finder.stop_walking(edit self, layout: Layout, head: Slot, size: Size) -> Slo
 
   // A long scan may have left a debt, which mustn't slow down an ordinary request.
   if just_beyond(layout, head, size) is some(slot) { return slot }
+
+  if @keeps_tree { return @look_up(layout, head, size) }
 
   slots = layout.records.size
   if cells_needed(layout.capacity(), size) is some(cells) and cells <= most_cells_per_slot * slots {
@@ -334,6 +342,7 @@ pub fn Finder.last_fit(edit self, layout: Layout, head: Slot, size: Size, arriva
   claim layout.is_last_fit(size, result) and @knows(layout, head)
 
   @tree_used = arrivals
+  @keeps_tree = true
   var tree = @tree.take() else LazyTree.new(layout, head)
   found = tree.last_fit(layout, head, size)
   @tree = tree

@@ -2,7 +2,13 @@ import random
 import ./layout { seam }
 
 // Between calls, the finder knows every gap. The head is wherever a call needs it.
-type Region { layout: Layout, finder: Finder, arrivals: Int = 0, vacant: List<Slot> = [] }
+type Region {
+  layout: Layout,
+  finder: Finder,
+  arrivals: Int = 0,
+  vacant: List<Slot> = [],
+  has_parked: Bool = false,
+}
 
 fn Region.new(capacity: Size) -> Region {
   var region = Region { layout: Layout.new(capacity), finder: Finder.new(capacity, 0) }
@@ -20,7 +26,7 @@ fn Region.insert_after(edit self, previous: Slot, size: Size) -> Slot {
   @layout.make_room(slot + 1)
   _ = @layout.insert_after(previous, slot, size)
   @arrivals += 1
-  @finder.keep_up(@layout.records.size, @arrivals)
+  @finder.keep_up(@layout.records.size, @arrivals, @has_parked)
 
   // This gives it about a cell for each slot, as if there had been long searches.
   if slot % 64 == 0 { @finder.recut(@layout, slot, @layout.records.size) }
@@ -106,7 +112,7 @@ test "a short search doesn't make the tree catch up, even if a long one has spen
   var (region, slots) = Region.with_ones(1000)
   for size in [3, 2] { expect region.next_fit(seam, size) is none }
 
-  for n in [1, 2] { region.remove(slots[n]) }
+  for n in [1, 2, 500] { region.remove(slots[n]) }
   expect region.next_fit(slots[1000], 2) == slots[0]
   expect (region.finder.tree?.changed_count else 0) > 2
 }
@@ -163,6 +169,18 @@ test "the tree is dropped once it has gone unused for long enough" {
   expect region.finder.tree is not none
 
   for _ in 0..2000 { region.remove(region.insert_after(slots[1000], 1)) }
+  expect region.finder.tree is none
+}
+
+test "the tree is kept while blocks are parked, and hears nothing of gaps that came and went" {
+  var (region, slots) = Region.with_ones(1000)
+  region.has_parked = true
+  for size in [3, 2] { expect region.next_fit(seam, size) is none }
+  for _ in 0..2000 { region.remove(region.insert_after(slots[1000], 1)) }
+  expect region.finder.tree?.changed_count == 1
+
+  region.has_parked = false
+  region.remove(region.insert_after(slots[1000], 1))
   expect region.finder.tree is none
 }
 

@@ -32,12 +32,28 @@ pub spec fn GapTree.is_valid(self) -> Bool {
     and every slot: Slot { @size(slot) == 0 or @covers(@start(slot)) }
 }
 
+pub spec fn GapTree.has_gaps_of(self, before: GapTree) -> Bool {
+  identical(self, GapTree { ..before, nodes: @nodes }) and every slot: Slot {
+    @start(slot) == before.start(slot) and @size(slot) == before.size(slot)
+  }
+}
+
 pub fn GapTree.new(capacity: Size) -> GapTree {
   require capacity >= 1
   claim result.is_valid() and result.covers(capacity)
   claim every slot: Slot { result.size(slot) == 0 }
 
   GapTree { top_bit: 1 << (u64(capacity).bit_width() - 1) }
+}
+
+pub fn GapTree.has(self, slot: Slot) -> Bool { @nodes.get(slot) is some(node) and node.size > 0 }
+
+pub fn GapTree.make_room(edit self, slots: Size) {
+  proved require @is_valid()
+  claim @is_valid() and @has_gaps_of(old self)
+
+  @nodes.grow_to(slots, Node {})
+  proof stays_a_tree(old @nodes, @nodes, @root, @members, @members, @top_bit)
 }
 
 // Records the gap that follows a slot, in place of any earlier one. A size of 0 says there's none.
@@ -49,9 +65,7 @@ pub fn GapTree.set(edit self, slot: Slot, start: Size, size: Size) {
       or (@start(other) == (old self).start(other) and @size(other) == (old self).size(other))
   }
 
-  spec first = @nodes
-  if slot >= @nodes.size { @nodes.grow_to(Int(slot) + 1, Node {}) }
-  proof stays_a_tree(first, @nodes, @root, @members, @members, @top_bit)
+  if slot >= @nodes.size { @make_room(Int(slot) + 1) }
   if @nodes[slot].start == start and @nodes[slot].size == size { return }
 
   if @nodes[slot].size > 0 {

@@ -9,12 +9,12 @@ type News = unchanged | changed | gone
 pub type LazyTree {
   tree: GapTree,
 
-  // `changed[..changed_count]` has the slots whose gaps the tree may have wrong, once each. Both
+  // `changed[..changed_count]` has the slots whose gaps the tree may have wrong, once each. The
   // lists have room for every slot, so that freeing a block never allocates.
   changed: List<Slot> = [],
   pub readonly changed_count: Size = 0,
   news: List<News> = [],
-  positions: ProofOnly<SpecMap<Slot, Int>> = proof_only(SpecMap<Slot, Int>()),  // In `changed`.
+  positions: List<u32> = [],  // In `changed`.
 }
   claim @tree.is_valid() and @changed_count <= @changed.size
   claim every at in 0..@changed_count {
@@ -27,7 +27,7 @@ pub type LazyTree {
 
 spec fn LazyTree.news_of(self, slot: Slot) -> News { @news.get(slot) else :unchanged }
 
-spec fn LazyTree.position(self, slot: Slot) -> Int { @positions.get(slot) else 0 }
+spec fn LazyTree.position(self, slot: Slot) -> Int { Int(@positions.get(slot) else 0) }
 
 pub spec fn LazyTree.covers(self, offset: Int) -> Bool { @tree.covers(offset) }
 
@@ -70,26 +70,49 @@ pub fn LazyTree.new(layout: Layout, head: Slot) -> LazyTree {
 }
 
 pub fn LazyTree.make_room(edit self, slots: Size) {
-  claim identical(@tree, old @tree)
+  claim @tree.has_gaps_of(old @tree)
     and every slot: Slot { @news_of(slot) == (old self).news_of(slot) }
 
+  @tree.make_room(slots)  // Or a search with little to catch up on might have to make many nodes.
   @changed.grow_to(slots, seam)
   @news.grow_to(slots, :unchanged)
+  @positions.grow_to(slots, 0)
 }
 
 pub fn LazyTree.note(edit self, slot: Slot, has_gap: Bool) {
-  claim identical(@tree, old @tree) and @news_of(slot) == if has_gap { :changed } else { :gone }
+  claim identical(@tree, old @tree)
+  claim if has_gap { @news_of(slot) is :changed } else { @tracks(slot, 0, 0) }
   claim every other: Slot {
     other == slot or @news_of(other) == (old self).news_of(other)
   }
 
+  // Most of a pipeline's gaps come and go before the tree hears of them.
+  if not has_gap and not @tree.has(slot) {
+    if @news[slot] is not :unchanged { @forget(slot) }
+    return
+  }
+
   if @news[slot] is :unchanged {
     @changed[@changed_count] = slot
-    @positions = proof_only(@positions.with_entry(slot, @changed_count))
+    @positions[slot] = u32(@changed_count)
     @changed_count += 1
   }
 
   @news[slot] = if has_gap { :changed } else { :gone }
+}
+
+fn LazyTree.forget(edit self, slot: Slot) {
+  proved require @news_of(slot) is not :unchanged
+  claim identical(@tree, old @tree) and @news_of(slot) is :unchanged
+  claim every other: Slot {
+    other == slot or @news_of(other) == (old self).news_of(other)
+  }
+
+  (position, last) = (@positions[slot], @changed[@changed_count - 1])
+  @changed[position] = last
+  @positions[last] = position
+  @changed_count -= 1
+  @news[slot] = :unchanged
 }
 
 // Goes once around the ring from the head, and returns the block that's followed by the first gap

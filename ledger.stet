@@ -223,7 +223,7 @@ fn Ledger.open_page(edit self) {
   spec retired = self
   @roster.open_page()
   @layout.make_room(@roster.slot_count())
-  @finder.keep_up(@roster.slot_count(), @roster.arrivals)
+  @finder.keep_up(@roster.slot_count(), @roster.arrivals, @roster.has_parked())
   prove every slot: Slot { @keeps(retired, slot) }
   prove @looks_like(retired)
   proof laps_stay_right(old self, self)

@@ -1,4 +1,5 @@
-// Checks that parking stays quick among a million parked blocks.
+// Checks that both kinds of request stay quick among a million parked blocks.
+import random
 import straggler { Block, Ring }
 
 const few = 5000
@@ -6,6 +7,7 @@ const many = 1_000_000
 const batches = 8
 const batch_size = 10_000
 const most_slowdown = 8
+const lap_limit = 100us
 
 // Each plain block is the only one, so the head has to go back with a million blocks parked.
 fn time_turnover() -> Duration {
@@ -49,6 +51,38 @@ fn time_past_holes(count: Int) -> Duration {
   times.min() else panic("there were batches")
 }
 
+// Times the request that starts each lap of a roomy pipeline, which has to pass every parked block.
+fn time_laps() -> List<Duration> {
+  depth = 100_000
+  var ring = Ring.new(100 * (many + 2 * depth)), rng = random.new(1)
+  var working = Deque<Block>(), times = List<Duration>()
+  for _ in 0..many { _ = ring.park(100) }
+  for _ in 0..depth { working.push_back(ring.allocate(100)) }
+  while times.size < 10 {
+    pick = rng.below(8)
+    ring.free(working[pick])
+    working[pick] = working[0]
+    _ = working.pop_front()
+
+    start = Clock.monotonic()
+    block = ring.allocate(100)
+    if block.offset == 0 { times.push(Clock.monotonic() - start) }
+    working.push_back(block)
+  }
+
+  times
+}
+
+// The same calls are made three times, and each counts at its quickest.
+fn longest_lap_start() -> Duration {
+  var times = time_laps()
+  for _ in 1..3 {
+    for n, time in time_laps() { times[n] = min(times[n], time) }
+  }
+
+  times.max() else panic("there were laps")
+}
+
 fn main() {
   turnover = time_turnover()
   Console.print("parking a million blocks, and replacing each: {turnover}")
@@ -59,4 +93,8 @@ fn main() {
   if past_many > past_few * most_slowdown {
     panic("parking gets slower as the ring gets more blocks")
   }
+
+  longest = longest_lap_start()
+  Console.print("the longest request that passed {many} parked blocks: {longest}")
+  if longest > lap_limit { panic("a plain request went through the parked blocks") }
 }

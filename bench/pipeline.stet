@@ -21,6 +21,11 @@ const disorder = 8  // The block that finishes is one of this many oldest.
 pub const allocations_per_report = 100_000
 pub const reports_per_million = 10  // The last of these follows a rush.
 
+pub fn draw_size(edit rng: random.Rng) -> Int {
+  (smallest, largest) = size_ranges[rng.below(100)]
+  rng.between(smallest, largest)
+}
+
 data Review { due: Int, block: Block }
 
 fn is_due_sooner(a: Review, b: Review) -> Bool { a.due < b.due }
@@ -51,8 +56,7 @@ pub fn Pipeline.run(edit self, allocations: Int, is_rush: Bool) {
 }
 
 fn Pipeline.take_in(edit self) {
-  (smallest, largest) = size_ranges[@rng.below(100)]
-  size = @rng.between(smallest, largest)
+  size = draw_size(edit @rng)
   loop {
     block = @ring.allocate(size) catch :no_room {
       @refusals += 1

@@ -55,6 +55,16 @@ spec fn Ledger.is_free(self, offset: Int, size: Int) -> Bool {
   }
 }
 
+// Whether the head is at the nearest end of a block that's at or below an offset, or else at 0.
+spec fn Ledger.is_head_at_last_end(self, offset: Int) -> Bool {
+  head = @head_offset()
+  head <= offset
+    and (head == 0 or any block: Block { @holds(block) and block.offset + block.size == head })
+    and every block: Block {
+      if @holds(block) { not (head < block.offset + block.size <= offset) }
+    }
+}
+
 // Whether a request fits at the head, or up to three blocks beyond it, counting the seam as one.
 spec fn Ledger.is_ordinary(self, size: Int) -> Bool {
   @layout.room(@head) >= size or @layout.has_room_nearby(@head, size)
@@ -177,10 +187,16 @@ fn Ledger.place_parked(edit self, owner: Slot, size: Size) -> Block {
   @layout.make_room(@roster.slot_count())
   @finder.make_room(@roster.slot_count())
   gap = @layout.gap_after(owner)
+  proof gap_is_clear(@layout, owner)
   if owner != @head { @finder.remove_gap(gap) }
   offset = @layout.insert_after(owner, slot, size, skipped: gap.size - size)
+  proof gap_is_clear(@layout, owner)
   if owner != @head { @finder.add_gap(@layout.gap_after(owner)) }
-  Block { offset, size, serial: @roster.earliest }
+  block = Block { offset, size, serial: @roster.earliest }
+  prove @finder.knows(@layout, @head)
+  proof parking_keeps_the_queue(old self, self, block, slot)
+  proof gap_is_free(old self, owner, gap.size)
+  block
 }
 
 // Finds room for a request that doesn't fit at the head, and takes the head and the tail there.
@@ -276,6 +292,14 @@ inline fn Ledger.release(edit self, block: Block, slot: Slot) {
     if @holds(other) { @is_island(other) == (old self).is_island(other) }
   }
 
+  claim if every other: Block { not @is_queued(other) } {
+    @head_offset() <= old @head_offset() <= @layout.limit(@head)
+  }
+
+  claim every other: Block {
+    if block.serial < 0 and @is_queued(other) { @head_offset() == old @head_offset() }
+  }
+
   prove every other: Slot {
     if @is_in(block, other) { other == slot }
   }
@@ -326,6 +350,7 @@ fn Ledger.retreat(edit self, previous: Slot) {
   claim @agrees() and identical(@layout, old @layout) and identical(@roster, old @roster)
   claim @has_blocks_of(old self) and @are_laps_right() and @is_head_newest() and is_quick(1)
   claim every block: Block { @is_island(block) == (old self).is_island(block) }
+  claim @head == previous or any block: Block { @is_queued(block) }
 
   newest = @roster.newest()
   proof if newest != seam { newest_comes_last(self, @block_in(newest)) }

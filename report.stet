@@ -141,9 +141,15 @@ fn Ledger.list_parked(self, edit walk: Walk) -> List<Block> {
 
   var parked = List<Block>()
   while @roster.reached(walk) < 0 {
+    invariant @roster.can_take(walk) and @roster.has_none(0, max(@roster.position(walk), 0))
+    invariant @lists_parked_before(parked, @roster.position(walk))
+
     Member { slot, serial } = @roster.take_veteran(edit walk)
     Record { start, end, .. } = @layout.records[slot]
-    parked.push(Block { offset: start, size: end - start, serial })
+    block = Block { offset: start, size: end - start, serial }
+    prove @is_in(block, slot)
+    proof lists_one_more_parked(self, parked, block, @roster.position(walk))
+    parked.push(block)
   }
 
   parked.reverse()
@@ -167,7 +173,9 @@ fn Ledger.find_queue(self) -> (Size, Queue) {
   }
 
   prove every block: Block {
-    if @holds(block) { @is_island(block) == (block.serial < queue.first_serial) }
+    if @holds(block) {
+      @is_island(block) == (0 <= block.serial < queue.first_serial)
+    }
   }
 
   proof if oldest != seam { queue_surrounds(self, queue, @block_in(oldest)) }
@@ -208,7 +216,7 @@ fn Ledger.add_islands(
 }
 
 inline fn Ledger.island_for(self, member: Member, queue: Queue) -> Island {
-  proved require @is_valid() and @has_queue(queue) and member.serial < queue.first_serial
+  proved require @is_valid() and @has_queue(queue) and 0 <= member.serial < queue.first_serial
   proved require @roster.has(member.slot) and @roster.serial(member.slot) == member.serial
   claim @is_in(result.block, member.slot) and @loses(result.block, result.lost_bytes)
 

@@ -223,6 +223,16 @@ pub fn Roster.add_parked(edit self) -> Slot {
   claim @is_settled() == old @is_settled() and @has_page() == old @has_page()
 
   if @veterans.is_full() { @give_veterans_a_page() }
+  @add_earliest_veteran()
+}
+
+fn Roster.add_earliest_veteran(edit self) -> Slot {
+  claim not (old self).has(result) and @has(result) and @serial(result) == @earliest
+  claim (old self).is_veterans_page(page_of(result))
+  claim every slot: Slot { slot == result or @keeps(old self, slot) }
+  claim identical(self, Roster { ..old self, veterans: @veterans, earliest: @earliest })
+  claim @earliest == old @earliest - 1
+
   @earliest -= 1
   @veterans.add(@earliest, is_newest: false)
 }

@@ -240,6 +240,18 @@ pub inline fn Ring.free(edit self, block: Block) fails NotLive {
     other == block or @is_parked(other) == (old self).is_parked(other)
   }
 
+  // If only islands and parked blocks are left, the head goes back to the nearest end of one.
+  // Otherwise, freeing a parked block doesn't move it.
+  claim if succeeds and every other: Block { not @is_queued(other) } {
+    @ledger.is_head_at_last_end(old @ledger.head_offset())
+  }
+
+  claim every other: Block {
+    if (old self).is_parked(block) and @is_queued(other) {
+      @ledger.head_offset() == old @ledger.head_offset()
+    }
+  }
+
   // It measures one gap at most, and searches no index.
   claim is_quick(1)
   claim terminates
@@ -247,6 +259,7 @@ pub inline fn Ring.free(edit self, block: Block) fails NotLive {
 
   slot = @ledger.slot_of(block) else fail NotLive {}
   @ledger.release(block, slot)
+  proof head_is_at_last_end(@ledger, old @ledger.head_offset())
   @live_bytes -= block.size
 }
 

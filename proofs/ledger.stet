@@ -20,7 +20,7 @@ spec fn Ledger.has_same_slots(self) -> Bool {
 // `offset`.
 spec fn Ledger.strands(self, before: Ledger, offset: Int) -> Bool {
   every block: Block {
-    if before.holds(block) {
+    if before.holds(block) and not before.is_parked(block) {
       @is_island(block)
         == (before.is_island(block) or before.distance(block.offset) < before.distance(offset))
     }
@@ -31,7 +31,7 @@ spec fn Ledger.strands(self, before: Ledger, offset: Int) -> Bool {
 spec fn Ledger.are_laps_right(self) -> Bool {
   Laps { earlier, later, tail } = @laps
   has_wrapped = later != no_serial
-  earlier <= @roster.arrivals
+  0 <= earlier <= @roster.arrivals
     and (if has_wrapped { earlier <= later <= @roster.arrivals } else { tail <= @head_offset() })
     and (every block: Block {
       if @holds(block) and block.serial >= earlier {
@@ -54,7 +54,7 @@ spec fn Ledger.are_laps_right(self) -> Bool {
     }
 }
 
-// Whether the head's block is the newest and is no island, or else there are only islands.
+// Whether the head's block is the newest and is queued, or else no block is queued.
 spec fn Ledger.is_head_newest(self) -> Bool {
   serial = @roster.serial(@head)
   @laps == Laps.starting_at(@roster.arrivals)
@@ -116,6 +116,17 @@ proof fn gap_is_free(ledger: Ledger, slot: Slot, size: Int) {
   claim ledger.is_free(ledger.layout.end(slot), size)
 }
 
+// No block ends inside the head's gap.
+proof fn head_is_at_last_end(ledger: Ledger, offset: Int) {
+  require ledger.agrees()
+  claim if ledger.head_offset() <= offset <= ledger.layout.limit(ledger.head) {
+    ledger.is_head_at_last_end(offset)
+  }
+
+  gap_is_clear(ledger.layout, ledger.head)
+  if ledger.head != seam { prove ledger.holds(ledger.block_in(ledger.head)) }
+}
+
 // The gap that a free stretch is in.
 spec fn Ledger.gap_at(self, offset: Size) -> Slot { @layout.last_before(offset, seam) }
 
@@ -139,6 +150,16 @@ proof fn laps_stay_right(before: Ledger, after: Ledger) {
   claim after.are_laps_right()
 }
 
+proof fn parking_keeps_the_queue(before: Ledger, after: Ledger, parked: Block, slot: Slot) {
+  require before.are_laps_right() and before.is_head_newest() and not before.roster.has(slot)
+  require after.is_in(parked, slot) and parked.serial < before.roster.earliest
+  require every other: Slot { other == slot or after.keeps(before, other) }
+  require after.laps == before.laps and after.roster.arrivals == before.roster.arrivals
+  require after.head == before.head and after.head != slot
+  claim after.adds(before, parked)
+  claim after.are_laps_right() and after.is_head_newest()
+}
+
 // Blocks that have the same serial are the same block.
 proof fn serial_names_block(ledger: Ledger, a: Block, b: Block) {
   require ledger.roster.is_settled()
@@ -156,7 +177,7 @@ proof fn serial_names_block(ledger: Ledger, a: Block, b: Block) {
   }
 }
 
-// The newest block ends its lap, and it's an island only if all the others are.
+// The newest block ends its lap, and it's queued if any block is.
 proof fn newest_comes_last(ledger: Ledger, newest: Block) {
   require ledger.has_same_slots() and ledger.are_laps_right() and ledger.roster.is_settled()
   require ledger.holds(newest)
@@ -169,7 +190,7 @@ proof fn newest_comes_last(ledger: Ledger, newest: Block) {
       is_same_lap = ledger.laps.earlier <= block.serial
         and (newest.serial < ledger.laps.later or ledger.laps.later <= block.serial)
       (not is_same_lap or block.offset + block.size <= newest.offset + newest.size)
-        and (not ledger.is_island(newest) or ledger.is_island(block))
+        and (ledger.is_queued(newest) or not ledger.is_queued(block))
     }
   } by {
     if block.serial == newest.serial { serial_names_block(ledger, block, newest) }
@@ -178,6 +199,6 @@ proof fn newest_comes_last(ledger: Ledger, newest: Block) {
 
 proof fn held_blocks_are_queued(ledger: Ledger, a: Block, b: Block) {
   require ledger.is_valid() and ledger.holds(a) and ledger.holds(b)
-  require not ledger.is_island(a) and a.serial < b.serial
-  claim not ledger.is_island(b) and ledger.distance(a.offset) < ledger.distance(b.offset)
+  require ledger.is_queued(a) and a.serial < b.serial
+  claim ledger.is_queued(b) and ledger.distance(a.offset) < ledger.distance(b.offset)
 }

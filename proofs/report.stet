@@ -4,25 +4,29 @@ part of straggler
 // Whether a Queue tells the islands from the other blocks, and says which are behind the head.
 spec fn Ledger.has_queue(self, queue: Queue) -> Bool {
   queue.first_serial >= 0
+    and (queue.has_parked or @roster.has_none(@roster.earliest, 0))
     and (every block: Block {
-      if @holds(block) { @is_island(block) == (block.serial < queue.first_serial) }
+      if @holds(block) {
+        @is_island(block) == (0 <= block.serial < queue.first_serial)
+      }
     })
     and every block: Block {
       if @is_island(block) { queue.surrounds(block.offset) == @is_behind_head(block) }
     }
 }
 
-// Whether a report is right, if the islands are the blocks before this serial.
+// Whether a report is right, if the islands are the plain blocks before this serial.
 spec fn Ledger.reports_before(self, report: Report, serial: Int) -> Bool {
-  report.is_oldest_first()
+  serial >= 0
+    and report.is_oldest_first()
     and report.adds_up()
     and (every island in report.islands {
       @holds(island.block)
-        and island.block.serial < serial
+        and 0 <= island.block.serial < serial
         and @loses(island.block, island.lost_bytes)
     })
     and every block: Block {
-      if @holds(block) and block.serial < serial { report.has(block) }
+      if @holds(block) and 0 <= block.serial < serial { report.has(block) }
     }
 }
 
@@ -53,7 +57,28 @@ proof fn reports_one_more(
   }
 }
 
-// A block that arrived before an island is one too.
+// Whether these are just the parked blocks before this serial, newest first.
+spec fn Ledger.lists_parked_before(self, blocks: [Block], serial: Int) -> Bool {
+  (every n in 1..blocks.size { blocks[n].was_parked_before(blocks[n - 1]) })
+    and (every block in blocks { @is_parked(block) and block.serial < serial })
+    and every block: Block {
+      if @is_parked(block) and block.serial < serial { blocks.has(block) }
+    }
+}
+
+proof fn lists_one_more_parked(ledger: Ledger, blocks: [Block], next: Block, to: Int) {
+  require ledger.roster.is_settled() and ledger.lists_parked_before(blocks, next.serial)
+  require ledger.is_parked(next) and ledger.roster.has_none(next.serial + 1, to)
+  claim ledger.lists_parked_before(blocks + [next], to)
+
+  prove every block: Block {
+    if ledger.holds(block) and block.serial == next.serial { block == next }
+  } by {
+    serial_names_block(ledger, block, next)
+  }
+}
+
+// A block whose serial is lower than an island's is out of the queue too.
 proof fn islands_are_oldest(ledger: Ledger) {
   require ledger.is_valid()
   claim ledger.roster.are_islands_oldest(ledger.laps, ledger.layout)
@@ -75,9 +100,11 @@ proof fn islands_are_oldest(ledger: Ledger) {
 }
 
 proof fn queue_surrounds(ledger: Ledger, queue: Queue, oldest: Block) {
-  require ledger.is_valid() and ledger.holds(oldest)
+  require ledger.is_valid() and ledger.is_queued(oldest)
   require every block: Block {
-    if ledger.holds(block) { ledger.is_island(block) == (block.serial < oldest.serial) }
+    if ledger.holds(block) {
+      ledger.is_island(block) == (0 <= block.serial < oldest.serial)
+    }
   }
 
   require queue.tail == oldest.offset and queue.head == ledger.head_offset()
@@ -88,7 +115,7 @@ proof fn queue_surrounds(ledger: Ledger, queue: Queue, oldest: Block) {
   }
 
   prove every block: Block {
-    if ledger.holds(block) and not ledger.is_island(block) {
+    if ledger.is_queued(block) {
       ledger.distance(oldest.offset) <= ledger.distance(block.offset)
     }
   } by {
@@ -113,7 +140,7 @@ proof fn gaps_beside(ledger: Ledger, island: Block, slot: Slot, queue: Queue) {
   spec to = ledger.layout.record(record.next).start
   claim ledger.is_gap(from, island.offset) and ledger.is_gap(island.offset + island.size, to)
   claim ledger.has_island_at(to)
-    == (record.next != seam and ledger.roster.serial(record.next) < queue.first_serial)
+    == (record.next != seam and 0 <= ledger.roster.serial(record.next) < queue.first_serial)
 
   layout_gap_is_gap(ledger, slot)
   prove every block: Block {

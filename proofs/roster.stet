@@ -154,6 +154,12 @@ proof fn lookup_is_right(roster: Roster, slot: Slot) {
   require roster.is_settled() and roster.has(slot)
   claim roster.earliest <= roster.serial(slot) < roster.arrivals
   claim roster.leads_to(roster.serial(slot), slot)
+
+  // A parked block's serial can't be mistaken for the mark on a page of veterans.
+  serial = roster.serial(slot)
+  page = roster.page_for(serial)
+  prove serial - 64 < serial & ~63 <= serial
+  prove if roster.is_veterans_page(page) { roster.entry(slot_in(page, 0)) < 1 << 32 }
 }
 
 proof fn cells_differ(a: Int, b: Int, size: Int) {

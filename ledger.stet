@@ -142,7 +142,6 @@ inline fn Ledger.place(edit self, size: Size) -> Block {
   }
 
   proof gap_is_free(old self, old @head, size)
-  proof gap_is_clear(old @layout, old @head)
   block
 }
 

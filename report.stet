@@ -141,13 +141,11 @@ fn Ledger.list_parked(self, edit walk: Walk) -> List<Block> {
 
   var parked = List<Block>()
   while @roster.reached(walk) < 0 {
-    invariant @roster.can_take(walk) and @roster.has_none(0, max(@roster.position(walk), 0))
     invariant @lists_parked_before(parked, @roster.position(walk))
 
     Member { slot, serial } = @roster.take_veteran(edit walk)
     Record { start, end, .. } = @layout.records[slot]
     block = Block { offset: start, size: end - start, serial }
-    prove @is_in(block, slot)
     proof lists_one_more_parked(self, parked, block, @roster.position(walk))
     parked.push(block)
   }
@@ -211,8 +209,6 @@ fn Ledger.add_islands(
     report.lost_bytes += island.lost_bytes
     proof reports_one_more(self, earlier, resumes_at(batch, from, n), island, report)
   }
-
-  proof reports_further(self, report, resumes_at(batch, from, batch.size), to)
 }
 
 inline fn Ledger.island_for(self, member: Member, queue: Queue) -> Island {

@@ -631,6 +631,7 @@ fn Roster.list_veterans(self, edit walk: Walk, end: Int, edit batch: List<Member
   claim @can_take(walk) and @lists(batch, @position(old walk), min(@position(walk), end))
 
   while batch.size < batch_size and @veterans.serial_at(walk.entry) < end {
+    // The batch has just the blocks that the walk has passed.
     invariant @can_take(walk) and @lists(batch, @position(old walk), min(@position(walk), end))
 
     member = @take_veteran(edit walk)

@@ -307,8 +307,6 @@ pub proof fn blocks_are_apart(ring: Ring, a: Block, b: Block) {
 pub proof fn queue_is_behind_the_head(ring: Ring, a: Block, b: Block) {
   require ring.is_queued(a) and ring.is_live(b) and a.serial < b.serial
   claim ring.is_queued(b) and ring.distance(a.offset) < ring.distance(b.offset)
-
-  held_blocks_are_queued(ring.ledger, a, b)
 }
 
 // The head is at the end of the newest block, unless there are only islands and parked blocks.

@@ -123,7 +123,6 @@ proof fn head_is_at_last_end(ledger: Ledger, offset: Int) {
     ledger.is_head_at_last_end(offset)
   }
 
-  gap_is_clear(ledger.layout, ledger.head)
   if ledger.head != seam { prove ledger.holds(ledger.block_in(ledger.head)) }
 }
 
@@ -195,10 +194,4 @@ proof fn newest_comes_last(ledger: Ledger, newest: Block) {
   } by {
     if block.serial == newest.serial { serial_names_block(ledger, block, newest) }
   }
-}
-
-proof fn held_blocks_are_queued(ledger: Ledger, a: Block, b: Block) {
-  require ledger.is_valid() and ledger.holds(a) and ledger.holds(b)
-  require ledger.is_queued(a) and a.serial < b.serial
-  claim ledger.is_queued(b) and ledger.distance(a.offset) < ledger.distance(b.offset)
 }

@@ -30,11 +30,6 @@ spec fn Ledger.reports_before(self, report: Report, serial: Int) -> Bool {
     }
 }
 
-proof fn reports_further(ledger: Ledger, report: Report, from: Int, to: Int) {
-  require ledger.reports_before(report, from) and ledger.roster.has_none(from, to)
-  claim ledger.reports_before(report, to)
-}
-
 proof fn reports_one_more(
   ledger: Ledger,
   before: Report,

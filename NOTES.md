@@ -1,7 +1,7 @@
 # Notes
 
 ## Open questions
-- **Is a request "ordinary" if it has to pass many parked blocks to get around the region's end?** It's taken to be a search, since any stretch between them might hold it. So a parked block counts as one of the three blocks in rule 7. That search doesn't go through the parked blocks, but it does take some steps for each gap that has changed since the last park or long search. The alternative is to keep the tree of gaps up to date, which would cost every free a step for each bit of the capacity.
+- **Is a request "ordinary" if it has to pass many parked blocks to get around the region's end?** It's taken to be a search, since any stretch between them might hold it. So a parked block counts as one of the three blocks in rule 7. That search doesn't go through the parked blocks, and passes a million in a few microseconds, but it does take some steps for each gap that has changed since the last park or long search. The alternative is to keep the tree of gaps up to date, which would cost every free a step for each bit of the capacity.
 
 ## Rules that must always hold
 1. Nobody else is given any byte of my block until I free it, and it never moves, whether or not it's parked.

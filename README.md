@@ -1,5 +1,5 @@
 # straggler
-A ring allocator for blocks that are freed in roughly arrival order, such as a pipeline's buffers. You own the bytes, and it hands out offsets into them. New blocks go at the head, and space comes back at the tail. If an old block holds up the tail and a request would fail, that block becomes an *island*: it stays where it is, and later laps step around it.
+A ring allocator for blocks that are freed in roughly arrival order, such as a pipeline's buffers. You own the bytes, and it hands out offsets into them. New blocks go at the head, and space comes back at the tail. If an old block holds up the tail and a request would fail, that block becomes an *island*: it stays where it is, and later laps step around it. If you know that a block will wait, you can *park* it at the region's top, out of the others' way.
 
 These lines are from the demo, where picture B waits for review while the others lap it:
 
@@ -35,17 +35,52 @@ fn main() {
 |-|-|
 | `Ring.new(capacity)` | Makes an empty ring of 1 to 2^56 bytes. |
 | `allocate(size)` | Returns a Block with an `offset` and a `size`, from the first free stretch that can hold it, going around from the head. It fails with `:no_room` only if no stretch anywhere can, with `:too_large` if the whole ring couldn't, and with `:not_positive` for a size below 1. |
-| `free(block)` | Gives a block back, in any order. A second free fails with `NotLive`. So does a free of another ring's block, apart from a chance of at most 1 in 2^56. |
-| `report()` | Lists the islands, oldest first, with their total size and the bytes lost beside each. *Lost* bytes are free, touch an island, and lie behind the head, so they wait for the tail. |
-| `is_live(block)`, `is_island(block)` | Say what has become of a block. |
+| `park(size)` | Returns a parked Block, at the highest offset that has `size` free bytes in one piece. It fails for the same three reasons. |
+| `free(block)` | Gives a block back, in any order, whether or not it's parked. A second free fails with `NotLive`. So does a free of another ring's block, apart from a chance of at most 1 in 2^56. |
+| `report()` | Lists the islands, oldest first, with their total size and the bytes lost beside each. *Lost* bytes are free, touch an island, and lie behind the head, so they wait for the tail. Apart from those, it lists the `parked` blocks, oldest first, and their total size, `parked_bytes`. |
+| `is_live(block)`, `is_island(block)`, `is_parked(block)` | Say what has become of a block. |
 | `capacity`, `live_bytes` | The ring's size, and the total size of its live blocks. |
 
 There's no padding, so for aligned blocks, round every size up to a multiple of the alignment.
 
 To run the demo: `stet build demo/main.stet -o tmp/demo && tmp/demo`.
 
+## Parking
+Park a block if you expect it to outlast a lap of the ring, as a picture that's going to review does. Islands end up scattered, and cut the free space into pieces that are too small for a large picture, but parked blocks stay together. Don't park short-lived blocks: a park is always a search, and the holes that they leave would spread the others out.
+
+No space is set aside for parking. It moves neither the head nor the tail, and makes no island. A parked block never becomes one, and never holds up the tail. Plain requests step around parked blocks, and still use the holes between them.
+
+A live block never moves. So if you only learn later that a picture will wait, park a new block, copy the bytes, and free the old one. That needs room for both at once. If there's none, keep the old block, which at worst becomes an island.
+
+```stet
+// Returns the block that now has the picture.
+fn move_to_review(edit ring: Ring, edit region: [u8], block: Block) -> Block {
+  parked = ring.park(block.size) catch :no_room { return block }
+  region.copy_items(block.offset, parked.offset, block.size)
+  ring.free(block)
+  parked
+}
+```
+
+bench/reviews.stet, which is built like the demo, offers pictures of 20 KB to 70 MB to a ring of 2 GiB, and turns away any that's refused. About 200 are being worked on at a time, and a review lasts 2 to 20 laps. The time includes the pipeline's own work.
+
+| Going to review | Parked | Refused, of 40,000 | Refused, of 10 million | Time for each picture |
+|-:|-|-:|-:|-:|
+| 1% | no | 48 | 10,479 | 29 ns |
+| 1% | yes | 0 | 0 | 43 ns |
+| 2% | no | 356 | 102,375 | 33 ns |
+| 2% | yes | 0 | 5 | 50 ns |
+| 3% | no | 615 | 190,425 | 35 ns |
+| 3% | yes | 0 | 516 | 58 ns |
+| 4% | no | 849 | 246,988 | 35 ns |
+| 4% | yes | 6 | 8,006 | 66 ns |
+
+All the times for parking are from a machine that's about twice as fast as the one in the next two tables.
+
 ## Speed
-A free takes a fixed few steps, with a hash lookup for a block that has long outlived its neighbors. So does a request whose room is at the head or up to three blocks beyond it, where the region's end counts as a block. One request in 64 also starts a page of records, and may move up to 64 old ones, or double a list or the hash table. That took at most 0.4 ms in a roomy pipeline of two million blocks, and 3 ms in a ring that had about a million stragglers. A longer search uses an index of the large gaps, or walks from block to block. If that takes more steps than earlier calls have paid for, it makes the index finer, or builds a tree of all the gaps. So averaged over a run, a call takes a few steps for each bit of the capacity at worst, however many blocks there are.
+A free takes a fixed few steps, with a hash lookup for a block that's parked or has long outlived its neighbors. So does a plain request whose room is at the head or up to three blocks beyond it, counting parked blocks and the region's end. One request in 64 also starts a page of records, and may move up to 64 old ones, or double a list or the hash table. That took at most 0.4 ms in a roomy pipeline of two million blocks, 3 ms in a ring that had about a million stragglers, and 6 ms in one with a million parked blocks. A longer search uses an index of the large gaps, or walks from block to block. If that takes more steps than earlier calls have paid for, it makes the index finer, or builds a tree of all the gaps. So averaged over a run, a call takes a few steps for each bit of the capacity at worst, however many blocks there are.
+
+A park searches that tree, in a few steps for each bit of the capacity. The first park builds it, and each later one brings it up to date with the gaps that have changed, which took 70 ms after half a million frees. The ring keeps the tree for as long as any block is parked, and plain requests use it too, so a lap doesn't go through the parked blocks: passing a million took under 10 µs. But that makes a ring that's kept full up to five times slower than it is with nothing parked. Parking a million blocks and then replacing each, as test/parking.stet does, takes 0.4 s.
 
 bench/pictures.stet, which is built like the demo, runs a pipeline of 50 million pictures from 20 KB to 70 MB. 1% wait for review, the ring is two thirds full apart from rushes that fill it, and a report is read every 100,000 pictures. On a shared machine whose times vary by a third, it gave:
 
@@ -66,28 +101,30 @@ bench/main.stet has blocks of 1 byte to 4 MB, and gave these times for one alloc
 
 Leave the ring some slack. One that's crowded fills any hole that it can, so most of its blocks become islands, as they do in the picture pipeline. A search that builds the tree or rebuilds the index goes through every block. In a full ring of a million blocks that are freed in no order, such a request has taken up to 270 ms, while no free took more than 10 µs. test/pauses.stet measures those, and takes the number of blocks as its argument.
 
-The bookkeeping is on the heap. It starts at 4 KB, and grows with the most blocks that have been live at once: about 30 bytes for each in a pipeline, and 50 more for each straggler. Blocks that are freed in no order can take up to three times as many records. If searches run long, the index can take up to 40 bytes more for each record, and the tree takes 32 while it's in use. A ring panics beyond 2^32 records, which is at least 1.4 billion live blocks.
+The bookkeeping is on the heap. It starts at 4 KB, and grows with the most blocks that have been live at once: about 30 bytes for each in a pipeline, and 50 more for each straggler. A parked block takes about 125 in all, with its share of the tree. Blocks that are freed in no order can take up to three times as many records. If searches run long, the index can take up to 40 bytes more for each record, and the tree takes about 40 while it's in use. A ring panics beyond 2^32 records, which is at least 1.4 billion live blocks.
 
 ## What's proved, and what's tested
 Proved, for any calls on a ring of any size:
-- A new block has the size that was asked for. It's inside the region, so it never wraps around the end, and it shares no byte with another live block.
+- A new block, parked or not, has the size that was asked for. It's inside the region, so it never wraps around the end, and it shares no byte with another live block.
 - A block stays live, at the same offset and size, until it's freed.
-- A request for 1 byte or more succeeds if any free stretch can hold it, and gets the nearest one, going around from the head. So once everything is freed, the whole ring is available in one piece. A refusal gives the right reason, and changes nothing that a caller can see.
-- A block becomes an island only if it stands between the head and every stretch that could hold a request, and then it does. The head is at the end of the newest block, unless only islands are left.
-- A free succeeds exactly when its block is live. It releases that block alone, makes no island, and leaves the other islands as they are. A freed block never becomes live again, and a free that fails changes nothing.
+- A plain request for 1 byte or more succeeds if any free stretch can hold it, and gets the nearest one, going around from the head. So once everything is freed, the whole ring is available in one piece. A refusal gives the right reason, and changes nothing that a caller can see.
+- A request to park 1 byte or more succeeds if any free stretch can hold it, and gets the highest offset that can. So it too can have the whole ring once everything is freed, and its refusals are as above. It makes no island, and moves neither the head nor the tail.
+- A block is parked from `park` until it's freed, and is never an island. A block from `allocate` is never parked.
+- A block becomes an island only if it stands between the head and every stretch that could hold a plain request, and then it does, unless it's parked.
+- The head is at the end of the newest block that isn't parked, unless only islands and parked blocks are left. After a free that leaves only those, it's at the nearest end of one at or below where it was, or else at 0. Otherwise, freeing a parked block doesn't move it.
+- A free succeeds exactly when its block is live. It releases that block alone, makes no island, and leaves the other islands and parked blocks as they are. A freed block never becomes live again, and a free that fails changes nothing.
 - `live_bytes` starts at 0, and goes up and down by the size of each block that's handed out or freed.
-- A report lists every island and nothing else, oldest first, with the right number of bytes lost beside each, and its totals add up.
+- A report lists every island and nothing else, oldest first, with the right number of bytes lost beside each, and its totals add up. Likewise, it lists just the parked blocks, oldest first, with their total.
 - A free measures at most one gap, searches no index, always ends, and never allocates.
-- A request that has room at the head, or up to three blocks beyond it, measures at most 11 gaps and builds no index. The region's end counts as one of those blocks. If it starts a page of records, it measures at most 139.
-- `is_live` and `is_island` always return.
+- A plain request that has room at the head, or up to three blocks beyond it, measures at most 11 gaps and builds no index. Parked blocks and the region's end count among those three. If it starts a page of records, it measures at most 139.
+- `is_live`, `is_island` and `is_parked` always return.
 
 Where the proofs stop:
-- They cover the calls that return. That `allocate`, `free` and `report` don't panic is only tested, and so is that `allocate` and `report` end. Indexes into the bookkeeping are checked at run time, and so is that a new block fits between its two neighbors.
-- They count gaps and searches, and not time. They leave out any loop that measures no gap, such as those that prefetch, or that grow a list or the hash table of stragglers. The times above and the average cost of long searches are only measured, and so is the memory.
+- They cover the calls that return. That `allocate`, `park`, `free` and `report` don't panic is only tested, and so is that `allocate`, `park` and `report` end. Indexes into the bookkeeping are checked at run time, and so is that a new block fits between its two neighbors.
+- They count gaps and searches, and not time. They leave out any loop that measures no gap, such as those that prefetch, or that grow a list or the hash table of stragglers. The times above and the cost of parking, of passing many parked blocks and of other long searches are only measured, and so is the memory.
 - They're about one ring. That another ring's block is refused rests on the random number, and is only tested.
-- Where the head goes when only islands are left is only tested.
 - The ring only hands out offsets, so it can't stop you from writing outside your block, or after you've freed it.
 
 The claims are in straggler.stet and report.stet. proofs/ has the lemmas, and the longer searches that `stet prove` has saved.
 
-The tests also check the rules on real bytes after every call, and compare the ring with a plain one whose head moves a byte at a time. They try generated calls, runs of many laps, and every run of seven calls from a small set on a five-byte ring. Longer runs with real sizes are compared with a second plain ring, which keeps sorted lists. One script checks for overlaps in a full ring of a million blocks, and another checks a digest of all the answers to 8 million pictures of the pipeline. A third times every call in a full ring of 300,000 blocks, and fails if a free takes over half a millisecond, or a request that fits at the head and starts no page. A fourth fails if any request takes over 2 ms while a roomy pipeline grows to two million blocks. A fifth fails if the slowest kind of long search averages eight times as long past four million islands than past 20,000.
+The tests also check the rules on real bytes after every call, and compare the ring with a plain one whose head moves a byte at a time. They try generated calls, runs of many laps, and every run of seven calls from a small set on a five-byte ring, or of six if they may park. Longer runs with real sizes are compared with a second plain ring, which keeps sorted lists. One script checks for overlaps in a full ring of a million blocks, and another checks a digest of all the answers to 8 million pictures of the pipeline. A third times every call in a full ring of 300,000 blocks, and fails if a free takes over half a millisecond, or a request that fits at the head and starts no page. A fourth fails if any request takes over 2 ms while a roomy pipeline grows to two million blocks. A fifth fails if the slowest kind of long search averages eight times as long past four million islands than past 20,000. A sixth parks a million blocks, and fails if replacing them all takes 10 s, if parking below them takes eight times as long as below 5,000, or if a lap takes over 0.1 ms to pass them.

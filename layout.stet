@@ -189,6 +189,13 @@ pub fn Layout.move(edit self, from: Slot, to: Slot) {
   @used = proof_only(@used.without(from).with_key(to))
 }
 
+// Moves a block's end, so that it has `size` bytes.
+pub inline fn Layout.resize(edit self, slot: Slot, size: Size) {
+  proved require @has(slot) and slot != seam and 1 <= size <= @limit(slot) - @start(slot)
+
+  @records[slot].end = @records[slot].start + size
+}
+
 // Returns the gap that followed the block, and the one that has now taken that in.
 pub inline fn Layout.remove(edit self, slot: Slot) -> (Gap, Gap) {
   proved require @has(slot) and slot != seam

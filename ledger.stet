@@ -282,6 +282,25 @@ inline fn Ledger.retire_block(edit self) -> Bool {
   is_last
 }
 
+// Gives a live block, which is in this slot, another size.
+fn Ledger.resize(edit self, block: Block, slot: Slot, size: Int) -> Block fails Refusal {
+  proved require @is_valid() and @is_in(block, slot)
+
+  if size < 1 { fail :not_positive }
+  if size > @layout.capacity() { fail :too_large }
+  if size == block.size { return block }
+
+  // A block never moves, so only its own gap can give it more bytes.
+  gap = @layout.gap_after(slot)
+  if size - block.size > gap.size { fail :no_room }
+
+  // The head is wherever its block ends, and the finder isn't told of its gap.
+  if slot != @head { @finder.remove_gap(gap) }
+  @layout.resize(slot, size)
+  if slot != @head { @finder.add_gap(@layout.gap_after(slot)) }
+  Block { ..block, size }
+}
+
 // Removes a live block, which is in this slot.
 inline fn Ledger.release(edit self, block: Block, slot: Slot) {
   proved require @is_valid() and @is_in(block, slot)

@@ -29,7 +29,8 @@ pub type Block { pub readonly offset: Size, pub readonly size: Size, serial: Int
 
 pub Block is Equal
 
-// Why a request was refused. Only `no_room` can be cured by freeing blocks.
+// Why a request or a resize was refused. Only `no_room` can be cured by freeing blocks. For a
+// resize, the only stretch that counts is the one that directly follows the block.
 pub type Refusal = no_room | too_large | not_positive
 
 pub Refusal is Shown {
@@ -42,7 +43,7 @@ pub Refusal is Shown {
   }
 }
 
-// The block has been freed already, or isn't one of this ring's.
+// The block has been freed already, or has another size now, or isn't one of this ring's.
 pub data NotLive {}
 
 pub NotLive is Shown {
@@ -64,9 +65,16 @@ pub unique type Ring {
     }
   }
 
-// Whether the block isn't live, and is too old to be handed out.
+// Whether the block isn't live at any size, and is too old to be handed out.
 pub spec fn Ring.has_freed(self, block: Block) -> Bool {
-  @ledger.roster.earliest <= block.serial < @ledger.roster.arrivals and not @ledger.holds(block)
+  @ledger.roster.earliest <= block.serial < @ledger.roster.arrivals and every other: Block {
+    if other.is_version_of(block) { not @ledger.holds(other) }
+  }
+}
+
+// Whether two blocks are the same, apart from their sizes.
+pub spec fn Block.is_version_of(self, other: Block) -> Bool {
+  @serial == other.serial and @offset == other.offset
 }
 
 // Whether the block is live, and neither an island nor parked.
@@ -219,6 +227,15 @@ pub fn Ring.park(edit self, size: Int) -> Block fails Refusal {
   block
 }
 
+// Gives back the bytes at a live block's end, or adds free ones that directly follow it, so that it
+// has `size`. It never moves. Use the result from then on: a copy with another size isn't live.
+pub fn Ring.resize(edit self, block: Block, size: Int) -> Block fails NotLive | Refusal {
+  slot = @ledger.slot_of(block) else fail NotLive {}
+  resized = @ledger.resize(block, slot, size)
+  @live_bytes += size - block.size
+  resized
+}
+
 // Gives a block back, even if it's an island or parked. Blocks may be freed in any order.
 pub inline fn Ring.free(edit self, block: Block) fails NotLive {
   claim fails == not (old self).is_live(block)
@@ -282,7 +299,7 @@ pub fn Ring.is_parked(self, block: Block) -> Bool {
   block.serial < 0 and @is_live(block)
 }
 
-// Whether this ring handed out the block, and it hasn't been freed since.
+// Whether this ring handed out the block, and it has this size now and hasn't been freed.
 pub fn Ring.is_live(self, block: Block) -> Bool {
   claim result == @ledger.holds(block)
   claim never panics

@@ -80,6 +80,20 @@ pub fn ListedRing.free(edit self, offset: Int) {
   @head = @queue.last()?.end else @gap(@count_below(@head)).start
 }
 
+// Returns false if there's no room at the block's end.
+pub fn ListedRing.resize(edit self, offset: Int, size: Int) -> Bool {
+  position = @count_below(offset)
+  (block, resized) = (@by_address[position], Span { start: offset, end: offset + size })
+  if resized.end > @gap(position + 1).end { return false }
+
+  @by_address[position] = resized
+  if @queue.find(block) is some(at) { @queue[at] = resized }
+  if @islands.find(block) is some(at) { @islands[at] = resized }
+  if @parked.find(block) is some(at) { @parked[at] = resized }
+  if @head == block.end { @head = resized.end }
+  true
+}
+
 pub fn ListedRing.report(self) -> List<ListedIsland> {
   starts = Set.of(@islands.map(island => island.start))
   @islands.map(island => {

@@ -1,6 +1,6 @@
 // Compares the ring with the listed one on long runs, with hundreds of blocks of real sizes.
 import random
-import straggler { Block, NotLive, Ring }
+import straggler { Block, NotLive, Refusal, Ring }
 import ./listed { ListedIsland, ListedRing }
 
 table Sizes | capacity: Int {
@@ -74,6 +74,31 @@ fn Pair.free(edit self, block: Block) {
   @freed.push(block)
 }
 
+// Returns the block as it is afterward.
+fn Pair.resize(edit self, block: Block, size: Int) -> Block {
+  has_room = @listed.resize(block.offset, size)
+  resized = @ring.resize(block, size) catch Refusal.no_room {
+    expect not has_room
+    return block
+  }
+
+  expect has_room and resized.offset == block.offset and resized.size == size
+  resized
+}
+
+// Resizes a block that's being worked on, and one that's waiting.
+fn Pair.resize_two(edit self, sizes: Sizes) {
+  if not @working.is_empty() {
+    pick = @rng.below(@working.size)
+    @working[pick] = @resize(@working[pick], sizes.draw(edit @rng))
+  }
+
+  if not @stragglers.is_empty() {
+    pick = @rng.below(@stragglers.size)
+    @stragglers[pick] = @resize(@stragglers[pick], sizes.draw(edit @rng))
+  }
+}
+
 fn Pair.finish_one(edit self, order: Order) {
   if not @stragglers.is_empty() and (@working.is_empty() or @rng.below(2000) < @stragglers.size) {
     @free(@stragglers.swap_remove(@rng.below(@stragglers.size)))
@@ -111,7 +136,7 @@ fn Pair.compare_reports(self) {
 }
 
 // Each spell has its own order and depth, so the ring fills up, stays full and drains.
-fn compare_on(sizes: Sizes, seed: Int, spells: Int, parking: Parking) {
+fn compare_on(sizes: Sizes, seed: Int, spells: Int, parking: Parking, should_resize: Bool = false) {
   ring = Ring.new(sizes.capacity)
   var pair = Pair { ring, listed: ListedRing.new(sizes.capacity), rng: random.new(seed) }
   giant = if sizes is :specks { pair.allocate(sizes.capacity - 3000) } else { none }
@@ -129,6 +154,7 @@ fn compare_on(sizes: Sizes, seed: Int, spells: Int, parking: Parking) {
         pair.park(sizes.draw(edit pair.rng))
       }
 
+      if should_resize { pair.resize_two(sizes) }
       while pair.working.size > depth { pair.finish_one(order) }
       if step % 100 == 0 { pair.compare_reports() }
     }
@@ -148,4 +174,14 @@ test "long runs give the listed ring's answers" {
 test "generated runs give the listed ring's answers" (sizes: Sizes, seed: Int, parking: Parking) {
   set_time_limit(120s)
   compare_on(sizes, seed, spells: 3, parking: parking)
+}
+
+test "long runs that resize give the listed ring's answers" {
+  set_time_limit(120s)
+  compare_on(each(Sizes.all), seed: 1, spells: 24, parking: each(Parking.all), should_resize: true)
+}
+
+test "generated runs that resize give its answers" (sizes: Sizes, seed: Int, parking: Parking) {
+  set_time_limit(120s)
+  compare_on(sizes, seed, spells: 3, parking: parking, should_resize: true)
 }

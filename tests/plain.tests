@@ -64,6 +64,19 @@ pub fn PlainRing.free(edit self, position: Int) {
   while @head > 0 and not @is_taken[@head - 1] { @head -= 1 }
 }
 
+// Resizes the block that has this many older ones. Returns false if there's no room at its end.
+pub fn PlainRing.resize(edit self, position: Int, size: Int) -> Bool {
+  block = @blocks[position]
+  (end, new_end) = (block.offset + block.size, block.offset + size)
+  if new_end > end and not @is_free(end, new_end - end) { return false }
+
+  @is_taken[block.offset..end].fill(false)
+  @is_taken[block.offset..new_end].fill(true)
+  @blocks[position].size = size
+  if @head == end { @head = new_end }
+  true
+}
+
 // Counts the free bytes that can be reached from an island without crossing a block or the
 // region's end, and that the tail would pass on its way to the head.
 pub fn PlainRing.lost_bytes(self) -> Int {

@@ -1,7 +1,7 @@
 // Runs the ring as a caller would, with real bytes. After each call it's compared with the plain
 // ring, and the rules in NOTES.md are checked directly, in case both rings share a mistake.
 import random
-import straggler { Block, NotLive, Ring }
+import straggler { Block, NotLive, Refusal, Ring }
 import ./plain { PlainBlock, PlainRing }
 
 const unused = 0
@@ -75,6 +75,29 @@ fn Trial.free(edit self, position: Int) {
   @compare()
 }
 
+fn Trial.resize(edit self, position: Int, size: Int) {
+  Buffer { block, mark } = @live[position]
+  (before, extra) = (@ring.report(), size - block.size)
+  has_room = @plain.resize(position, size)
+  resized = @ring.resize(block, size) catch Refusal.no_room {
+    expect not has_room and @ring.is_live(block) and @ring.report() == before
+    expect @region[block.offset + block.size..].first_items(extra) != List.filled(extra, unused)
+    return @compare()
+  }
+
+  expect has_room and resized.offset == block.offset and resized.size == size
+  expect @ring.is_live(resized) and @ring.is_live(block) == (extra == 0)
+  expect @ring.report().islands.size == before.islands.size
+
+  edit bytes = @region[block.offset..block.offset + max(size, block.size)]
+  expect bytes[..block.size].all(byte => byte == mark)
+  expect bytes[block.size..].all(byte => byte == unused)
+  bytes[..size].fill(mark)
+  bytes[size..].fill(unused)
+  @live[position].block = resized
+  @compare()
+}
+
 // Frees what's left, and then asks for the whole ring in both ways.
 fn Trial.finish(edit self) {
   for block in @freed { expect @ring.free(block) fails NotLive {} }
@@ -129,7 +152,7 @@ fn has_run(bytes: [Int], size: Int) -> Bool {
 }
 
 type SmallCapacity = Int where 1 <= it <= 24
-type Step = allocate(u8) | allocate_byte | park(u8) | park_byte | free(u8)
+type Step = allocate(u8) | allocate_byte | park(u8) | park_byte | free(u8) | resize(u8, u8)
 
 test "any calls keep the rules" (capacity: SmallCapacity, steps: List<Step>) {
   var trial = Trial.new(capacity)
@@ -140,6 +163,9 @@ test "any calls keep the rules" (capacity: SmallCapacity, steps: List<Step>) {
       :park(pick) => trial.park(1 + Int(pick) % capacity)
       :park_byte => trial.park(1)
       :free(pick) => if not trial.live.is_empty() { trial.free(Int(pick) % trial.live.size) }
+      :resize(pick, size) => if not trial.live.is_empty() {
+        trial.resize(Int(pick) % trial.live.size, 1 + Int(size) % capacity)
+      }
     }
   }
 
@@ -185,6 +211,27 @@ test "many laps keep the rules among parked blocks and islands" {
   trial.finish()
 }
 
+test "many laps keep the rules while blocks of every kind are resized" {
+  set_time_limit(120s)
+  most_live = each(3, 12, 60)
+  largest = each(3, 12)
+  parked_share = each(0.0, 0.2)
+  var rng = random.new(u64(most_live + largest)), trial = Trial.new(80)
+  for _ in 0..2000 {
+    size = rng.between(1, largest)
+    if rng.chance(parked_share) { trial.park(size) } else { trial.allocate(size) }
+    while rng.chance(0.6) {
+      trial.resize(rng.below(trial.live.size), rng.between(1, largest))
+    }
+
+    while trial.live.size > most_live or (trial.live.size > 0 and rng.chance(0.3)) {
+      trial.free(rng.below(trial.live.size))
+    }
+  }
+
+  trial.finish()
+}
+
 // Each digit of `calls` is a request for 1 to 3 bytes, or frees one of the three oldest blocks.
 test "every run of seven calls on a five-byte ring keeps the rules" {
   set_time_limit(120s)
@@ -214,6 +261,29 @@ test "every run of six calls that may park keeps the rules on a five-byte ring" 
         0 | 1 => trial.allocate(digit + 1)
         2 | 3 => trial.park(digit - 1)
         else => if digit - 4 < trial.live.size { trial.free(digit - 4) }
+      }
+    }
+
+    trial.finish()
+  }
+}
+
+// Each digit is a request for 2 bytes, or parks as many, or frees one of the two oldest, or resizes
+// one of those to 1 byte or 3.
+test "every run of six calls that may resize keeps the rules on a five-byte ring" {
+  set_time_limit(120s)
+  for calls in 0..8.pow(6) {
+    var trial = Trial.new(5)
+    for place in 0..6 {
+      digit = calls / 8.pow(place) % 8
+      position = digit % 2
+      match digit {
+        0 => trial.allocate(2)
+        1 => trial.park(2)
+        _ if position >= trial.live.size => {}
+        2 | 3 => trial.free(position)
+        4 | 5 => trial.resize(position, 1)
+        else => trial.resize(position, 3)
       }
     }
 

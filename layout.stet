@@ -192,6 +192,10 @@ pub fn Layout.move(edit self, from: Slot, to: Slot) {
 // Moves a block's end, so that it has `size` bytes.
 pub inline fn Layout.resize(edit self, slot: Slot, size: Size) {
   proved require @has(slot) and slot != seam and 1 <= size <= @limit(slot) - @start(slot)
+  claim @start(slot) == (old self).start(slot) and @end(slot) == @start(slot) + size
+  claim every other: Slot { @has(other) == (old self).has(other) }
+  claim every other: Slot { other == slot or @keeps(old self, other) }
+  claim every other: Slot { @limit(other) == (old self).limit(other) }
 
   @records[slot].end = @records[slot].start + size
 }

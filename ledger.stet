@@ -285,6 +285,22 @@ inline fn Ledger.retire_block(edit self) -> Bool {
 // Gives a live block, which is in this slot, another size.
 fn Ledger.resize(edit self, block: Block, slot: Slot, size: Int) -> Block fails Refusal {
   proved require @is_valid() and @is_in(block, slot)
+  spec before = old self
+  spec end = block.offset + block.size
+  claim @is_valid() and @capacity() == old @capacity()
+  claim @laps == old @laps and identical(@roster, old @roster)
+  claim if succeeds {
+    result.size == size and result.is_version_of(block) and @replaces(before, block, result)
+  }
+
+  claim if succeeds and size < block.size { @is_free(block.offset + size, block.size - size) }
+  claim if fails or size == block.size { identical(self, before) }
+  claim (fails :not_positive) == (size < 1) and (fails :too_large) == (size > @capacity())
+  claim succeeds == (size >= 1 and (size <= block.size or before.is_free(end, size - block.size)))
+  claim @head_offset()
+    == if succeeds and old @head_offset() == end { block.offset + size } else { old @head_offset() }
+
+  claim is_quick(2)
 
   if size < 1 { fail :not_positive }
   if size > @layout.capacity() { fail :too_large }
@@ -292,12 +308,16 @@ fn Ledger.resize(edit self, block: Block, slot: Slot, size: Int) -> Block fails 
 
   // A block never moves, so only its own gap can give it more bytes.
   gap = @layout.gap_after(slot)
+  proof gap_is_all_that_is_free(self, slot, size - block.size)
   if size - block.size > gap.size { fail :no_room }
 
   // The head is wherever its block ends, and the finder isn't told of its gap.
+  proof gap_is_clear(@layout, slot)
   if slot != @head { @finder.remove_gap(gap) }
   @layout.resize(slot, size)
+  proof gap_is_clear(@layout, slot)
   if slot != @head { @finder.add_gap(@layout.gap_after(slot)) }
+  proof gap_is_free(self, slot, block.size - size)
   Block { ..block, size }
 }
 

@@ -230,6 +230,53 @@ pub fn Ring.park(edit self, size: Int) -> Block fails Refusal {
 // Gives back the bytes at a live block's end, or adds free ones that directly follow it, so that it
 // has `size`. It never moves. Use the result from then on: a copy with another size isn't live.
 pub fn Ring.resize(edit self, block: Block, size: Int) -> Block fails NotLive | Refusal {
+  spec before = old self
+  spec end = block.offset + block.size
+  claim if succeeds {
+    result.size == size and result.is_version_of(block) and @is_live(result)
+  }
+
+  claim @live_bytes == old @live_bytes + if succeeds { size - block.size } else { 0 }
+  claim @capacity == old @capacity
+
+  // A live block can always be trimmed, and can grow if the bytes that it would take are nobody's.
+  claim (fails NotLive) == not before.is_live(block)
+  claim if before.is_live(block) {
+    (fails Refusal.not_positive) == (size < 1)
+      and (fails Refusal.too_large) == (size > @capacity)
+      and succeeds == (size >= 1 and (size <= block.size or before.is_free(end, size - block.size)))
+  }
+
+  // The bytes that it gives back are free, so `allocate` and `park` can't refuse that many.
+  claim if succeeds and size < block.size { @is_free(block.offset + size, block.size - size) }
+
+  // No copy with another size is live, and every other block stays as it was.
+  claim every other: Block {
+    if succeeds and other.is_version_of(block) {
+      @is_live(other) == (other.size == size)
+    } else {
+      @is_live(other) == before.is_live(other)
+        and @is_island(other) == before.is_island(other)
+        and @is_parked(other) == before.is_parked(other)
+    }
+  }
+
+  claim if succeeds {
+    @is_island(result) == before.is_island(block) and @is_parked(result) == before.is_parked(block)
+  }
+
+  // The head moves only to follow this block's end, and the tail doesn't move.
+  spec head = before.ledger.head_offset()
+  claim @ledger.head_offset() == if succeeds and head == end { block.offset + size } else { head }
+  claim @ledger.laps == before.ledger.laps
+
+  claim if fails or size == block.size { identical(self, before) }
+
+  // It measures two gaps at most, and searches no index.
+  claim is_quick(2)
+  claim terminates
+  claim never allocates
+
   slot = @ledger.slot_of(block) else fail NotLive {}
   resized = @ledger.resize(block, slot, size)
   @live_bytes += size - block.size

@@ -86,6 +86,13 @@ spec fn Ledger.adds(self, before: Ledger, block: Block) -> Bool {
     and every other: Block { other == block or @holds(other) == before.holds(other) }
 }
 
+// Whether it has the blocks that it had before, with `resized` in place of `block`.
+spec fn Ledger.replaces(self, before: Ledger, block: Block, resized: Block) -> Bool {
+  every other: Block {
+    @holds(other) == (other == resized or (other != block and before.holds(other)))
+  }
+}
+
 // Whether no caller could tell the two apart.
 spec fn Ledger.looks_like(self, before: Ledger) -> Bool {
   @has_blocks_of(before)
@@ -114,6 +121,17 @@ proof fn held_blocks_are_apart(ledger: Ledger, a: Block, b: Block) {
 proof fn gap_is_free(ledger: Ledger, slot: Slot, size: Int) {
   require ledger.has_same_slots() and ledger.layout.has(slot) and size <= ledger.layout.room(slot)
   claim ledger.is_free(ledger.layout.end(slot), size)
+}
+
+// The free bytes that directly follow a block are just those of its gap.
+proof fn gap_is_all_that_is_free(ledger: Ledger, slot: Slot, size: Int) {
+  require ledger.has_same_slots() and ledger.layout.has(slot)
+  claim if size >= 1 {
+    ledger.is_free(ledger.layout.end(slot), size) == (size <= ledger.layout.room(slot))
+  }
+
+  next = ledger.layout.next(slot)
+  if next != seam { prove ledger.holds(ledger.block_in(next)) }
 }
 
 // No block ends inside the head's gap.

@@ -1,5 +1,5 @@
 # straggler
-A ring allocator for blocks that are freed in roughly arrival order, such as a pipeline's buffers. You own the bytes, and it hands out offsets into them. New blocks go at the head, and space comes back at the tail. If an old block holds up the tail and a request would fail, that block becomes an *island*: it stays where it is, and later laps step around it. If you know that a block will wait, you can *park* it at the region's top, out of the others' way.
+A ring allocator for blocks that are freed in roughly arrival order, such as a pipeline's buffers. You own the bytes, and it hands out offsets into them. New blocks go at the head, and space comes back at the tail. If an old block holds up the tail and a request would fail, that block becomes an *island*: it stays where it is, and later laps step around it. If you know that a block will wait, you can *park* it at the region's top, out of the others' way. If its size is a guess, you can trim it later.
 
 These lines are from the demo, where picture B waits for review while the others lap it:
 
@@ -16,9 +16,9 @@ import pictures/straggler { Ring }
 fn main() {
   var ring = Ring.new(100), region = List.filled(100, u8(0))
   in_review = ring.allocate(10)
-  resized = ring.allocate(60)
+  finished = ring.allocate(60)
   _ = ring.allocate(25)
-  ring.free(resized)
+  ring.free(finished)
 
   // This doesn't fit in the last 5 bytes, so it goes around, and past the block in review.
   block = ring.allocate(40) catch :no_room {
@@ -36,6 +36,7 @@ fn main() {
 | `Ring.new(capacity)` | Makes an empty ring of 1 to 2^56 bytes. |
 | `allocate(size)` | Returns a Block with an `offset` and a `size`, from the first free stretch that can hold it, going around from the head. It fails with `:no_room` only if no stretch anywhere can, with `:too_large` if the whole ring couldn't, and with `:not_positive` for a size below 1. |
 | `park(size)` | Returns a parked Block, at the highest offset that has `size` free bytes in one piece. It fails for the same three reasons. |
+| `resize(block, size)` | Returns the block at its new size and the same offset. Use that one from then on, since a copy with another size isn't live. It fails with `NotLive` as a free does, whatever the size. Otherwise it fails with `:not_positive` or `:too_large` as a request does, or with `:no_room` if the bytes that it would add at the block's end aren't all free. |
 | `free(block)` | Gives a block back, in any order, whether or not it's parked. A second free fails with `NotLive`. So does a free of another ring's block, apart from a chance of at most 1 in 2^56. |
 | `report()` | Lists the islands, oldest first, with their total size and the bytes lost beside each. *Lost* bytes are free, touch an island, and lie behind the head, so they wait for the tail. Apart from those, it lists the `parked` blocks, oldest first, and their total size, `parked_bytes`. |
 | `is_live(block)`, `is_island(block)`, `is_parked(block)` | Say what has become of a block. |
@@ -44,6 +45,24 @@ fn main() {
 There's no padding, so for aligned blocks, round every size up to a multiple of the alignment.
 
 To run the demo: `stet build demo/main.stet -o tmp/demo && tmp/demo`.
+
+## Trimming
+If you don't know a picture's size until it's encoded, ask for plenty, and then give back what you didn't use. Here `encode` is your own, and returns how many bytes it wrote. That has to be at least 1, so free a block that turns out to need none.
+
+```stet
+// Returns the block that has just the encoded picture. Keep this one, and free it when you're done.
+fn store(edit ring: Ring, edit region: [u8], picture: [u8]) -> Block {
+  plenty = ring.allocate(2 * picture.size)
+  size = encode(picture, edit region[plenty.offset..plenty.offset + plenty.size])
+  ring.resize(plenty, size)
+}
+```
+
+Trim as early as you can. If the block is still the newest, the head follows its end, and the next request gets the rest at once. Bytes that are trimmed off behind the head wait for the tail, as freed ones do, unless a request would otherwise fail or a parked block takes them.
+
+If the guess was too low, resize to a larger size. A live block never moves, so it can only grow into free bytes that directly follow it, however many are free elsewhere. If that fails with `:no_room`, the block is as it was, and you can request a larger one, copy the bytes, and free the old one.
+
+A resized block keeps its age, and stays an island or parked if it was one.
 
 ## Parking
 Park a block if you expect it to outlast a lap of the ring, as a picture that's going to review does. Islands end up scattered, and cut the free space into pieces that are too small for a large picture, but parked blocks stay together. Don't park short-lived blocks: a park is always a search, and the holes that they leave would spread the others out.
@@ -75,12 +94,14 @@ bench/reviews.stet, which is built like the demo, offers pictures of 20 KB to 70
 | 4% | no | 849 | 246,988 | 35 ns |
 | 4% | yes | 6 | 8,006 | 66 ns |
 
-All the times for parking are from a machine that's about twice as fast as the one in the next two tables.
+All the times for parking and resizing are from a machine that's about twice as fast as the one in the next two tables.
 
 ## Speed
-A free takes a fixed few steps, with a hash lookup for a block that's parked or has long outlived its neighbors. So does a plain request whose room is at the head or up to three blocks beyond it, counting parked blocks and the region's end. One request in 64 also starts a page of records, and may move up to 64 old ones, or double a list or the hash table. That took at most 0.4 ms in a roomy pipeline of two million blocks, 3 ms in a ring that had about a million stragglers, and 6 ms in one with a million parked blocks. A longer search uses an index of the large gaps, or walks from block to block. If that takes more steps than earlier calls have paid for, it makes the index finer, or builds a tree of all the gaps. So averaged over a run, a call takes a few steps for each bit of the capacity at worst, however many blocks there are.
+A free or a resize takes a fixed few steps, with a hash lookup for a block that's parked or has long outlived its neighbors. So does a plain request whose room is at the head or up to three blocks beyond it, counting parked blocks and the region's end. One request in 64 also starts a page of records, and may move up to 64 old ones, or double a list or the hash table. That took at most 0.4 ms in a roomy pipeline of two million blocks, 3 ms in a ring that had about a million stragglers, and 6 ms in one with a million parked blocks. A longer search uses an index of the large gaps, or walks from block to block. If that takes more steps than earlier calls have paid for, it makes the index finer, or builds a tree of all the gaps. So averaged over a run, a call takes a few steps for each bit of the capacity at worst, however many blocks there are.
 
 A park searches that tree, in a few steps for each bit of the capacity. The first park builds it, and each later one brings it up to date with the gaps that have changed, which took 70 ms after half a million frees. The ring keeps the tree for as long as any block is parked, and plain requests use it too, so a lap doesn't go through the parked blocks: passing a million took under 10 µs. But that makes a ring that's kept full up to five times slower than it is with nothing parked. Parking a million blocks and then replacing each, as test/parking.stet does, takes 0.4 s.
+
+Resizing a million blocks in order took 6 ns each, or 46 ns if they were parked, and in no order 110 or 370 ns. A resize changes a gap as a free does, so the next park or long search has to catch up on it. That took 270 ms after a million parked blocks had all been resized.
 
 bench/pictures.stet, which is built like the demo, runs a pipeline of 50 million pictures from 20 KB to 70 MB. 1% wait for review, the ring is two thirds full apart from rushes that fill it, and a report is read every 100,000 pictures. On a shared machine whose times vary by a third, it gave:
 
@@ -106,25 +127,27 @@ The bookkeeping is on the heap. It starts at 4 KB, and grows with the most block
 ## What's proved, and what's tested
 Proved, for any calls on a ring of any size:
 - A new block, parked or not, has the size that was asked for. It's inside the region, so it never wraps around the end, and it shares no byte with another live block.
-- A block stays live, at the same offset and size, until it's freed.
+- A block stays live, at the same offset, until it's freed. Only a resize of that block changes its size.
 - A plain request for 1 byte or more succeeds if any free stretch can hold it, and gets the nearest one, going around from the head. So once everything is freed, the whole ring is available in one piece. A refusal gives the right reason, and changes nothing that a caller can see.
 - A request to park 1 byte or more succeeds if any free stretch can hold it, and gets the highest offset that can. So it too can have the whole ring once everything is freed, and its refusals are as above. It makes no island, and moves neither the head nor the tail.
 - A block is parked from `park` until it's freed, and is never an island. A block from `allocate` is never parked.
 - A block becomes an island only if it stands between the head and every stretch that could hold a plain request, and then it does, unless it's parked.
 - The head is at the end of the newest block that isn't parked, unless only islands and parked blocks are left. After a free that leaves only those, it's at the nearest end of one at or below where it was, or else at 0. Otherwise, freeing a parked block doesn't move it.
-- A free succeeds exactly when its block is live. It releases that block alone, makes no island, and leaves the other islands and parked blocks as they are. A freed block never becomes live again, and a free that fails changes nothing.
-- `live_bytes` starts at 0, and goes up and down by the size of each block that's handed out or freed.
+- A free succeeds exactly when its block is live. It releases that block alone, makes no island, and leaves the other islands and parked blocks as they are. A freed block never becomes live again, at any size, and a free that fails changes nothing.
+- A resize succeeds exactly when its block is live, the size is at least 1, and any bytes that it adds are free and inside the region. Otherwise it gives the right reason, and changes nothing. Nor does a resize to the same size.
+- A resized block has exactly the size that was asked for, and shares no byte with another. The bytes that it gives back are free, so either kind of request can have them. No copy with another size is live. It keeps its offset and its age, and is an island or parked just if it was, as is every other block. The head follows if it was at that block's end, and otherwise doesn't move.
+- `live_bytes` starts at 0, and goes up and down by the size of each block that's handed out or freed, and by the difference that a resize makes.
 - A report lists every island and nothing else, oldest first, with the right number of bytes lost beside each, and its totals add up. Likewise, it lists just the parked blocks, oldest first, with their total.
-- A free measures at most one gap, searches no index, always ends, and never allocates.
+- A free measures at most one gap, and a resize two. Each searches no index, always ends, and never allocates.
 - A plain request that has room at the head, or up to three blocks beyond it, measures at most 11 gaps and builds no index. Parked blocks and the region's end count among those three. If it starts a page of records, it measures at most 139.
 - `is_live`, `is_island` and `is_parked` always return.
 
 Where the proofs stop:
-- They cover the calls that return. That `allocate`, `park`, `free` and `report` don't panic is only tested, and so is that `allocate`, `park` and `report` end. Indexes into the bookkeeping are checked at run time, and so is that a new block fits between its two neighbors.
+- They cover the calls that return. That `allocate`, `park`, `resize`, `free` and `report` don't panic is only tested, and so is that `allocate`, `park` and `report` end. Indexes into the bookkeeping are checked at run time, and so is that a new block fits between its two neighbors.
 - They count gaps and searches, and not time. They leave out any loop that measures no gap, such as those that prefetch, or that grow a list or the hash table of stragglers. The times above and the cost of parking, of passing many parked blocks and of other long searches are only measured, and so is the memory.
 - They're about one ring. That another ring's block is refused rests on the random number, and is only tested.
-- The ring only hands out offsets, so it can't stop you from writing outside your block, or after you've freed it.
+- The ring only hands out offsets, so it can't stop you from writing outside your block, or after you've freed or trimmed it.
 
 The claims are in straggler.stet and report.stet. proofs/ has the lemmas, and the longer searches that `stet prove` has saved.
 
-The tests also check the rules on real bytes after every call, and compare the ring with a plain one whose head moves a byte at a time. They try generated calls, runs of many laps, and every run of seven calls from a small set on a five-byte ring, or of six if they may park. Longer runs with real sizes are compared with a second plain ring, which keeps sorted lists. One script checks for overlaps in a full ring of a million blocks, and another checks a digest of all the answers to 8 million pictures of the pipeline. A third times every call in a full ring of 300,000 blocks, and fails if a free takes over half a millisecond, or a request that fits at the head and starts no page. A fourth fails if any request takes over 2 ms while a roomy pipeline grows to two million blocks. A fifth fails if the slowest kind of long search averages eight times as long past four million islands than past 20,000. A sixth parks a million blocks, and fails if replacing them all takes 10 s, if parking below them takes eight times as long as below 5,000, or if a lap takes over 0.1 ms to pass them.
+The tests also check the rules on real bytes after every call, and compare the ring with a plain one whose head moves a byte at a time. They try generated calls, runs of many laps, and every run of seven calls from a small set on a five-byte ring, or of six if they may park or resize. Longer runs with real sizes are compared with a second plain ring, which keeps sorted lists. One script checks for overlaps in a full ring of a million blocks, and another checks a digest of all the answers to 8 million pictures of the pipeline. A third times every call in a full ring of 300,000 blocks, and fails if a free takes over half a millisecond, or a request that fits at the head and starts no page. A fourth fails if any request takes over 2 ms while a roomy pipeline grows to two million blocks. A fifth fails if the slowest kind of long search averages eight times as long past four million islands than past 20,000. A sixth parks a million blocks, and fails if replacing them all takes 10 s, if parking below them takes eight times as long as below 5,000, or if a lap takes over 0.1 ms to pass them. A seventh fails if resizing a million blocks twice takes 10 s.

@@ -125,26 +125,44 @@ Leave the ring some slack. One that's crowded fills any hole that it can, so mos
 The bookkeeping is on the heap. It starts at 4 KB, and grows with the most blocks that have been live at once: about 30 bytes for each in a pipeline, and 50 more for each straggler. A parked block takes about 125 in all, with its share of the tree. Blocks that are freed in no order can take up to three times as many records. If searches run long, the index can take up to 40 bytes more for each record, and the tree takes about 40 while it's in use. A ring panics beyond 2^32 records, which is at least 1.4 billion live blocks.
 
 ## What's proved, and what's tested
-Proved, for any calls on a ring of any size:
-- A new block, parked or not, has the size that was asked for. It's inside the region, so it never wraps around the end, and it shares no byte with another live block.
+These are proved for any calls on a ring of any size, within the limits that follow them.
+
+Blocks:
+- A live block is inside the region, so it never wraps around the end, and it shares no byte with another.
+- A new or resized block has exactly the size that was asked for.
 - A block stays live, at the same offset, until it's freed. Only a resize of that block changes its size.
-- A plain request for 1 byte or more succeeds if any free stretch can hold it, and gets the nearest one, going around from the head. So once everything is freed, the whole ring is available in one piece. A refusal gives the right reason, and changes nothing that a caller can see.
-- A request to park 1 byte or more succeeds if any free stretch can hold it, and gets the highest offset that can. So it too can have the whole ring once everything is freed, and its refusals are as above. It makes no island, and moves neither the head nor the tail.
-- A block is parked from `park` until it's freed, and is never an island. A block from `allocate` is never parked.
-- A block becomes an island only if it stands between the head and every stretch that could hold a plain request, and then it does, unless it's parked.
-- The head is at the end of the newest block that isn't parked, unless only islands and parked blocks are left. After a free that leaves only those, it's at the nearest end of one at or below where it was, or else at 0. Otherwise, freeing a parked block doesn't move it.
-- A free succeeds exactly when its block is live. It releases that block alone, makes no island, and leaves the other islands and parked blocks as they are. A freed block never becomes live again, at any size, and a free that fails changes nothing.
-- A resize succeeds exactly when its block is live, the size is at least 1, and any bytes that it adds are free and inside the region. Otherwise it gives the right reason, and changes nothing. Nor does a resize to the same size.
-- A resized block has exactly the size that was asked for, and shares no byte with another. The bytes that it gives back are free, so either kind of request can have them. No copy with another size is live. It keeps its offset and its age, and is an island or parked just if it was, as is every other block. The head follows if it was at that block's end, and otherwise doesn't move.
-- `live_bytes` starts at 0, and goes up and down by the size of each block that's handed out or freed, and by the difference that a resize makes.
-- A report lists every island and nothing else, oldest first, with the right number of bytes lost beside each, and its totals add up. Likewise, it lists just the parked blocks, oldest first, with their total.
-- A free measures at most one gap, and a resize two. Each searches no index, always ends, and never allocates.
-- A plain request that has room at the head, or up to three blocks beyond it, measures at most 11 gaps and builds no index. Parked blocks and the region's end count among those three. If it starts a page of records, it measures at most 139.
+- `live_bytes` starts at 0, and changes by just the bytes that are handed out or given back.
+- A call that fails gives the right reason, and changes nothing that a caller can see.
+
+Requests:
+- A request for 1 byte or more, plain or parked, succeeds if any free stretch can hold it. So once everything is freed, the whole ring is available in one piece.
+- A plain request gets the nearest such stretch, going around from the head.
+- A park gets the highest offset that fits, and moves neither the head nor the tail.
+
+Frees and resizes:
+- A free succeeds exactly when its block is live, and releases that block alone. A freed block never becomes live again, at any size.
+- A resize succeeds exactly when its block is live, the size is at least 1, and any bytes that it adds are free and inside the region. A resize to the same size changes nothing.
+- A resized block keeps its age, and no copy with another size is live. The bytes that it gives back are free for either kind of request.
+
+Islands and parked blocks:
+- Only a plain request makes islands. It makes them of just the blocks that it has to pass to reach the nearest room, apart from parked ones. An island stays one until it's freed.
+- A block from `park` is parked until it's freed, and is never an island. A block from `allocate` is never parked.
+- A report lists exactly the islands and the parked blocks, each oldest first. It has the right number of bytes lost beside each island, and its totals add up.
+
+The head:
+- It's at the end of the newest block that isn't parked, unless only islands and parked blocks are left.
+- After a free that leaves only those, it goes back to the nearest end of a block at or below it, or else to 0. Otherwise, freeing a parked block doesn't move it.
+- If it's at the end of a block that's resized, it follows that end. No other resize moves it.
+
+Speed:
+- An ordinary call takes a few steps. That's a free, a resize, or a plain request whose room is at the head or up to three blocks beyond it, counting parked blocks and the region's end. What's proved of this is that it starts no long search, builds no index, and looks up only a few gaps between blocks: at most 11, or 139 for the one request in 64 that starts a page of records. Its other work, such as growing a list or the hash table, is only timed.
+- A free and a resize always end, and never allocate. The compiler checks for allocation in this package's own build, and not in your program's or in JavaScript.
 - `is_live`, `is_island` and `is_parked` always return.
 
 Where the proofs stop:
-- They cover the calls that return. That `allocate`, `park`, `resize`, `free` and `report` don't panic is only tested, and so is that `allocate`, `park` and `report` end. Indexes into the bookkeeping are checked at run time, and so is that a new block fits between its two neighbors.
-- They count gaps and searches, and not time. They leave out any loop that measures no gap, such as those that prefetch, or that grow a list or the hash table of stragglers. The times above and the cost of parking, of passing many parked blocks and of other long searches are only measured, and so is the memory.
+- They cover the calls that return. That `allocate`, `park`, `resize`, `free` and `report` don't panic is only tested, and so is that `allocate`, `park` and `report` end.
+- That a new block fits between its two neighbors is checked on every call, and the proof that blocks never overlap relies on that check. So a mistake there would be a panic, and never a shared byte.
+- All times and memory sizes are only measured. So is the cost of parking, of passing many parked blocks, and of any other long search.
 - They're about one ring. That another ring's block is refused rests on the random number, and is only tested.
 - The ring only hands out offsets, so it can't stop you from writing outside your block, or after you've freed or trimmed it.
 

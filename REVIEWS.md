@@ -1,5 +1,31 @@
 # Reviews
 
+## 2027-01-09, a second look at the same code
+**One bug found.**
+
+### Bug: parking breaks the alignment that README.md promises
+README.md says "for aligned blocks, round every size up to a multiple of the alignment", and asks nothing else.
+
+- **Input.** For an alignment of 16, in a ring of 100, park P and Q of 16 each. Free P, and request 64 and then 16.
+- **Right answer.** Every size is a multiple of 16, so by that sentence every offset is too. Rule 8 of NOTES.md puts P at the highest place, so the two promises can't both hold here.
+- **What it did.** P was at 84 and Q at 68, and the plain block of 16 was at 84. Nothing failed or warned.
+- **At a real size.** In a ring of 200,000,000 bytes, 100,000 pictures were each rounded up to 4,096, and 2% were parked. 1,581 of the 2,106 parked blocks weren't aligned, and nor were 1,730 plain ones. With no parking they all were, as they were in a ring of 200,003,584. A caller who needs alignment, as for direct disk reads or vector loads, would see it fail only once they began to park.
+
+### What was tried
+This left the comparison with a model to the review below. All of it was done from new projects that add the package.
+- 2,000 random runs of 200,000 rounds, in which one ring keeps changing its depth, its sizes, its order of frees and how much it parks and resizes. None had a panic or revived a block, and each ring came back whole.
+- Other builds. 300 of those runs gave the same answers in a development build and in Wasm, and 100 did in JavaScript. So did 30 short ones with the lowest and the highest random number that a ring can draw. The ticket's case 8 took 0.2 s in Wasm, and 1.7 s in JavaScript.
+- A search for slow workloads, by 16,000 generated patterns that repeat a few calls, with tied, rising and falling sizes, in rings sized for 50,000 blocks. None that made over 50,000 calls averaged 0.5 µs a call. The slowest twelve took at most 1.5 µs when scaled to a million blocks.
+- Single pauses in a pipeline of two million blocks, after a park and when its tree is dropped. The longest plain request took 3 ms. README.md's memory figures for a new ring, a pipeline, stragglers and parked blocks are about right.
+- Misuse. Copying a ring, and forging or editing a Block, don't compile. 220,000 rings, some made on other threads, all told their first blocks apart.
+- Fifty tasks sharing one ring through a port, README.md's parking sample, and `stet release` of the package and of a program that uses it. They work.
+
+### For the owner to decide
+The five in the review below are still open.
+
+1. **The parking sample leaks a parked block if it's called twice for one picture.** In a ring of 100, request A of 10, and call `move_to_review` with A twice. The second call fails with `NotLive`, but has already parked 10 more bytes, which it doesn't return. Once the caller has freed all that they hold, a request for 100 is refused. Only the report still has that block. Should the sample test `is_live` first?
+2. **In a user's generated tests, one ring can free another's block.** README.md gives that a chance of 1 in 2^56, and says that it rests on the random number. But a test with parameters generates that number too, and often repeats it. Make two rings in one, request the same size from each, and free the first's block in the second. `stet test` soon found a run where that succeeded. A user's fake Random that returns a constant has the same effect. It didn't happen in a built program, a plain test or a simulation. Should README.md warn of it?
+
 ## 2027-01-09, after resizing was added
 **No bug found.**
 

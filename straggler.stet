@@ -8,7 +8,7 @@
 
 pub module
 
-part ledger, report, proofs/ledger, proofs/report
+part ledger, report, proofs/alignment, proofs/ledger, proofs/report
 
 import ./finder { Finder, is_quick }
 import ./laps { Laps, no_serial }
@@ -86,12 +86,27 @@ pub spec fn Ring.is_free(self, offset: Int, size: Int) -> Bool { @ledger.is_free
 // How far the head would go to reach an offset, going around the region's end if it has to.
 pub spec fn Ring.distance(self, offset: Int) -> Int { @ledger.distance(offset) }
 
+// Whether the capacity, and every live block's offset and size, are multiples of `unit`.
+pub spec fn Ring.is_aligned_to(self, unit: Int) -> Bool {
+  is_multiple(@capacity, unit) and every block: Block {
+    if @is_live(block) {
+      is_multiple(block.offset, unit) and is_multiple(block.size, unit)
+    }
+  }
+}
+
+pub spec fn is_multiple(number: Int, unit: Int) -> Bool {
+  opaque
+  unit >= 1 and number % unit == 0
+}
+
 // Which of two parked blocks is the older.
 pub spec fn Block.was_parked_before(self, other: Block) -> Bool { other.serial < @serial }
 
 pub fn Ring.new(capacity: Capacity) -> Ring uses Random {
   claim result.capacity == capacity and result.live_bytes == 0
   claim every block: Block { not result.is_live(block) }
+  claim every unit: Int { result.is_aligned_to(unit) == is_multiple(capacity, unit) }
 
   first_serial = Random.below(first_pages) * page_size
   Ring { capacity, ledger: Ledger.new(capacity, first_serial) }
@@ -147,6 +162,11 @@ pub fn Ring.allocate(edit self, size: Int) -> Block fails Refusal {
     }
   }
 
+  // An aligned size keeps an aligned ring aligned.
+  claim every unit: Int {
+    if before.is_aligned_to(unit) and is_multiple(size, unit) { @is_aligned_to(unit) }
+  }
+
   // Once everything is freed, the whole ring is available in one piece.
   claim if size == @capacity and every block: Block { not before.is_live(block) } {
     succeeds and result.offset == 0
@@ -174,6 +194,12 @@ pub fn Ring.allocate(edit self, size: Int) -> Block fails Refusal {
 
   prove if every block: Block { not @is_live(block) } { @is_free(0, @capacity) }
   block = @ledger.allocate(size)
+  prove every unit: Int {
+    if before.is_aligned_to(unit) and is_multiple(size, unit) { is_multiple(block.offset, unit) }
+  } by {
+    nearest_room_is_aligned(before, block.offset, size, unit)
+  }
+
   @live_bytes += size
   block
 }
@@ -211,6 +237,11 @@ pub fn Ring.park(edit self, size: Int) -> Block fails Refusal {
     if succeeds and before.is_parked(other) { other.was_parked_before(result) }
   }
 
+  // An aligned size keeps an aligned ring aligned.
+  claim every unit: Int {
+    if before.is_aligned_to(unit) and is_multiple(size, unit) { @is_aligned_to(unit) }
+  }
+
   // Once everything is freed, the whole ring is available in one piece.
   claim if size == @capacity and every block: Block { not before.is_live(block) } {
     succeeds and result.offset == 0
@@ -223,6 +254,12 @@ pub fn Ring.park(edit self, size: Int) -> Block fails Refusal {
 
   prove if every block: Block { not @is_live(block) } { @is_free(0, @capacity) }
   block = @ledger.park(size)
+  prove every unit: Int {
+    if before.is_aligned_to(unit) and is_multiple(size, unit) { is_multiple(block.offset, unit) }
+  } by {
+    highest_room_is_aligned(before, block.offset, size, unit)
+  }
+
   @live_bytes += size
   block
 }
@@ -265,6 +302,11 @@ pub fn Ring.resize(edit self, block: Block, size: Int) -> Block fails NotLive | 
     @is_island(result) == before.is_island(block) and @is_parked(result) == before.is_parked(block)
   }
 
+  // An aligned size keeps an aligned ring aligned.
+  claim every unit: Int {
+    if before.is_aligned_to(unit) and is_multiple(size, unit) { @is_aligned_to(unit) }
+  }
+
   // The head moves only to follow this block's end, and the tail doesn't move.
   spec head = before.ledger.head_offset()
   claim @ledger.head_offset() == if succeeds and head == end { block.offset + size } else { head }
@@ -293,6 +335,10 @@ pub inline fn Ring.free(edit self, block: Block) fails NotLive {
   claim not @is_live(block) and (fails or @has_freed(block))
   claim every other: Block {
     other == block or @is_live(other) == (old self).is_live(other)
+  }
+
+  claim every unit: Int {
+    if (old self).is_aligned_to(unit) { @is_aligned_to(unit) }
   }
 
   // It makes no island, and the others stay islands, or parked.

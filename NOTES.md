@@ -13,6 +13,7 @@
 7. An ordinary call takes a few steps, however many blocks are live or parked. That's every free and every resize, and every plain request whose room is at the head or up to three blocks beyond it, where a parked block and the region's end each count as one.
 8. A block that I park gets the highest place that can hold it.
 9. A resize that fails changes nothing.
+10. If the capacity and every size that I ask for, by request, park or resize, are multiples of a number, so is every offset that I'm given.
 
 ## Other rules
 - An island needs no minimum age. Any block that isn't parked becomes one if it stands between the head and the nearest room, so a ring that's kept full makes islands of young blocks too.

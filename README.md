@@ -33,7 +33,7 @@ fn main() {
 
 | Call | What it does |
 |-|-|
-| `Ring.new(capacity)` | Makes an empty ring of 1 to 2^56 bytes. |
+| `Ring.new(capacity)` | Makes an empty ring of 1 to 2^56 bytes. For aligned blocks, the capacity has to be a multiple of the alignment, like every size. |
 | `allocate(size)` | Returns a Block with an `offset` and a `size`, from the first free stretch that can hold it, going around from the head. It fails with `:no_room` only if no stretch anywhere can, with `:too_large` if the whole ring couldn't, and with `:not_positive` for a size below 1. |
 | `park(size)` | Returns a parked Block, at the highest offset that has `size` free bytes in one piece. It fails for the same three reasons. |
 | `resize(block, size)` | Returns the block at its new size and the same offset. Use that one from then on, since a copy with another size isn't live. It fails with `NotLive` as a free does, whatever the size. Otherwise it fails with `:not_positive` or `:too_large` as a request does, or with `:no_room` if the bytes that it would add at the block's end aren't all free. |
@@ -42,9 +42,12 @@ fn main() {
 | `is_live(block)`, `is_island(block)`, `is_parked(block)` | Say what has become of a block. |
 | `capacity`, `live_bytes` | The ring's size, and the total size of its live blocks. |
 
-There's no padding, so for aligned blocks, round every size up to a multiple of the alignment.
-
 To run the demo: `stet build demo/main.stet -o tmp/demo && tmp/demo`.
+
+## Alignment
+The ring isn't told your alignment, and adds no padding. **If the capacity and every size that you give `allocate`, `park` and `resize` are multiples of a number, so is every offset.** So round the capacity down, as in `Ring.new(region.size / 4096 * 4096)`, and every size up, as in `size.round_up(4096)`. Your region has to start at an aligned address too.
+
+Nothing warns you if one of them isn't a multiple, and it can misalign later blocks whose own sizes are.
 
 ## Trimming
 If you don't know a picture's size until it's encoded, ask for plenty, and then give back what you didn't use. Here `encode` is your own, and returns how many bytes it wrote. That has to be at least 1, so free a block that turns out to need none.
@@ -62,12 +65,16 @@ Trim as early as you can. If the block is still the newest, the head follows its
 
 If the guess was too low, resize to a larger size. A live block never moves, so it can only grow into free bytes that directly follow it, however many are free elsewhere. If that fails with `:no_room`, the block is as it was, and you can request a larger one, copy the bytes, and free the old one.
 
+For aligned blocks, round up the size that you trim or grow to, as well as the first guess, and keep the picture's own length yourself. The sample rounds neither, and the next block can start right at the trimmed end. The capacity has to be a multiple of the alignment too.
+
 A resized block keeps its age, and stays an island or parked if it was one.
 
 ## Parking
 Park a block if you expect it to outlast a lap of the ring, as a picture that's going to review does. Islands end up scattered, and cut the free space into pieces that are too small for a large picture, but parked blocks stay together. Don't park short-lived blocks: a park is always a search, and the holes that they leave would spread the others out.
 
 No space is set aside for parking. It moves neither the head nor the tail, and makes no island. A parked block never becomes one, and never holds up the tail. Plain requests step around parked blocks, and still use the holes between them.
+
+Parked blocks are placed down from the region's end, so for aligned blocks, the capacity has to be a multiple of the alignment, like every size. In a ring of 100, parking 16 gives offset 84, and a plain block can later get that offset too. In a ring of 96, it gives 80.
 
 A live block never moves. So if you only learn later that a picture will wait, park a new block, copy the bytes, and free the old one. That needs room for both at once. If there's none, keep the old block, which at worst becomes an island.
 
@@ -130,6 +137,7 @@ These are proved for any calls on a ring of any size, within the limits that fol
 Blocks:
 - A live block is inside the region, so it never wraps around the end, and it shares no byte with another.
 - A new or resized block has exactly the size that was asked for.
+- If the capacity and every size that's asked for are multiples of a number, so is every offset.
 - A block stays live, at the same offset, until it's freed. Only a resize of that block changes its size.
 - `live_bytes` starts at 0, and changes by just the bytes that are handed out or given back.
 - A call that fails gives the right reason, and changes nothing that a caller can see.

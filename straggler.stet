@@ -15,7 +15,8 @@ import ./laps { Laps, no_serial }
 import ./layout { Gap, Layout, Record, Slot, gap_is_clear, seam }
 import ./roster { Member, Move, Roster, Walk, largest_batch, page_size, resumes_at, serials_differ }
 
-// The size of a ring's region, in bytes.
+// The size of a ring's region, in bytes. If this and every size that's asked for are multiples of a
+// number, so is every offset.
 pub type Capacity = Int where 1 <= it <= 1 << 56
 
 // Each ring numbers its blocks from one of this many pages of serials, chosen at random, so that it

@@ -10,8 +10,9 @@ fn offsets_around_parking(capacity: Int) -> List<Int> {
   [p, q, ring.allocate(64), ring.allocate(16)].map(block => block.offset)
 }
 
-test "rounding every size up gives aligned blocks" {
-  for offset in offsets_around_parking(each(96, 100)) { expect offset % 16 == 0 }
+test "aligned sizes give aligned blocks if the capacity is aligned too, and no padding if it isn't" {
+  expect offsets_around_parking(96) == [80, 64, 0, 80]
+  expect offsets_around_parking(100) == [84, 68, 0, 84]
 }
 
 test "blocks stay aligned in the holes that trimming leaves" {

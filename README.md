@@ -27,7 +27,9 @@ fn main() {
   }
 
   region[block.offset..block.offset + block.size].fill(0xff)
-  Console.print("{block.offset} {ring.is_island(in_review)} {ring.report().lost_bytes}")  // 10 true 0
+
+  // 10 true 0
+  Console.print("{block.offset} {ring.is_island(in_review)} {ring.report().lost_bytes}")
 }
 ```
 

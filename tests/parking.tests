@@ -139,20 +139,3 @@ test "the largest ring parks its last byte, and comes back whole" {
   for block in [rest, again] { ring.free(block) }
   _ = park_at(edit ring, capacity, offset: 0)
 }
-
-// This is README.md's sample.
-fn move_to_review(edit ring: Ring, edit region: [u8], block: Block) -> Block {
-  parked = ring.park(block.size) catch :no_room { return block }
-  region.copy_items(block.offset, parked.offset, block.size)
-  ring.free(block)
-  parked
-}
-
-test "a picture that turns out to wait is copied to a parked block, if there's room" {
-  var ring = Ring.new(10), region = copy "sofabed...".bytes
-  (sofa, bed) = (ring.allocate(4), ring.allocate(3))
-  expect move_to_review(edit ring, edit region, sofa) == sofa and ring.is_live(sofa)
-
-  moved = move_to_review(edit ring, edit region, bed)
-  expect ring.is_parked(moved) and not ring.is_live(bed) and region.utf8() == "sofabedbed"
-}

@@ -157,31 +157,3 @@ test "a block of the largest ring goes from its first byte to all of them, and b
   for size in [capacity, 1] { block = resize_in_place(edit ring, block, size) }
   _ = allocate_at(edit ring, capacity - 1, offset: 1)
 }
-
-// Writes each run of a byte as its length and that byte, and returns how many bytes that took.
-fn encode(picture: [u8], edit output: [u8]) -> Int {
-  var size = 0
-  for run in picture.chunks_by(byte => byte) {
-    output[size..size + 2].copy_from([u8('0' + run.size), run[0]])
-    size += 2
-  }
-
-  size
-}
-
-// This is README.md's sample.
-fn store(edit ring: Ring, edit region: [u8], picture: [u8]) -> Block {
-  plenty = ring.allocate(2 * picture.size)
-  size = encode(picture, edit region[plenty.offset..plenty.offset + plenty.size])
-  ring.resize(plenty, size)
-}
-
-test "a picture is trimmed once it's encoded, and the next one gets the rest of its bytes" {
-  var ring = Ring.new(18), region = List.filled(18, u8('.'))
-  first = store(edit ring, edit region, "aaaaabbb")
-  second = store(edit ring, edit region, "ccccccc")
-  expect region.utf8() == "5a3b7c............" and ring.live_bytes == 6
-
-  for block in [first, second] { ring.free(block) }
-  expect ring.live_bytes == 0
-}

@@ -1,0 +1,18 @@
+// README.md's trimming sample.
+import straggler { Block, Ring }
+
+// Returns the block that has just the encoded picture. Keep this one, and free it when you're done.
+fn store(edit ring: Ring, edit region: [u8], picture: [u8]) -> Block {
+  plenty = ring.allocate(2 * picture.size)
+  size = encode(picture, edit region[plenty.offset..plenty.offset + plenty.size])
+  ring.resize(plenty, size)
+}
+
+// The encoder is the reader's own, so nothing is assumed of what it writes or returns.
+pub port Encoder {
+  encode(picture: [u8], edit output: [u8]) -> Int fails Corrupt
+}
+
+pub data Corrupt {}
+
+fn encode(picture: [u8], edit output: [u8]) -> Int { Encoder.encode(picture, edit output) }

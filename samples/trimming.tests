@@ -1,3 +1,5 @@
+import straggler { Refusal }
+
 // Writes each run of a byte as its length and that byte.
 type RunLengths {}
 
@@ -22,4 +24,48 @@ test "a picture is trimmed once it's encoded, and the next one gets the rest of 
 
   for block in [first, second] { ring.free(block) }
   expect ring.live_bytes == 0
+}
+
+// Stores a picture of 10 bytes.
+fn store_encoded_to(edit ring: Ring, size: Int?) -> Block? {
+  var region = List.filled(ring.capacity, u8(0))
+  with Encoder = Fixed { size } { store(edit ring, edit region, "ten bytes!") }
+}
+
+// Says that it wrote `size` bytes, or fails if that is none.
+type Fixed { size: Int? }
+
+Fixed is Encoder {
+  fn encode(self, _picture: [u8], edit _output: [u8]) -> Int { @size else fail Corrupt {} }
+}
+
+test "the block that's returned has just what the encoder wrote" {
+  var ring = Ring.new(100)
+  size = each(1, 7, 20)
+  expect store_encoded_to(edit ring, size) is some(block)
+    and block.offset == 0
+    and block.size == size
+    and ring.is_live(block)
+  expect ring.live_bytes == size
+}
+
+test "if the encoder writes nothing, nothing is stored or left live" {
+  var ring = Ring.new(100)
+  expect store_encoded_to(edit ring, 0) is none
+  expect ring.live_bytes == 0 and ring.allocate(100).offset == 0
+}
+
+test "if the encoder fails, the caller hears why, and nothing is left live" {
+  var ring = Ring.new(100)
+  expect store_encoded_to(edit ring, none) fails Corrupt {}
+  expect ring.live_bytes == 0 and ring.allocate(100).offset == 0
+}
+
+test "if the encoder gives a size that the block can't have, nothing is left live" {
+  var ring = Ring.new(100)
+  _ = ring.park(50)
+  expect store_encoded_to(edit ring, -1) fails Refusal.not_positive
+  expect store_encoded_to(edit ring, 51) fails Refusal.no_room
+  expect store_encoded_to(edit ring, 101) fails Refusal.too_large
+  expect ring.live_bytes == 50 and ring.allocate(50).offset == 0
 }

@@ -16,3 +16,13 @@ pub port Encoder {
 pub data Corrupt {}
 
 fn encode(picture: [u8], edit output: [u8]) -> Int { Encoder.encode(picture, edit output) }
+
+// These claims are kept out of the sample, so that those who copy it needn't prove them.
+pub fn proved_store(edit ring: Ring, edit region: [u8], picture: [u8]) -> Block? {
+  // However it ends, the only block that it adds is the one that it returns, and it frees none.
+  claim every block: Block {
+    ring.is_live(block) == ((old ring).is_live(block) or (succeeds and result == block))
+  }
+
+  store(edit ring, edit region, picture)
+}

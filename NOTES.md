@@ -14,6 +14,7 @@
 8. A block that I park gets the highest place that can hold it.
 9. A resize that fails changes nothing.
 10. If the capacity and every size that I ask for, by request, park or resize, are multiples of a number, so is every offset that I'm given.
+11. However one of README.md's samples ends, I hold every block that it leaves live.
 
 ## Other rules
 - An island needs no minimum age. Any block that isn't parked becomes one if it stands between the head and the nearest room, so a ring that's kept full makes islands of young blocks too.

@@ -52,14 +52,23 @@ The ring isn't told your alignment, and adds no padding. **If the capacity and e
 Nothing warns you if one of them isn't a multiple, and it can misalign later blocks whose own sizes are.
 
 ## Trimming
-If you don't know a picture's size until it's encoded, ask for plenty, and then give back what you didn't use. Here `encode` is your own, and returns how many bytes it wrote. That has to be at least 1, so free a block that turns out to need none.
+If you don't know a picture's size until it's encoded, ask for plenty, and then give back what you didn't use. Here `encode` is your own, and returns how many bytes it wrote, or fails. A block can't be trimmed to nothing, so the sample frees one that turns out to need no bytes.
 
 ```stet
-// Returns the block that has just the encoded picture. Keep this one, and free it when you're done.
-fn store(edit ring: Ring, edit region: [u8], picture: [u8]) -> Block {
+// Returns the block that has just the encoded picture, or none if the encoder wrote nothing. Keep
+// this one, and free it when you're done. For aligned blocks, round both sizes up.
+fn store(edit ring: Ring, edit region: [u8], picture: [u8]) -> Block? {
   plenty = ring.allocate(2 * picture.size)
-  size = encode(picture, edit region[plenty.offset..plenty.offset + plenty.size])
-  ring.resize(plenty, size)
+  {
+    size = encode(picture, edit region[plenty.offset..plenty.offset + plenty.size])
+    if size != 0 { return ring.resize(plenty, size) }
+  } catch problem {
+    ring.free(plenty)  // The caller doesn't have this block, so nobody else could free it.
+    fail problem
+  }
+
+  ring.free(plenty)
+  none
 }
 ```
 

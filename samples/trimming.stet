@@ -1,11 +1,20 @@
 // README.md's trimming sample.
 import straggler { Block, Ring }
 
-// Returns the block that has just the encoded picture. Keep this one, and free it when you're done.
-fn store(edit ring: Ring, edit region: [u8], picture: [u8]) -> Block {
+// Returns the block that has just the encoded picture, or none if the encoder wrote nothing. Keep
+// this one, and free it when you're done. For aligned blocks, round both sizes up.
+fn store(edit ring: Ring, edit region: [u8], picture: [u8]) -> Block? {
   plenty = ring.allocate(2 * picture.size)
-  size = encode(picture, edit region[plenty.offset..plenty.offset + plenty.size])
-  ring.resize(plenty, size)
+  {
+    size = encode(picture, edit region[plenty.offset..plenty.offset + plenty.size])
+    if size != 0 { return ring.resize(plenty, size) }
+  } catch problem {
+    ring.free(plenty)  // The caller doesn't have this block, so nobody else could free it.
+    fail problem
+  }
+
+  ring.free(plenty)
+  none
 }
 
 // The encoder is the reader's own, so nothing is assumed of what it writes or returns.

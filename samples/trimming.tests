@@ -18,8 +18,8 @@ RunLengths is Encoder {
 test "a picture is trimmed once it's encoded, and the next one gets the rest of its bytes"
     with Encoder = RunLengths {} {
   var ring = Ring.new(18), region = List.filled(18, u8('.'))
-  first = store(edit ring, edit region, "aaaaabbb")
-  second = store(edit ring, edit region, "ccccccc")
+  first = store(edit ring, edit region, "aaaaabbb") else panic("it wrote 4 bytes")
+  second = store(edit ring, edit region, "ccccccc") else panic("it wrote 2 bytes")
   expect region.utf8() == "5a3b7c............" and ring.live_bytes == 6
 
   for block in [first, second] { ring.free(block) }

@@ -1,3 +1,5 @@
+import straggler { NotLive }
+
 test "a picture that turns out to wait is copied to a parked block, if there's room" {
   var ring = Ring.new(10), region = copy "sofabed...".bytes
   (sofa, bed) = (ring.allocate(4), ring.allocate(3))
@@ -5,4 +7,38 @@ test "a picture that turns out to wait is copied to a parked block, if there's r
 
   moved = move_to_review(edit ring, edit region, bed)
   expect ring.is_parked(moved) and not ring.is_live(bed) and region.utf8() == "sofabedbed"
+}
+
+test "a second move of the same block fails, and parks nothing" {
+  var ring = Ring.new(100), region = List.filled(100, u8('.'))
+  a = ring.allocate(10)
+  region[..10].copy_from("armchair 1")
+  moved = move_to_review(edit ring, edit region, a)
+  expect moved.offset == 90 and region[90..].utf8() == "armchair 1"
+
+  before = region
+  expect move_to_review(edit ring, edit region, a) fails NotLive {}
+  expect ring.live_bytes == 10 and ring.report().parked == [moved] and region == before
+  ring.free(moved)
+  expect ring.allocate(100).offset == 0
+}
+
+test "a block that isn't live fails for that reason, even if there's no room" {
+  var ring = Ring.new(100), region = List.filled(100, u8(0))
+  a = ring.allocate(10)
+  _ = ring.allocate(90)
+  ring.free(a)
+  c = ring.allocate(10)
+  expect c.offset == 0 and move_to_review(edit ring, edit region, c) == c
+  expect move_to_review(edit ring, edit region, a) fails NotLive {}
+  expect ring.live_bytes == 100
+}
+
+test "a larger ring's block fails because it isn't live, and not for its size or offset" {
+  var ring = Ring.new(100), other = Ring.new(1000), region = List.filled(100, u8(0))
+  for block in [other.allocate(200), other.park(10)] {
+    expect move_to_review(edit ring, edit region, block) fails NotLive {}
+  }
+
+  expect ring.live_bytes == 0
 }

@@ -1,5 +1,3 @@
-import straggler { NotLive }
-
 test "a picture that turns out to wait is copied to a parked block, if there's room" {
   var ring = Ring.new(10), region = copy "sofabed...".bytes
   (sofa, bed) = (ring.allocate(4), ring.allocate(3))

@@ -33,6 +33,8 @@ fn main() {
 }
 ```
 
+For the samples further down, import `Block` and `NotLive` too.
+
 | Call | What it does |
 |-|-|
 | `Ring.new(capacity)` | Makes an empty ring of 1 to 2^56 bytes. For aligned blocks, the capacity has to be a multiple of the alignment, like every size. |
@@ -90,8 +92,11 @@ Parked blocks are placed down from the region's end, so for aligned blocks, the 
 A live block never moves. So if you only learn later that a picture will wait, park a new block, copy the bytes, and free the old one. That needs room for both at once. If there's none, keep the old block, which at worst becomes an island.
 
 ```stet
-// Returns the block that now has the picture.
+// Returns the block that now has the picture. If `block` isn't live, it fails and changes nothing.
 fn move_to_review(edit ring: Ring, edit region: [u8], block: Block) -> Block {
+  // The free would refuse it too, but only once a block had been parked that nobody could free.
+  if not ring.is_live(block) { fail NotLive {} }
+
   parked = ring.park(block.size) catch :no_room { return block }
   region.copy_items(block.offset, parked.offset, block.size)
   ring.free(block)

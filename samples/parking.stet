@@ -1,8 +1,11 @@
 // README.md's parking sample.
 import straggler { Block, NotLive, Ring }
 
-// Returns the block that now has the picture.
+// Returns the block that now has the picture. If `block` isn't live, it fails and changes nothing.
 fn move_to_review(edit ring: Ring, edit region: [u8], block: Block) -> Block {
+  // The free would refuse it too, but only once a block had been parked that nobody could free.
+  if not ring.is_live(block) { fail NotLive {} }
+
   parked = ring.park(block.size) catch :no_room { return block }
   region.copy_items(block.offset, parked.offset, block.size)
   ring.free(block)

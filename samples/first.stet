@@ -5,7 +5,7 @@ fn main() {
   var ring = Ring.new(100), region = List.filled(100, u8(0))
   in_review = ring.allocate(10)
   finished = ring.allocate(60)
-  _ = ring.allocate(25)
+  working = ring.allocate(25)
   ring.free(finished)
 
   // This doesn't fit in the last 5 bytes, so it goes around, and past the block in review.
@@ -18,4 +18,5 @@ fn main() {
 
   // 10 true 0
   Console.print("{block.offset} {ring.is_island(in_review)} {ring.report().lost_bytes}")
+  for held in [in_review, working, block] { ring.free(held) }
 }

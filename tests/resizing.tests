@@ -157,3 +157,17 @@ test "a block of the largest ring goes from its first byte to all of them, and b
   for size in [capacity, 1] { block = resize_in_place(edit ring, block, size) }
   _ = allocate_at(edit ring, capacity - 1, offset: 1)
 }
+
+test "a refused growth says where a block can grow, and doesn't blame the ring's size" {
+  var ring = Ring.new(100)
+  a = allocate_at(edit ring, 10, offset: 0)
+  _ = allocate_at(edit ring, 10, offset: 10)
+  expect ring.resize(a, 11) fails Refusal.no_room
+  printed = "{Refusal.no_room}"
+  expect printed.contains("only into the free bytes right after it")
+  expect not printed.contains("no free stretch")
+
+  _ = allocate_at(edit ring, 80, offset: 20)
+  expect ring.allocate(1) fails :no_room
+  expect ring.park(1) fails :no_room
+}

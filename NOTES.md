@@ -1,7 +1,7 @@
 # Notes
 
 ## Open questions
-- **May a block grow if the ring has the extra bytes, but not at that block's end?** It's taken to be refused, for want of room. The block would have to move or wrap around the end, which rules 1 and 2 forbid. So it can only grow into the free bytes that directly follow it, and a caller who needs more has to request a new block, copy and free.
+None.
 
 ## Rules that must always hold
 1. Nobody else is given any byte of my block until I free it or trim that byte off, and it never moves, whether or not it's parked or resized.
@@ -15,6 +15,8 @@
 9. A resize that fails changes nothing.
 10. If the capacity and every size that I ask for, by request, park or resize, are multiples of a number, so is every offset that I'm given.
 11. However one of README.md's samples ends, I hold every block that it leaves live.
+12. The reason that's printed for a failure is true.
+13. My block grows only into the free bytes that directly follow it. If those are too few, I'm refused for want of room, however many are free elsewhere.
 
 ## Other rules
 - An island needs no minimum age. Any block that isn't parked becomes one if it stands between the head and the nearest room, so a ring that's kept full makes islands of young blocks too.
@@ -30,3 +32,4 @@
 - Bytes that are trimmed off are like freed ones: they can be used at once if they're ahead of the head, and otherwise they wait for the tail. The block itself can grow into any free bytes that directly follow it, even lost ones.
 - Only a copy of a block that has its present size is live. So an old copy is live again if the block goes back to that size, but no copy is once the block is freed.
 - A resize of a block that isn't live fails for that reason, whatever size it asks for.
+- All three calls print the same words when there's no room, and those say that a block grows only into the free bytes right after it.

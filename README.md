@@ -22,7 +22,7 @@ fn main() {
 
   // This doesn't fit in the last 5 bytes, so it goes around, and past the block in review.
   block = ring.allocate(40) catch :no_room {
-    Console.print("full: finish a picture, and try again")
+    Console.print("no room: finish a picture, and try again")
     return
   }
 

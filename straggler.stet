@@ -37,7 +37,8 @@ pub type Refusal = no_room | too_large | not_positive
 pub Refusal is Shown {
   fn text(self) -> Text {
     match self {
-      :no_room => "no free stretch of the ring is large enough"
+      :no_room => "no room where the block could go: a new one needs its bytes in one piece, and a "
+        + "live one grows only into the free bytes right after it"
       :too_large => "the block is larger than the whole ring"
       :not_positive => "a block needs at least one byte"
     }

@@ -3,6 +3,9 @@ import straggler { Block, Ring }
 
 const capacity = 8
 
+const no_room = "no room where the block could go: a new one needs its bytes in one piece, and a "
+  + "live one grows only into the free bytes right after it"
+
 // What was so when a call failed. `block` is the one that it was given, if any.
 data Facts { live: List<Block>, block: Block?, size: Int? }
 
@@ -10,7 +13,7 @@ data Facts { live: List<Block>, block: Block?, size: Int? }
 // written from the words and not from the code.
 fn Facts.bear_out(self, reason: Str) -> Bool {
   match reason {
-    "no free stretch of the ring is large enough" => @size is some(size) and not @has_stretch(size)
+    _ if reason == no_room => @size is some(size) and not @has_room(size)
     "the block is larger than the whole ring" => @size is some(size) and size > capacity
     "a block needs at least one byte" => @size is some(size) and size < 1
     "the block isn't live in this ring" => @block is some(block) and not @live.has(block)
@@ -18,7 +21,11 @@ fn Facts.bear_out(self, reason: Str) -> Bool {
   }
 }
 
-fn Facts.has_stretch(self, size: Int) -> Bool {
+fn Facts.has_room(self, size: Int) -> Bool {
+  if @block is some(block) {
+    return size <= block.size or @is_free(block.offset + block.size, block.offset + size)
+  }
+
   for start in 0..capacity {
     if @is_free(start, start + size) { return true }
   }

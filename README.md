@@ -123,9 +123,18 @@ All the times for parking and resizing are from a machine that's about twice as 
 ## Speed
 A free or a resize takes a fixed few steps, with a hash lookup for a block that's parked or has long outlived its neighbors. So does a plain request whose room is at the head or up to three blocks beyond it, counting parked blocks and the region's end. One request in 64 also starts a page of records, and may move up to 64 old ones, or double a list or the hash table. That took at most 0.4 ms in a roomy pipeline of two million blocks, 3 ms in a ring that had about a million stragglers, and 6 ms in one with a million parked blocks. A longer search uses an index of the large gaps, or walks from block to block. If that takes more steps than earlier calls have paid for, it makes the index finer, or builds a tree of all the gaps. So averaged over a run, a call takes a few steps for each bit of the capacity at worst, however many blocks there are.
 
-A park searches that tree, in a few steps for each bit of the capacity. The first park builds it, and each later one brings it up to date with the gaps that have changed, which took 70 ms after half a million frees. The ring keeps the tree for as long as any block is parked, and plain requests use it too, so a lap doesn't go through the parked blocks: passing a million took under 10 µs. But that makes a ring that's kept full up to five times slower than it is with nothing parked. Parking a million blocks and then replacing each, as test/parking.stet does, takes 0.4 s.
+A park searches that tree, in a few steps for each bit of the capacity. The first park builds it, and each later one brings it up to date with the gaps that have changed, which took 30 ms after half a million frees in order, and 60 ms in no order. The ring keeps the tree for as long as any block is parked, and plain requests use it too, so a lap doesn't go through the parked blocks: passing a million took under 10 µs. But that makes a ring that's kept full up to five times slower than it is with nothing parked. Parking a million blocks and then replacing each, as test/parking.stet does, takes 0.4 s.
 
-Resizing a million blocks in order took 6 ns each, or 46 ns if they were parked, and in no order 110 or 370 ns. A resize changes a gap as a free does, so the next park or long search has to catch up on it. That took 270 ms after a million parked blocks had all been resized.
+Resizing a million blocks in order took 6 ns each, or 46 ns if they were parked, and in no order 110 or 370 ns. A resize changes a gap as a free does, so the next park or long search has to catch up on it. It sorts those gaps first, so the order of the changes matters little. After a million parked blocks had all been resized, it took:
+
+| The blocks | Resized in order | In no order |
+|-|-:|-:|
+| Were trimmed for the first time | 60 ms | 130 ms |
+| Had been trimmed before the last search too | 170 ms | 220 ms |
+| The same, and had taken the records of others that were freed in no order | 440 ms | 520 ms |
+| All of that, in a ring of 2^56 bytes and not 200 MB | 610 ms | 690 ms |
+
+With five million, the first row was 0.32 and 0.65 s. test/catching_up.stet measures the first two, and takes the number of blocks as its argument.
 
 bench/pictures.stet, which is built like the demo, runs a pipeline of 50 million pictures from 20 KB to 70 MB. 1% wait for review, the ring is two thirds full apart from rushes that fill it, and a report is read every 100,000 pictures. On a shared machine whose times vary by a third, it gave:
 

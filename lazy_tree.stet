@@ -152,11 +152,16 @@ fn LazyTree.catch_up(edit self, layout: Layout, head: ProofOnly<Slot>) {
   proved require @tracks_all(layout, head)
   claim @has_caught_up(layout, head)
 
-  for done, slot in @changed[..@changed_count] {
+  // Gaps that are close share most of their path down the tree, so in address order that stays in
+  // the cache. The highest go first, since a removal lifts the lower of two equal gaps, and going
+  // up would then remove each from the tree's top.
+  edit slots = @changed[..@changed_count]
+  slots.sort_by_int(slot => -layout.records[slot].end)
+  for done, slot in slots {
     invariant @tree.is_valid() and @tracks_all(layout, head)
     invariant every other: Slot {
       @news_of(other)
-        == if @position(other) < done { :unchanged } else { (old self).news_of(other) }
+        == if slots[..done].has(other) { :unchanged } else { (old self).news_of(other) }
     }
 
     gap = if @news[slot] is :gone { 0 } else { layout.gap_after(slot).size }

@@ -193,13 +193,19 @@ Speed:
 - A free and a resize always end, and never allocate. The compiler checks for allocation in this package's own build, and not in your program's or in JavaScript.
 - `is_live`, `is_island` and `is_parked` always return.
 
+The samples above:
+- Whether the trimming sample returns or fails, and whatever its encoder does, it adds no live block but the one that it returns, and frees none of yours.
+- The parking sample fails exactly when its block isn't live, with `NotLive`, and then changes nothing. Otherwise the block that it returns is live in place of the one that it was given, and no other is added or freed.
+
 Where the proofs stop:
 - They cover the calls that return. That `allocate`, `park`, `resize`, `free` and `report` don't panic is only tested, and so is that `allocate`, `park` and `report` end.
 - That a new block fits between its two neighbors is checked on every call, and the proof that blocks never overlap relies on that check. So a mistake there would be a panic, and never a shared byte.
 - All times and memory sizes are only measured. So is the cost of parking, of passing many parked blocks, and of any other long search.
 - They're about one ring. That another ring's block is refused rests on the random number, and is only tested.
+- A sample that panics, as it would if your encoder did or your region were smaller than the ring, can leave its new block live. That the samples store and copy the right bytes is only tested.
+- That a failure gives the right case is proved, but that its printed words are true is only tested.
 - The ring only hands out offsets, so it can't stop you from writing outside your block, or after you've freed or trimmed it.
 
-The claims are in straggler.stet and report.stet. proofs/ has the lemmas, and the longer searches that `stet prove` has saved.
+The claims are in straggler.stet, report.stet and samples/. That folder has this page's samples, and a test checks that they're printed here just as they are there. proofs/ has the lemmas, and the longer searches that `stet prove` has saved.
 
 The tests also check the rules on real bytes after every call, and compare the ring with a plain one whose head moves a byte at a time. They try generated calls, runs of many laps, and every run of seven calls from a small set on a five-byte ring, or of six if they may park or resize. Longer runs with real sizes are compared with a second plain ring, which keeps sorted lists. One script checks for overlaps in a full ring of a million blocks, and another checks a digest of all the answers to 8 million pictures of the pipeline. A third times every call in a full ring of 300,000 blocks, and fails if a free takes over half a millisecond, or a request that fits at the head and starts no page. A fourth fails if any request takes over 2 ms while a roomy pipeline grows to two million blocks. A fifth fails if the slowest kind of long search averages eight times as long past four million islands than past 20,000. A sixth parks a million blocks, and fails if replacing them all takes 10 s, if parking below them takes eight times as long as below 5,000, or if a lap takes over 0.1 ms to pass them. A seventh fails if resizing a million blocks twice takes 10 s.

@@ -15,8 +15,6 @@ proof fn nearest_room_is_aligned(ring: Ring, offset: Size, size: Int, unit: Int)
   prove offset == 0 or offset == ring.ledger.head_offset() or not ring.is_free(offset - 1, size)
   prove every block: Block {
     if ring.is_live(block) { is_multiple(block.offset + block.size, unit) }
-  } by {
-    multiples_add_up(block.offset, block.size, unit)
   }
 }
 

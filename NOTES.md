@@ -22,7 +22,7 @@ None.
 - An island needs no minimum age. Any block that isn't parked becomes one if it stands between the head and the nearest room, so a ring that's kept full makes islands of young blocks too.
 - Lost bytes are a reading of the present, and not a running total. They're the free bytes that touch an island and lie behind the head, where the tail hasn't reclaimed them yet.
 - A rare long search is acceptable, and so is the rare growth of a list or the hash table, even in an ordinary request. Averaged over a run, neither kind of request may slow down in step with the number of blocks. A report takes a step for each island and each parked block.
-- A request that passes many parked blocks is a search, since any stretch between them might hold it. It doesn't go through them, but it takes some steps for each gap that has changed since the last park or long search.
+- A request that passes many parked blocks is a search, since any stretch between them might hold it. It doesn't go through them, but it takes some steps for each gap that has changed since the last park or long search. That takes at most four times as long if they changed in no order as if they changed oldest first.
 - Each ring draws a random number, so that it can refuse another ring's blocks. No offset may depend on it.
 - Parking moves neither the head nor the tail, and a parked block never holds up the tail.
 - Freeing the newest block takes the head back to the end of the newest one that's left and is neither an island nor parked. After a free that leaves only islands and parked blocks, it goes back to the nearest end of one that's at or below it, or to offset 0. Otherwise, freeing a parked block doesn't move it.

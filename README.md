@@ -118,7 +118,7 @@ bench/reviews.stet, which is built like the demo, offers pictures of 20 KB to 70
 | 4% | no | 849 | 246,988 | 35 ns |
 | 4% | yes | 6 | 8,006 | 66 ns |
 
-All the times for parking and resizing are from a machine that's about twice as fast as the one in the next two tables.
+All the times for parking and resizing are from a machine that's about twice as fast as the one that ran bench/pictures.stet and bench/main.stet, below.
 
 ## Speed
 A free or a resize takes a fixed few steps, with a hash lookup for a block that's parked or has long outlived its neighbors. So does a plain request whose room is at the head or up to three blocks beyond it, counting parked blocks and the region's end. One request in 64 also starts a page of records, and may move up to 64 old ones, or double a list or the hash table. That took at most 0.4 ms in a roomy pipeline of two million blocks, 3 ms in a ring that had about a million stragglers, and 6 ms in one with a million parked blocks. A longer search uses an index of the large gaps, or walks from block to block. If that takes more steps than earlier calls have paid for, it makes the index finer, or builds a tree of all the gaps. So averaged over a run, a call takes a few steps for each bit of the capacity at worst, however many blocks there are.
@@ -155,7 +155,7 @@ bench/main.stet has blocks of 1 byte to 4 MB, and gave these times for one alloc
 
 Leave the ring some slack. One that's crowded fills any hole that it can, so most of its blocks become islands, as they do in the picture pipeline. A search that builds the tree or rebuilds the index goes through every block. In a full ring of a million blocks that are freed in no order, such a request has taken up to 270 ms, while no free took more than 10 µs. test/pauses.stet measures those, and takes the number of blocks as its argument.
 
-The bookkeeping is on the heap. It starts at 4 KB, and grows with the most blocks that have been live at once: about 30 bytes for each in a pipeline, and 50 more for each straggler. A parked block takes about 125 in all, with its share of the tree. Blocks that are freed in no order can take up to three times as many records. If searches run long, the index can take up to 40 bytes more for each record, and the tree takes about 40 while it's in use. A ring panics beyond 2^32 records, which is at least 1.4 billion live blocks.
+The bookkeeping is on the heap. It starts at 4 KB, and grows with the most blocks that have been live at once: about 30 bytes for each in a pipeline, and 50 more for each straggler. A parked block takes about 125 in all, with its share of the tree. Blocks that are freed in no order can take up to three times as many records. If searches run long, the index can take up to 40 bytes more for each record, and the tree takes about 40 while it's in use, and 4 more for each changed gap while it catches up. A ring panics beyond 2^32 records, which is at least 1.4 billion live blocks.
 
 ## What's proved, and what's tested
 These are proved for any calls on a ring of any size, within the limits that follow them.
@@ -208,4 +208,4 @@ Where the proofs stop:
 
 The claims are in straggler.stet, report.stet and samples/. That folder has this page's samples, and a test checks that they're printed here just as they are there. proofs/ has the lemmas, and the longer searches that `stet prove` has saved.
 
-The tests also check the rules on real bytes after every call, and compare the ring with a plain one whose head moves a byte at a time. They try generated calls, runs of many laps, and every run of seven calls from a small set on a five-byte ring, or of six if they may park or resize. Longer runs with real sizes are compared with a second plain ring, which keeps sorted lists. One script checks for overlaps in a full ring of a million blocks, and another checks a digest of all the answers to 8 million pictures of the pipeline. A third times every call in a full ring of 300,000 blocks, and fails if a free takes over half a millisecond, or a request that fits at the head and starts no page. A fourth fails if any request takes over 2 ms while a roomy pipeline grows to two million blocks. A fifth fails if the slowest kind of long search averages eight times as long past four million islands than past 20,000. A sixth parks a million blocks, and fails if replacing them all takes 10 s, if parking below them takes eight times as long as below 5,000, or if a lap takes over 0.1 ms to pass them. A seventh fails if resizing a million blocks twice takes 10 s.
+The tests also check the rules on real bytes after every call, and compare the ring with a plain one whose head moves a byte at a time. They try generated calls, runs of many laps, and every run of seven calls from a small set on a five-byte ring, or of six if they may park or resize. Longer runs with real sizes are compared with a second plain ring, which keeps sorted lists. One script checks for overlaps in a full ring of a million blocks, and another checks a digest of all the answers to 8 million pictures of the pipeline. A third times every call in a full ring of 300,000 blocks, and fails if a free takes over half a millisecond, or a request that fits at the head and starts no page. A fourth fails if any request takes over 2 ms while a roomy pipeline grows to two million blocks. A fifth fails if the slowest kind of long search averages eight times as long past four million islands than past 20,000. A sixth parks a million blocks, and fails if replacing them all takes 10 s, if parking below them takes eight times as long as below 5,000, or if a lap takes over 0.1 ms to pass them. A seventh fails if resizing a million blocks twice takes 10 s. An eighth trims, grows or frees a million parked blocks, and fails if the next search takes over four times as long when that's done in no order.

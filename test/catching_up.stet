@@ -19,6 +19,8 @@ table Change    | size_before: Int | search: Search {
 
 type Search = request | park
 
+data Timing { change: Change, in_order: Duration, in_no_order: Duration }
+
 fn Change.apply(self, edit ring: Ring, block: Block, position: Int) {
   match self {
     :trim | :trim_again => _ = ring.resize(block, 100)
@@ -53,18 +55,25 @@ fn time_search(change: Change, positions: [Int]) -> Duration {
 fn main() {
   numbers = Env.args().map(arg => arg.to_int() else panic("BLOCKS is a number"))
   oldest_first = List.filled_by(numbers.first() else 1_000_000, n => n)
-  var shuffled = copy oldest_first, rng = random.new(1), slowed = List<Change>()
-  for change in Change.all {
-    rng.shuffle(edit shuffled)
+  var shuffled = copy oldest_first, rng = random.new(1), timings = List<Timing>()
+  rng.shuffle(edit shuffled)
 
-    // The two take turns, and each counts at its quickest, to leave out the machine's own pauses.
-    times =
-      List.filled_by(runs, _ => (time_search(change, oldest_first), time_search(change, shuffled)))
-    in_order = times.map(pair => pair.0).min() else panic("there were runs")
-    in_no_order = times.map(pair => pair.1).min() else panic("there were runs")
-    Console.print("{change.name}: {in_order} in order, {in_no_order} in no order")
-    if in_no_order > in_order * most_slowdown { slowed.push(change) }
+  // Each counts at its quickest. Its runs are far apart, so that a busy spell can't slow them all.
+  for _ in 0..runs {
+    for change in Change.all {
+      in_order = time_search(change, oldest_first)
+      timings.push(Timing { change, in_order, in_no_order: time_search(change, shuffled) })
+    }
   }
 
-  if not slowed.is_empty() { panic("the order slows the search down after {slowed}") }
+  var is_slowed = false
+  for change in Change.all {
+    own = timings.filter(timing => timing.change == change)
+    in_order = own.map(timing => timing.in_order).min() else panic("there were runs")
+    in_no_order = own.map(timing => timing.in_no_order).min() else panic("there were runs")
+    Console.print("{change.name}: {in_order} in order, {in_no_order} in no order")
+    if in_no_order > in_order * most_slowdown { is_slowed = true }
+  }
+
+  if is_slowed { panic("the order of the changes slows a search down") }
 }

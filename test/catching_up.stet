@@ -4,6 +4,7 @@
 //     catching_up [BLOCKS]
 import random
 import straggler { Block, Ring }
+import unix { Process }
 
 const runs = 3
 const most_slowdown = 4
@@ -30,6 +31,9 @@ fn Change.apply(self, edit ring: Ring, block: Block, position: Int) {
   }
 }
 
+// On a busy machine, the longer of two searches is the likelier to be kept waiting for a core.
+fn cpu_time() -> Duration { 1us * (Process.read_clock(:thread) / 1000) }
+
 // The only room for 500 bytes is below all the parked blocks, which are changed in this order.
 fn time_search(change: Change, positions: [Int]) -> Duration {
   var ring = Ring.new(200 * positions.size + 1000)
@@ -40,13 +44,13 @@ fn time_search(change: Change, positions: [Int]) -> Duration {
   if first.offset != 0 or second.offset != 600 { panic("the plain blocks aren't at the bottom") }
   ring.free(first)
 
-  start = Clock.monotonic()
+  start = cpu_time()
   (block, expected) = match change.search {
     :request => (ring.allocate(500), 0)
     :park => (ring.park(500), 100)
   }
 
-  time = Clock.monotonic() - start
+  time = cpu_time() - start
   if block.offset != expected { panic("the search gave {block.offset}") }
   if not ring.report().islands.is_empty() { panic("the search made an island") }
   time

@@ -1,17 +1,6 @@
 // Examples of parking, as a caller sees it.
 import straggler { Block, Island, NotLive, Report, Ring }
-
-fn allocate_at(edit ring: Ring, size: Int, offset: Int) -> Block {
-  block = ring.allocate(size)
-  expect block.offset == offset and block.size == size and not ring.is_parked(block)
-  block
-}
-
-fn park_at(edit ring: Ring, size: Int, offset: Int) -> Block {
-  block = ring.park(size)
-  expect block.offset == offset and block.size == size and ring.is_parked(block)
-  block
-}
+import ./helpers { allocate_at, park_at }
 
 test "parked blocks fill the ring from the top, and plain ones from the bottom" {
   var ring = Ring.new(100)

@@ -1,17 +1,6 @@
 // Examples of resizing, as a caller sees it.
 import straggler { Block, Island, NotLive, Refusal, Report, Ring }
-
-fn allocate_at(edit ring: Ring, size: Int, offset: Int) -> Block {
-  block = ring.allocate(size)
-  expect block.offset == offset and block.size == size
-  block
-}
-
-fn resize_in_place(edit ring: Ring, block: Block, size: Int) -> Block {
-  resized = ring.resize(block, size)
-  expect resized.offset == block.offset and resized.size == size and ring.is_live(resized)
-  resized
-}
+import ./helpers { allocate_at, resize_in_place }
 
 test "the head follows the newest block's end when that's trimmed" {
   var ring = Ring.new(100), a = allocate_at(edit ring, 60, offset: 0)

@@ -40,3 +40,17 @@ test "a larger ring's block fails because it isn't live, and not for its size or
 
   expect ring.live_bytes == 0
 }
+
+test "an island that's moved is parked with its bytes, and leaves no island" {
+  var ring = Ring.new(100), region = List.filled(100, u8('.'))
+  (a, b) = (ring.allocate(10), ring.allocate(40))
+  _ = ring.allocate(50)
+  region[..10].copy_from("armchair 1")
+  ring.free(b)
+  expect ring.allocate(10).offset == 10 and ring.is_island(a)
+
+  moved = move_to_review(edit ring, edit region, a)
+  expect ring.is_parked(moved) and moved.offset == 40 and region[40..50].utf8() == "armchair 1"
+  expect ring.live_bytes == 70
+  expect ring.report().parked == [moved] and ring.report().islands.is_empty()
+}

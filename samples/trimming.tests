@@ -69,3 +69,19 @@ test "if the encoder gives a size that the block can't have, nothing is left liv
   expect store_encoded_to(edit ring, 101) fails Refusal.too_large
   expect ring.live_bytes == 50 and ring.allocate(50).offset == 0
 }
+
+test "a picture whose first guess is refused leaves nothing live" with Encoder = Fixed { size: 5 } {
+  var ring = Ring.new(100), region = List.filled(100, u8(0))
+  _ = ring.allocate(60)
+  picture = List.filled(51, u8('a'))
+  expect store(edit ring, edit region, picture[..0]) fails Refusal.not_positive
+  expect ring.live_bytes == 60
+  expect store(edit ring, edit region, picture) fails Refusal.too_large
+  expect ring.live_bytes == 60
+  expect store(edit ring, edit region, picture[..21]) fails Refusal.no_room
+  expect ring.live_bytes == 60
+
+  expect store(edit ring, edit region, picture[..20]) is some(block)
+    and block.offset == 60
+    and block.size == 5
+}

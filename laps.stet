@@ -5,9 +5,7 @@
 // the earlier lap, and it can pass any number of blocks at once.
 
 import ./layout { Layout, Slot }
-
-// This is later than any block's serial. Serials count up by one, in the order that blocks arrive.
-pub const no_serial = Int.max_value()
+import ./serials { no_serial }
 
 pub type Laps {
   pub readonly earlier: Int = 0,  // The first serial of the lap that the tail is in.

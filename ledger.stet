@@ -38,10 +38,12 @@ spec fn Ledger.holds(self, block: Block) -> Bool {
 }
 
 spec fn Ledger.is_island(self, block: Block) -> Bool {
-  @holds(block) and block.serial >= 0 and @laps.has_passed(block.serial, block.offset)
+  @holds(block) and not @is_parked(block) and @laps.has_passed(block.serial, block.offset)
 }
 
-spec fn Ledger.is_parked(self, block: Block) -> Bool { @holds(block) and block.serial < 0 }
+spec fn Ledger.is_parked(self, block: Block) -> Bool {
+  @holds(block) and block.serial < lowest_plain_serial
+}
 
 spec fn Ledger.is_queued(self, block: Block) -> Bool {
   @holds(block) and not @is_island(block) and not @is_parked(block)
@@ -335,7 +337,7 @@ inline fn Ledger.release(edit self, block: Block, slot: Slot) {
   }
 
   claim every other: Block {
-    if block.serial < 0 and @is_queued(other) { @head_offset() == old @head_offset() }
+    if (old self).is_parked(block) and @is_queued(other) { @head_offset() == old @head_offset() }
   }
 
   prove every other: Slot {

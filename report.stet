@@ -135,12 +135,12 @@ fn Ledger.report(self) -> Report {
 fn Ledger.list_parked(self, edit walk: Walk) -> List<Block> {
   proved require @is_valid() and @roster.can_take(walk)
   proved require @roster.has_none(@roster.earliest, @roster.position(walk))
-  claim @roster.can_take(walk) and @roster.has_none(0, @roster.position(walk))
+  claim @roster.can_take(walk) and @roster.has_none(lowest_plain_serial, @roster.position(walk))
   claim every block: Block { @is_parked(block) == result.has(block) }
   claim is_in_parking_order(result)
 
   var parked = List<Block>()
-  while @roster.reached(walk) < 0 {
+  while is_parked_serial(@roster.reached(walk)) {
     invariant @lists_parked_before(parked, @roster.position(walk))
 
     Member { slot, serial } = @roster.take_veteran(edit walk)
@@ -172,7 +172,7 @@ fn Ledger.find_queue(self) -> (Size, Queue) {
 
   prove every block: Block {
     if @holds(block) {
-      @is_island(block) == (0 <= block.serial < queue.first_serial)
+      @is_island(block) == (lowest_plain_serial <= block.serial < queue.first_serial)
     }
   }
 
@@ -212,7 +212,8 @@ fn Ledger.add_islands(
 }
 
 inline fn Ledger.island_for(self, member: Member, queue: Queue) -> Island {
-  proved require @is_valid() and @has_queue(queue) and 0 <= member.serial < queue.first_serial
+  proved require @is_valid() and @has_queue(queue)
+  proved require lowest_plain_serial <= member.serial < queue.first_serial
   proved require @roster.has(member.slot) and @roster.serial(member.slot) == member.serial
   claim @is_in(result.block, member.slot) and @loses(result.block, result.lost_bytes)
 
@@ -231,11 +232,11 @@ fn Queue.surrounds(self, offset: Size) -> Bool {
 
 // The gap in front of an island, and the one after it unless another island follows that.
 inline fn Ledger.free_beside(self, island: Record, queue: Queue) -> Int {
-  proved require @roster.is_settled() and queue.first_serial >= 0
+  proved require @roster.is_settled() and queue.first_serial >= lowest_plain_serial
   proved require island.next == seam or @roster.has(island.next)
 
   before = island.start - @layout.records[island.previous].end
   after = @layout.records[island.next].start - island.end
-  if queue.has_parked and @roster.serial_of(island.next) < 0 { return before + after }
+  if queue.has_parked and is_parked_serial(@roster.serial_of(island.next)) { return before + after }
   before + if @roster.is_before(island.next, queue.first_serial) { 0 } else { after }
 }

@@ -10,8 +10,9 @@
 part proofs/roster
 
 import masks
-import ./laps { Laps, no_serial }
+import ./laps { Laps }
 import ./layout { Layout, Slot, seam }
+import ./serials { is_parked_serial, lowest_plain_serial, no_serial }
 import ./veterans { Veterans }
 
 pub const page_size = 64
@@ -29,7 +30,7 @@ const ends: PageId = 0
 const veteran_mark = Int.min_value()
 
 // Parked blocks' serials stay above those marks.
-type Earliest = Int where veteran_mark + (1 << 33) <= it <= 0
+type Earliest = Int where veteran_mark + (1 << 33) <= it <= lowest_plain_serial
 
 // A batch is long enough to prefetch within, and short enough to stay in the cache.
 const batch_size = 1024
@@ -61,10 +62,11 @@ pub type Roster {
   veterans: Veterans = Veterans.new(),
 
   // The blocks before this serial are veterans, and the others are in pages.
-  boundary: ProofOnly<Int> = proof_only(0),
+  boundary: ProofOnly<Int> = proof_only(lowest_plain_serial),
   vacant: ProofOnly<SpecSet<PageId>> = proof_only(SpecSet<PageId>()),
 }
-  claim 1 <= @pages.size <= 1 << 26 and @first(ends) == veteran_mark and 0 <= @boundary <= @arrivals
+  claim 1 <= @pages.size <= 1 << 26 and @first(ends) == veteran_mark
+  claim lowest_plain_serial <= @boundary <= @arrivals
   claim @needs_page() or @has_page()
   claim @are_pages_sound()
   claim @are_pages_from(@boundary)
@@ -109,7 +111,7 @@ pub spec fn Roster.has_page(self) -> Bool { @first(@filling) == @arrivals - @arr
 pub spec fn Roster.is_settled(self) -> Bool { @boundary % 64 == 0 }
 
 pub fn Roster.new(first_serial: Int) -> Roster {
-  require first_serial >= 0 and first_serial & 63 == 0
+  require first_serial >= lowest_plain_serial and first_serial & 63 == 0
   claim result.arrivals == first_serial and result.is_settled() and not result.has_page()
   claim every slot: Slot { not result.has(slot) }
 
@@ -164,31 +166,37 @@ pub inline fn Roster.find(self, serial: Int) -> Slot? {
   slot_in(page, serial)
 }
 
-// The serial of the block in a slot. The seam's is later than any block's.
+// What a slot's page says of it. That's its block's serial, or for a veteran, its entry's mark.
+fn Roster.serial_or_mark(self, slot: Slot) -> Int { @pages[slot >> 6].first_serial + (slot & 63) }
+
+// Pages hold only plain blocks' serials, so any lower number in one is a mark.
+fn is_veteran_mark(serial_or_mark: Int) -> Bool { serial_or_mark < lowest_plain_serial }
+
+// The serial of the block in a slot. The seam's is higher than any block's.
 pub fn Roster.serial_of(self, slot: Slot) -> Int {
   proved require slot == seam or @has(slot)
   claim result == if slot == seam { no_serial } else { @serial(slot) }
   claim never panics
 
-  serial = @pages[slot >> 6].first_serial + (slot & 63)
-  if serial < 0 { @veterans.serial_at(serial - veteran_mark) } else { serial }
+  number = @serial_or_mark(slot)
+  if is_veteran_mark(number) { @veterans.serial_at(number - veteran_mark) } else { number }
 }
 
 // Whether the block in a slot arrived before the block `serial`. The seam never did.
 pub inline fn Roster.is_before(self, slot: Slot, serial: Int) -> Bool {
-  proved require @is_settled() and serial >= 0 and (slot == seam or @has(slot))
+  proved require @is_settled() and serial >= lowest_plain_serial and (slot == seam or @has(slot))
   claim result == (slot != seam and @serial(slot) < serial)
 
   if not @is_paged(serial) { return @serial_of(slot) < serial }
 
   // Every veteran did, so there's no need for a branch that would be hard to predict.
-  (@pages[slot >> 6].first_serial + (slot & 63) < serial) & (slot != seam)
+  (@serial_or_mark(slot) < serial) & (slot != seam)
 }
 
 pub fn Roster.has_parked(self) -> Bool {
-  claim result or every slot: Slot { not @has(slot) or @serial(slot) >= 0 }
+  claim result or every slot: Slot { not @has(slot) or @serial(slot) >= lowest_plain_serial }
 
-  @veterans.lowest_serial() < 0
+  is_parked_serial(@veterans.lowest_serial())
 }
 
 pub fn Roster.needs_page(self) -> Bool { @arrivals & 63 == 0 }
@@ -428,7 +436,9 @@ fn Roster.is_directory_full(self) -> Bool {
 }
 
 fn enter(edit directory: List<PageId>, page: PageId, first_serial: Int) {
-  proved require directory.size > 0 and directory.size.is_power_of_two() and first_serial >= 0
+  proved require directory.size > 0
+    and directory.size.is_power_of_two()
+    and first_serial >= lowest_plain_serial
   claim directory == (old directory).with_item_at(cell(first_serial, directory.size), page)
 
   directory[(first_serial >> 6) & (directory.size - 1)] = page

@@ -11,9 +11,10 @@ pub module
 part ledger, report, proofs/alignment, proofs/ledger, proofs/report
 
 import ./finder { Finder, is_quick }
-import ./laps { Laps, no_serial }
+import ./laps { Laps }
 import ./layout { Gap, Layout, Record, Slot, gap_is_clear, seam }
 import ./roster { Member, Move, Roster, Walk, largest_batch, page_size, resumes_at, serials_differ }
+import ./serials { is_parked_serial, lowest_plain_serial, no_serial }
 
 // The size of a ring's region, in bytes. If this and every size that's asked for are multiples of a
 // number, so is every offset.
@@ -381,7 +382,9 @@ pub fn Ring.is_island(self, block: Block) -> Bool {
   claim never panics
   claim terminates
 
-  block.serial >= 0 and @is_live(block) and @ledger.laps.has_passed(block.serial, block.offset)
+  not is_parked_serial(block.serial)
+    and @is_live(block)
+    and @ledger.laps.has_passed(block.serial, block.offset)
 }
 
 // Whether the block is live and came from `park`.
@@ -391,7 +394,7 @@ pub fn Ring.is_parked(self, block: Block) -> Bool {
   claim never panics
   claim terminates
 
-  block.serial < 0 and @is_live(block)
+  is_parked_serial(block.serial) and @is_live(block)
 }
 
 // Whether this ring handed out the block, and it has this size now and hasn't been freed.

@@ -1,7 +1,8 @@
 // The blocks that have no page of the Roster, because they've outlived theirs or are parked.
 // They're in the order of their serials, and "older" means a lower one.
-import ./laps { Laps, no_serial }
+import ./laps { Laps }
 import ./layout { Layout, Slot, seam }
+import ./serials { no_serial }
 
 // Each entry keeps its slot for good, and the two are used again together. A vacant one has no
 // serial.

@@ -31,7 +31,7 @@ spec fn Ledger.strands(self, before: Ledger, offset: Int) -> Bool {
 spec fn Ledger.are_laps_right(self) -> Bool {
   Laps { earlier, later, tail } = @laps
   has_wrapped = later != no_serial
-  0 <= earlier <= @roster.arrivals
+  lowest_plain_serial <= earlier <= @roster.arrivals
     and (if has_wrapped { earlier <= later <= @roster.arrivals } else { tail <= @head_offset() })
     and (every block: Block {
       if @holds(block) and block.serial >= earlier {

@@ -3,11 +3,11 @@ part of straggler
 
 // Whether a Queue tells the islands from the other blocks, and says which are behind the head.
 spec fn Ledger.has_queue(self, queue: Queue) -> Bool {
-  queue.first_serial >= 0
-    and (queue.has_parked or @roster.has_none(@roster.earliest, 0))
+  queue.first_serial >= lowest_plain_serial
+    and (queue.has_parked or @roster.has_none(@roster.earliest, lowest_plain_serial))
     and (every block: Block {
       if @holds(block) {
-        @is_island(block) == (0 <= block.serial < queue.first_serial)
+        @is_island(block) == (lowest_plain_serial <= block.serial < queue.first_serial)
       }
     })
     and every block: Block {
@@ -17,16 +17,16 @@ spec fn Ledger.has_queue(self, queue: Queue) -> Bool {
 
 // Whether a report is right, if the islands are the plain blocks before this serial.
 spec fn Ledger.reports_before(self, report: Report, serial: Int) -> Bool {
-  serial >= 0
+  serial >= lowest_plain_serial
     and report.is_oldest_first()
     and report.adds_up()
     and (every island in report.islands {
       @holds(island.block)
-        and 0 <= island.block.serial < serial
+        and lowest_plain_serial <= island.block.serial < serial
         and @loses(island.block, island.lost_bytes)
     })
     and every block: Block {
-      if @holds(block) and 0 <= block.serial < serial { report.has(block) }
+      if @holds(block) and lowest_plain_serial <= block.serial < serial { report.has(block) }
     }
 }
 
@@ -98,7 +98,7 @@ proof fn queue_surrounds(ledger: Ledger, queue: Queue, oldest: Block) {
   require ledger.is_valid() and ledger.is_queued(oldest)
   require every block: Block {
     if ledger.holds(block) {
-      ledger.is_island(block) == (0 <= block.serial < oldest.serial)
+      ledger.is_island(block) == (lowest_plain_serial <= block.serial < oldest.serial)
     }
   }
 
@@ -135,7 +135,8 @@ proof fn gaps_beside(ledger: Ledger, island: Block, slot: Slot, queue: Queue) {
   spec to = ledger.layout.record(record.next).start
   claim ledger.is_gap(from, island.offset) and ledger.is_gap(island.offset + island.size, to)
   claim ledger.has_island_at(to)
-    == (record.next != seam and 0 <= ledger.roster.serial(record.next) < queue.first_serial)
+    == (record.next != seam
+      and lowest_plain_serial <= ledger.roster.serial(record.next) < queue.first_serial)
 
   layout_gap_is_gap(ledger, slot)
   prove every block: Block {

@@ -12,11 +12,15 @@ spec fn Roster.older(self, page: PageId) -> PageId { @pages.get(page)?.older els
 spec fn Roster.newer(self, page: PageId) -> PageId { @pages.get(page)?.newer else ends }
 
 // Whether the page is for 64 blocks that arrived together.
-spec fn Roster.is_dated(self, page: PageId) -> Bool { 0 <= @first(page) < no_serial }
+spec fn Roster.is_dated(self, page: PageId) -> Bool {
+  lowest_plain_serial <= @first(page) < no_serial
+}
 
 spec fn Roster.is_listed(self, page: PageId) -> Bool { page == ends or @is_dated(page) }
 
-spec fn Roster.is_veterans_page(self, page: PageId) -> Bool { page != ends and @first(page) < 0 }
+spec fn Roster.is_veterans_page(self, page: PageId) -> Bool {
+  page != ends and @first(page) < lowest_plain_serial
+}
 
 // Whether the page has been taken, and not yet put to use.
 spec fn Roster.is_spare(self, page: PageId) -> Bool {

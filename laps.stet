@@ -1,8 +1,9 @@
-// Says which blocks the tail has passed, with no need to visit them.
+// Says which blocks are in the queue, with no need to visit them.
 //
-// The blocks that are neither islands nor parked are the queue. It's never longer than the ring, so
-// it's made of the end of one lap of the head and the start of the next. The tail is an offset in
-// the earlier lap, and it can pass any number of blocks at once.
+// A live block is queued, an island or parked, and the last two kinds together are *unqueued*. The
+// queue is never longer than the ring, so it's made of the end of one lap of the head and the start
+// of the next. The tail is an offset in the earlier lap, and it can pass any number of blocks at
+// once, which makes them islands.
 
 import ./layout { Layout, Slot }
 import ./serials { no_serial }
@@ -14,22 +15,22 @@ pub type Laps {
   pub readonly tail: Size = 0,
 }
 
-// Whether the tail has left the block's lap altogether, and so has passed it wherever it is.
-pub fn Laps.has_passed_lap_of(self, serial: Int) -> Bool { serial < @earlier }
+// Whether a block is unqueued wherever it is, because it's parked or the tail has left its lap.
+pub fn Laps.is_below_both_laps(self, serial: Int) -> Bool { serial < @earlier }
 
-// Whether a live block is out of the queue. A parked one always is, since its serial is negative.
-pub fn Laps.has_passed(self, serial: Int, offset: Size) -> Bool {
-  @has_passed_lap_of(serial) or (serial < @later and offset < @tail)
+// Whether a live block is an island or parked.
+pub fn Laps.is_unqueued(self, serial: Int, offset: Size) -> Bool {
+  @is_below_both_laps(serial) or (serial < @later and offset < @tail)
 }
 
 // The same, for the block in a slot. Its record is only read if that's needed.
-pub inline fn Laps.has_passed_slot(self, layout: Layout, slot: Slot, serial: Int) -> Bool {
-  claim result == @is_past(layout, slot, serial)
+pub inline fn Laps.is_slot_unqueued(self, layout: Layout, slot: Slot, serial: Int) -> Bool {
+  claim result == @is_unqueued_in(layout, slot, serial)
 
-  @has_passed_lap_of(serial) or @has_passed(serial, layout.records[slot].start)
+  @is_below_both_laps(serial) or @is_unqueued(serial, layout.records[slot].start)
 }
 
-pub spec fn Laps.is_past(self, layout: Layout, slot: Slot, serial: Int) -> Bool {
+pub spec fn Laps.is_unqueued_in(self, layout: Layout, slot: Slot, serial: Int) -> Bool {
   serial < @earlier or (serial < @later and layout.start(slot) < @tail)
 }
 
@@ -45,10 +46,10 @@ pub fn Laps.skip(edit self, from: Size, to: Size, serial: Int) {
   if @later != no_serial { @tail = max(@tail, to) }
 }
 
-// The head has gone back to the end of the block `serial`, which isn't an island.
+// The head has gone back to the end of the block `serial`, which is queued.
 pub fn Laps.retreat_to(edit self, serial: Int) {
   if serial < @later { @later = no_serial }
 }
 
-// Starts again when only islands are left, so that the block `serial` begins the queue.
+// Starts again when no block is queued, so that the block `serial` begins the queue.
 pub fn Laps.starting_at(serial: Int) -> Laps { Laps { earlier: serial } }

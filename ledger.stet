@@ -38,7 +38,7 @@ spec fn Ledger.holds(self, block: Block) -> Bool {
 }
 
 spec fn Ledger.is_island(self, block: Block) -> Bool {
-  @holds(block) and not @is_parked(block) and @laps.has_passed(block.serial, block.offset)
+  @holds(block) and not @is_parked(block) and @laps.is_unqueued(block.serial, block.offset)
 }
 
 spec fn Ledger.is_parked(self, block: Block) -> Bool {
@@ -394,7 +394,7 @@ fn Ledger.retreat(edit self, previous: Slot) {
 
   newest = @roster.newest()
   proof if newest != seam { newest_comes_last(self, @block_in(newest)) }
-  if newest == seam or @has_passed(newest) {
+  if newest == seam or @is_unqueued(newest) {
     @head = previous
     @laps = Laps.starting_at(@roster.arrivals)
   } else {
@@ -406,11 +406,11 @@ fn Ledger.retreat(edit self, previous: Slot) {
   @finder.remove_gap(@layout.gap_after(@head))
 }
 
-// The seam's serial is later than any block's, so this is false of the seam.
-fn Ledger.has_passed(self, slot: Slot) -> Bool {
+// The seam's serial is higher than any block's, so this is false of the seam.
+fn Ledger.is_unqueued(self, slot: Slot) -> Bool {
   proved require slot == seam or @roster.has(slot)
 
-  @laps.has_passed(@roster.serial_of(slot), @layout.records[slot].start)
+  @laps.is_unqueued(@roster.serial_of(slot), @layout.records[slot].start)
 }
 
 inline fn Ledger.slot_of(self, block: Block) -> Slot? {

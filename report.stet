@@ -106,13 +106,13 @@ fn Ledger.report(self) -> Report {
   claim is_in_parking_order(result.parked)
   claim result.parked_bytes == result.parked.sum(block => block.size)
 
-  (count, queue) = @find_queue()
-  var walk = @roster.start_walk(count), batch = List<Member>()
+  (unqueued, queue) = @find_queue()
+  var walk = @roster.start_walk(unqueued), batch = List<Member>()
   parked = @list_parked(edit walk)
   parked_bytes = parked.sum(block => block.size)
   var report = Report { islands: [], island_bytes: 0, lost_bytes: 0, parked, parked_bytes }
-  report.islands.reserve_exact(count - report.parked.size)
-  batch.reserve_exact(min(count, largest_batch))
+  report.islands.reserve_exact(unqueued - report.parked.size)
+  batch.reserve_exact(min(unqueued, largest_batch))
   while @roster.reached(walk) < queue.first_serial {
     invariant @roster.can_take(walk)
       and @reports_before(report, min(@roster.position(walk), queue.first_serial))
@@ -154,13 +154,13 @@ fn Ledger.list_parked(self, edit walk: Walk) -> List<Block> {
   parked
 }
 
-// Returns the number of islands and parked blocks too.
+// Returns the number of unqueued blocks too.
 fn Ledger.find_queue(self) -> (Size, Queue) {
   proved require @is_valid()
   claim @has_queue(result.1)
 
-  proof islands_are_oldest(self)
-  (count, oldest) = @roster.count_islands(@laps, @layout)
+  proof unqueued_are_lowest(self)
+  (unqueued, oldest) = @roster.count_unqueued(@laps, @layout)
 
   // If no block is queued, the oldest is the seam, and the queue is the empty stretch there.
   queue = Queue {
@@ -177,7 +177,7 @@ fn Ledger.find_queue(self) -> (Size, Queue) {
   }
 
   proof if oldest != seam { queue_surrounds(self, queue, @block_in(oldest)) }
-  (count, queue)
+  (unqueued, queue)
 }
 
 // Adds a batch, which has the blocks whose serials are in `from..to`.

@@ -523,34 +523,33 @@ pub fn Roster.newest(self) -> Slot {
   if page == ends { @veterans.newest() } else { slot_in(page, @pages[page].live.bit_width() - 1) }
 }
 
-// Counts the islands, and returns the oldest block that isn't one, or the seam. Here and below, a
-// parked block counts as an island.
-pub fn Roster.count_islands(self, laps: Laps, layout: Layout) -> (Size, Slot) {
-  proved require @is_settled() and @are_islands_oldest(laps, layout)
+// Counts the unqueued blocks, and returns the oldest queued one, or else the seam.
+pub fn Roster.count_unqueued(self, laps: Laps, layout: Layout) -> (Size, Slot) {
+  proved require @is_settled() and @are_unqueued_lowest(laps, layout)
   claim @starts_queue(result.1, laps, layout)
 
   proof veterans_are_members(self)
-  var (count, failing) = @veterans.count_islands(laps, layout)
-  if failing is some(slot) { return (count, slot) }
+  var (count, oldest_queued) = @veterans.count_unqueued(laps, layout)
+  if oldest_queued is some(slot) { return (count, slot) }
 
   var page = @pages[ends].newer
   while @pages[page].live != 0 {
-    invariant @is_listed(page) and @are_islands_before(@start_of(page), laps, layout)
+    invariant @is_listed(page) and @are_unqueued_below(@start_of(page), laps, layout)
 
     var Page { first_serial, live, newer, .. } = @pages[page]
     last = live.bit_width() - 1
     proof page_has_members(self, page)
     prove has_bit(live, last) and every place in last + 1..64 { not has_bit(live, place) }
     prove @has(slot_in(page, last)) and @serial(slot_in(page, last)) == first_serial + last
-    if not laps.has_passed_slot(layout, slot_in(page, last), first_serial + last) {
+    if not laps.is_slot_unqueued(layout, slot_in(page, last), first_serial + last) {
       spec var done = 0
       loop {
         invariant 0 <= done <= last and @has_rest_of(page, done, live)
-        invariant @are_islands_before(first_serial + done, laps, layout)
+        invariant @are_unqueued_below(first_serial + done, laps, layout)
 
         place = masks.first_set_bit(live)
         proof next_member(self, page, done, live)
-        if not laps.has_passed_slot(layout, slot_in(page, place), first_serial + place) {
+        if not laps.is_slot_unqueued(layout, slot_in(page, place), first_serial + place) {
           return (count, slot_in(page, place))
         }
 
@@ -568,33 +567,33 @@ pub fn Roster.count_islands(self, laps: Laps, layout: Layout) -> (Size, Slot) {
   (count, seam)
 }
 
-spec fn Roster.is_island(self, slot: Slot, laps: Laps, layout: Layout) -> Bool {
-  laps.is_past(layout, slot, @serial(slot))
+spec fn Roster.is_unqueued(self, slot: Slot, laps: Laps, layout: Layout) -> Bool {
+  laps.is_unqueued_in(layout, slot, @serial(slot))
 }
 
-pub spec fn Roster.are_islands_oldest(self, laps: Laps, layout: Layout) -> Bool {
+pub spec fn Roster.are_unqueued_lowest(self, laps: Laps, layout: Layout) -> Bool {
   every a: Slot {
     every b: Slot {
-      if @has(a) and @has(b) and @serial(a) <= @serial(b) and @is_island(b, laps, layout) {
-        @is_island(a, laps, layout)
+      if @has(a) and @has(b) and @serial(a) <= @serial(b) and @is_unqueued(b, laps, layout) {
+        @is_unqueued(a, laps, layout)
       }
     }
   }
 }
 
-spec fn Roster.are_islands_before(self, serial: Int, laps: Laps, layout: Layout) -> Bool {
+spec fn Roster.are_unqueued_below(self, serial: Int, laps: Laps, layout: Layout) -> Bool {
   every slot: Slot {
-    if @has(slot) and @serial(slot) < serial { @is_island(slot, laps, layout) }
+    if @has(slot) and @serial(slot) < serial { @is_unqueued(slot, laps, layout) }
   }
 }
 
 spec fn Roster.starts_queue(self, slot: Slot, laps: Laps, layout: Layout) -> Bool {
   if slot == seam {
-    @are_islands_before(no_serial, laps, layout)
+    @are_unqueued_below(no_serial, laps, layout)
   } else {
     @has(slot)
-      and not @is_island(slot, laps, layout)
-      and @are_islands_before(@serial(slot), laps, layout)
+      and not @is_unqueued(slot, laps, layout)
+      and @are_unqueued_below(@serial(slot), laps, layout)
   }
 }
 

@@ -33,7 +33,7 @@ fn Class.remove(edit self, position: Int) {
   expect @roster.find(serial) is none
 }
 
-// It has a record for each slot. Only the serials decide which blocks are islands here.
+// It has a record for each slot. Only the serials decide which blocks are queued here.
 fn Class.layout(self) -> Layout {
   var layout = Layout.new(1)
   layout.make_room(@roster.slot_count())
@@ -49,7 +49,7 @@ fn Class.check(self) {
 
   for count in [0, slots.size / 2, slots.size] {
     cut = @members.get(count)?.0 else no_serial
-    expect @roster.count_islands(Laps.starting_at(cut), @layout())
+    expect @roster.count_unqueued(Laps.starting_at(cut), @layout())
       == (count, slots.get(count) else seam)
 
     var listed = List<Slot>(), walk = @roster.start_walk(count), batch = List<Member>()
@@ -116,7 +116,7 @@ test "more veterans than fit in a batch are listed in order" {
     if n % 3 != 0 { class.remove(class.members.size - 1) }
   }
 
-  expect class.roster.veterans.count_islands(Laps.starting_at(no_serial), class.layout()).0
+  expect class.roster.veterans.count_unqueued(Laps.starting_at(no_serial), class.layout()).0
     > 2 * batch_size
   class.check()
 }

@@ -384,7 +384,7 @@ pub fn Ring.is_island(self, block: Block) -> Bool {
 
   not is_parked_serial(block.serial)
     and @is_live(block)
-    and @ledger.laps.has_passed(block.serial, block.offset)
+    and @ledger.laps.is_unqueued(block.serial, block.offset)
 }
 
 // Whether the block is live and came from `park`.

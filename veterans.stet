@@ -218,11 +218,13 @@ pub spec fn Veterans.newest_entry(self) -> u32 {
   @older(ends)
 }
 
-// Counts the islands, and returns the oldest block that isn't one. Parked blocks count as islands.
-pub fn Veterans.count_islands(self, laps: Laps, layout: Layout) -> (Size, Slot?) {
+// Counts the unqueued blocks, and returns the oldest queued one.
+pub fn Veterans.count_unqueued(self, laps: Laps, layout: Layout) -> (Size, Slot?) {
   proved require every a: u32 {
     every b: u32 {
-      if @serial(a) <= @serial(b) and @is_island(b, laps, layout) { @is_island(a, laps, layout) }
+      if @serial(a) <= @serial(b) and @is_unqueued(b, laps, layout) {
+        @is_unqueued(a, laps, layout)
+      }
     }
   }
 
@@ -230,27 +232,27 @@ pub fn Veterans.count_islands(self, laps: Laps, layout: Layout) -> (Size, Slot?)
     any first: u32 {
       @has(first)
         and @slot(first) == slot
-        and not @is_island(first, laps, layout)
+        and not @is_unqueued(first, laps, layout)
         and every entry: u32 {
-          if @serial(entry) < @serial(first) { @is_island(entry, laps, layout) }
+          if @serial(entry) < @serial(first) { @is_unqueued(entry, laps, layout) }
         }
     }
   } else {
     every entry: u32 {
-      if @has(entry) { @is_island(entry, laps, layout) }
+      if @has(entry) { @is_unqueued(entry, laps, layout) }
     }
   }
 
   newest = @entries[@links[ends].older]
-  if newest.serial == no_serial or laps.has_passed_slot(layout, newest.slot, newest.serial) {
+  if newest.serial == no_serial or laps.is_slot_unqueued(layout, newest.slot, newest.serial) {
     return (@by_serial.size, none)
   }
 
   var count = 0, entry = @links[ends].newer
-  while laps.has_passed_slot(layout, @entries[entry].slot, @entries[entry].serial) {
+  while laps.is_slot_unqueued(layout, @entries[entry].slot, @entries[entry].serial) {
     invariant @has(entry)
     invariant every other: u32 {
-      if @serial(other) < @serial(entry) { @is_island(other, laps, layout) }
+      if @serial(other) < @serial(entry) { @is_unqueued(other, laps, layout) }
     }
 
     count += 1
@@ -260,8 +262,8 @@ pub fn Veterans.count_islands(self, laps: Laps, layout: Layout) -> (Size, Slot?)
   (count, @entries[entry].slot)
 }
 
-pub spec fn Veterans.is_island(self, entry: u32, laps: Laps, layout: Layout) -> Bool {
-  @has(entry) and laps.is_past(layout, @slot(entry), @serial(entry))
+pub spec fn Veterans.is_unqueued(self, entry: u32, laps: Laps, layout: Layout) -> Bool {
+  @has(entry) and laps.is_unqueued_in(layout, @slot(entry), @serial(entry))
 }
 
 // The entry of the oldest block, for a walk that will visit up to `most` of them.

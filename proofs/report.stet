@@ -73,10 +73,10 @@ proof fn lists_one_more_parked(ledger: Ledger, blocks: [Block], next: Block, to:
   }
 }
 
-// A block whose serial is lower than an island's is out of the queue too.
-proof fn islands_are_oldest(ledger: Ledger) {
+// A block whose serial is lower than an unqueued one's is unqueued too.
+proof fn unqueued_are_lowest(ledger: Ledger) {
   require ledger.is_valid()
-  claim ledger.roster.are_islands_oldest(ledger.laps, ledger.layout)
+  claim ledger.roster.are_unqueued_lowest(ledger.laps, ledger.layout)
 
   prove every a: Slot {
     every b: Slot {

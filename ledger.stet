@@ -157,7 +157,7 @@ fn Ledger.park(edit self, size: Int) -> Block fails Refusal {
   }
 
   claim if succeeds {
-    result.serial == @roster.earliest and result.serial < before.roster.earliest
+    result.serial == @roster.latest_parked and result.serial < before.roster.latest_parked
   }
 
   claim @roster.arrivals == before.roster.arrivals
@@ -180,7 +180,7 @@ fn Ledger.place_parked(edit self, owner: Slot, size: Size) -> Block {
   claim @is_valid() and @capacity() == old @capacity()
   claim @laps == old @laps and @head_offset() == old @head_offset()
   claim result.offset == (old @layout).limit(owner) - size and result.size == size
-  claim result.serial == @roster.earliest and result.serial < old @roster.earliest
+  claim result.serial == @roster.latest_parked and result.serial < old @roster.latest_parked
   claim @roster.arrivals == old @roster.arrivals
   claim @adds(old self, result) and (old self).is_free(result.offset, size)
 
@@ -193,7 +193,7 @@ fn Ledger.place_parked(edit self, owner: Slot, size: Size) -> Block {
   offset = @layout.insert_after(owner, slot, size, skipped: gap.size - size)
   proof gap_is_clear(@layout, owner)
   if owner != @head { @finder.add_gap(@layout.gap_after(owner)) }
-  block = Block { offset, size, serial: @roster.earliest }
+  block = Block { offset, size, serial: @roster.latest_parked }
   prove @finder.knows(@layout, @head)
   proof parking_keeps_the_queue(old self, self, block, slot)
   proof gap_is_free(old self, owner, gap.size)
@@ -392,14 +392,15 @@ fn Ledger.retreat(edit self, previous: Slot) {
   claim every block: Block { @is_island(block) == (old self).is_island(block) }
   claim @head == previous or any block: Block { @is_queued(block) }
 
-  newest = @roster.newest()
-  proof if newest != seam { newest_comes_last(self, @block_in(newest)) }
-  if newest == seam or @is_unqueued(newest) {
+  // If any block is queued, this is the newest of them.
+  last = @roster.slot_of_highest_serial()
+  proof if last != seam { highest_serial_comes_last(self, @block_in(last)) }
+  if last == seam or @is_unqueued(last) {
     @head = previous
     @laps = Laps.starting_at(@roster.arrivals)
   } else {
-    @head = newest
-    @laps.retreat_to(@roster.serial_of(newest))
+    @head = last
+    @laps.retreat_to(@roster.serial_of(last))
   }
 
   proof gap_is_clear(@layout, @head)

@@ -115,7 +115,7 @@ fn Ledger.report(self) -> Report {
   batch.reserve_exact(min(unqueued, largest_batch))
   while @roster.reached(walk) < queue.first_serial {
     invariant @roster.can_take(walk)
-      and @reports_before(report, min(@roster.position(walk), queue.first_serial))
+      and @reports_below(report, min(@roster.position(walk), queue.first_serial))
 
     from: ProofOnly<Int> = proof_only(@roster.position(walk))
     @roster.next_batch(edit walk, queue.first_serial, edit batch)
@@ -134,14 +134,14 @@ fn Ledger.report(self) -> Report {
 // Takes a new walk past the parked blocks, and returns them oldest first.
 fn Ledger.list_parked(self, edit walk: Walk) -> List<Block> {
   proved require @is_valid() and @roster.can_take(walk)
-  proved require @roster.has_none(@roster.earliest, @roster.position(walk))
+  proved require @roster.has_none(@roster.latest_parked, @roster.position(walk))
   claim @roster.can_take(walk) and @roster.has_none(lowest_plain_serial, @roster.position(walk))
   claim every block: Block { @is_parked(block) == result.has(block) }
   claim is_in_parking_order(result)
 
   var parked = List<Block>()
   while is_parked_serial(@roster.reached(walk)) {
-    invariant @lists_parked_before(parked, @roster.position(walk))
+    invariant @lists_parked_below(parked, @roster.position(walk))
 
     Member { slot, serial } = @roster.take_veteran(edit walk)
     Record { start, end, .. } = @layout.records[slot]
@@ -190,13 +190,13 @@ fn Ledger.add_islands(
   to: ProofOnly<Int>,
 ) {
   proved require @is_valid() and @has_queue(queue) and to <= queue.first_serial
-  proved require @roster.lists(batch, from, to) and @reports_before(report, from)
-  claim @reports_before(report, to)
+  proved require @roster.lists(batch, from, to) and @reports_below(report, from)
+  claim @reports_below(report, to)
 
   for member in batch.first_items(2 * lookahead) { @layout.prefetch(member.slot) }
   for member in batch.first_items(lookahead) { @layout.prefetch_neighbors(member.slot) }
   for n, member in batch {
-    invariant @reports_before(report, resumes_at(batch, from, n))
+    invariant @reports_below(report, resumes_at(batch, from, n))
 
     if n + lookahead < batch.size { @layout.prefetch_neighbors(batch[n + lookahead].slot) }
     if n + 2 * lookahead < batch.size { @layout.prefetch(batch[n + 2 * lookahead].slot) }
@@ -238,5 +238,5 @@ inline fn Ledger.free_beside(self, island: Record, queue: Queue) -> Int {
   before = island.start - @layout.records[island.previous].end
   after = @layout.records[island.next].start - island.end
   if queue.has_parked and is_parked_serial(@roster.serial_of(island.next)) { return before + after }
-  before + if @roster.is_before(island.next, queue.first_serial) { 0 } else { after }
+  before + if @roster.has_serial_below(island.next, queue.first_serial) { 0 } else { after }
 }

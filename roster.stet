@@ -1,12 +1,12 @@
-// Gives each live block a slot, finds it by its serial, and keeps the order of arrival.
+// Gives each live block a slot, finds it by its serial, and keeps the order of the serials.
 //
 // Slots come in pages of 64, and blocks that arrive together share a page. So a pipeline goes
 // through its records in order, which memory is quick at, and a block's serial and its place in the
 // order needn't be stored. A page is used again when it's empty. A straggler would hold on to a
 // whole page, so the last blocks of old pages are moved to slots that the Veterans keep track of.
 //
-// A parked block joins the Veterans at once. Its serial is negative, and lower than any before it,
-// so it counts as older than every other block and never stands between the head and the newest.
+// A parked block joins the Veterans at once. Its serial is lower than any before it, so in the
+// order of serials it never comes between two plain blocks.
 part proofs/roster
 
 import masks
@@ -30,7 +30,7 @@ const ends: PageId = 0
 const veteran_mark = Int.min_value()
 
 // Parked blocks' serials stay above those marks.
-type Earliest = Int where veteran_mark + (1 << 33) <= it <= lowest_plain_serial
+type LatestParked = Int where veteran_mark + (1 << 33) <= it <= lowest_plain_serial
 
 // A batch is long enough to prefetch within, and short enough to stay in the cache.
 const batch_size = 1024
@@ -50,8 +50,8 @@ type Page {
 pub data Move { from: Slot, to: Slot, is_last: Bool }
 
 pub type Roster {
-  pub readonly arrivals: Int,       // The next block's serial.
-  pub readonly earliest: Earliest,  // The next parked block's serial is one less than this.
+  pub readonly arrivals: Int,                // The next plain block's serial.
+  pub readonly latest_parked: LatestParked,  // The next parked block's serial is one less.
   pages: List<Page> = [Page { first_serial: veteran_mark }],
   filling: PageId = ends,  // The page that new blocks go in.
   first_vacant: PageId = ends,  // Vacant pages are chained by `newer`.
@@ -61,7 +61,7 @@ pub type Roster {
   directory: List<PageId> = [ends],
   veterans: Veterans = Veterans.new(),
 
-  // The blocks before this serial are veterans, and the others are in pages.
+  // The blocks below this serial are veterans, and the others are in pages.
   boundary: ProofOnly<Int> = proof_only(lowest_plain_serial),
   vacant: ProofOnly<SpecSet<PageId>> = proof_only(SpecSet<PageId>()),
 }
@@ -80,7 +80,7 @@ pub type Roster {
 pub spec fn Roster.has(self, slot: Slot) -> Bool {
   opaque
 
-  claim if result { slot != seam and @earliest <= @serial(slot) < @arrivals }
+  claim if result { slot != seam and @latest_parked <= @serial(slot) < @arrivals }
 
   if @is_veterans_page(page_of(slot)) {
     @veterans.has(@entry(slot))
@@ -115,7 +115,7 @@ pub fn Roster.new(first_serial: Int) -> Roster {
   claim result.arrivals == first_serial and result.is_settled() and not result.has_page()
   claim every slot: Slot { not result.has(slot) }
 
-  Roster { arrivals: first_serial, earliest: -first_serial }
+  Roster { arrivals: first_serial, latest_parked: -first_serial }
 }
 
 pub fn Roster.slot_count(self) -> Size { @pages.size * page_size }
@@ -182,14 +182,14 @@ pub fn Roster.serial_of(self, slot: Slot) -> Int {
   if is_veteran_mark(number) { @veterans.serial_at(number - veteran_mark) } else { number }
 }
 
-// Whether the block in a slot arrived before the block `serial`. The seam never did.
-pub inline fn Roster.is_before(self, slot: Slot, serial: Int) -> Bool {
+// Whether the block in a slot has a lower serial than this one. The seam never has.
+pub inline fn Roster.has_serial_below(self, slot: Slot, serial: Int) -> Bool {
   proved require @is_settled() and serial >= lowest_plain_serial and (slot == seam or @has(slot))
   claim result == (slot != seam and @serial(slot) < serial)
 
   if not @is_paged(serial) { return @serial_of(slot) < serial }
 
-  // Every veteran did, so there's no need for a branch that would be hard to predict.
+  // Every veteran has, so there's no need for a branch that would be hard to predict.
   (@serial_or_mark(slot) < serial) & (slot != seam)
 }
 
@@ -223,26 +223,26 @@ pub fn Roster.add(edit self) {
   @arrivals += 1
 }
 
-// Adds a parked block, and returns its slot. Its serial is then `earliest`.
+// Adds a parked block, and returns its slot. Its serial is then `latest_parked`.
 pub fn Roster.add_parked(edit self) -> Slot {
-  claim not (old self).has(result) and @has(result) and @serial(result) == @earliest
+  claim not (old self).has(result) and @has(result) and @serial(result) == @latest_parked
   claim every slot: Slot { slot == result or @keeps(old self, slot) }
-  claim @earliest == old @earliest - 1 and @arrivals == old @arrivals
+  claim @latest_parked == old @latest_parked - 1 and @arrivals == old @arrivals
   claim @is_settled() == old @is_settled() and @has_page() == old @has_page()
 
   if @veterans.is_full() { @give_veterans_a_page() }
-  @add_earliest_veteran()
+  @add_parked_veteran()
 }
 
-fn Roster.add_earliest_veteran(edit self) -> Slot {
-  claim not (old self).has(result) and @has(result) and @serial(result) == @earliest
+fn Roster.add_parked_veteran(edit self) -> Slot {
+  claim not (old self).has(result) and @has(result) and @serial(result) == @latest_parked
   claim (old self).is_veterans_page(page_of(result))
   claim every slot: Slot { slot == result or @keeps(old self, slot) }
-  claim identical(self, Roster { ..old self, veterans: @veterans, earliest: @earliest })
-  claim @earliest == old @earliest - 1
+  claim identical(self, Roster { ..old self, veterans: @veterans, latest_parked: @latest_parked })
+  claim @latest_parked == old @latest_parked - 1
 
-  @earliest -= 1
-  @veterans.add(@earliest, is_newest: false)
+  @latest_parked -= 1
+  @veterans.add(@latest_parked, is_highest: false)
 }
 
 // Removes a live block. `removed` is its slot.
@@ -378,7 +378,7 @@ fn Roster.add_veteran(edit self, serial: Int, boundary: ProofOnly<Int>) -> Slot 
   claim every slot: Slot { slot == result or @keeps(old self, slot) }
   claim identical(self, Roster { ..old self, veterans: @veterans, boundary })
 
-  slot = @veterans.add(serial, is_newest: true)
+  slot = @veterans.add(serial, is_highest: true)
   @boundary = boundary
   slot
 }
@@ -512,7 +512,7 @@ fn Roster.house_veterans(edit self, page: PageId) {
 
 // The slot of the block with the highest serial, or the seam if there are none. It's only a parked
 // one if they all are.
-pub fn Roster.newest(self) -> Slot {
+pub fn Roster.slot_of_highest_serial(self) -> Slot {
   claim result == seam or @has(result)
   claim every slot: Slot {
     if @has(slot) { result != seam and @serial(slot) <= @serial(result) }
@@ -520,7 +520,11 @@ pub fn Roster.newest(self) -> Slot {
 
   last = @pages[ends].older
   page = if @pages[last].live == 0 { @pages[last].older } else { last }
-  if page == ends { @veterans.newest() } else { slot_in(page, @pages[page].live.bit_width() - 1) }
+  if page == ends {
+    @veterans.slot_of_highest_serial()
+  } else {
+    slot_in(page, @pages[page].live.bit_width() - 1)
+  }
 }
 
 // Counts the unqueued blocks, and returns the oldest queued one, or else the seam.
@@ -602,17 +606,17 @@ pub type Walk { entry: u32, page: PageId }
 
 pub spec fn Walk.is_at_veteran(self) -> Bool { @entry != 0 }
 
-// Starts at the oldest block. `most` is about how many will be listed.
+// Starts at the lowest serial. `most` is about how many will be listed.
 pub fn Roster.start_walk(self, most: Size) -> Walk {
   proved require @is_settled()
-  claim @can_take(result) and @has_none(@earliest, @position(result))
+  claim @can_take(result) and @has_none(@latest_parked, @position(result))
 
   proof veterans_are_members(self)
   proof page_has_members(self, ends)
   Walk { entry: @veterans.start_walk(most), page: @pages[ends].newer }
 }
 
-// The walk has gone through the serials before this one.
+// The walk has gone through the serials below this one.
 pub fn Roster.reached(self, walk: Walk) -> Int {
   proved require @can_take(walk)
   claim result == @position(walk)
@@ -621,7 +625,7 @@ pub fn Roster.reached(self, walk: Walk) -> Int {
   if walk.page != ends { @pages[walk.page].first_serial } else { no_serial }
 }
 
-// Puts a walk's next blocks in `batch`, oldest first, and leaves out those from the serial `end`
+// Puts a walk's next blocks in `batch`, in order, and leaves out those from the serial `end`
 // on.
 pub fn Roster.next_batch(self, edit walk: Walk, end: Int, edit batch: List<Member>) {
   proved require @is_settled() and @can_take(walk) and @position(walk) < end

@@ -1,6 +1,6 @@
 import random
 
-// A roster, and a plain list of the serials and slots that it should have, oldest first.
+// A roster, and a plain list of the serials and slots that it should have, in order.
 type Class { roster: Roster = Roster.new(0), members: List<(Int, Slot)> = [] }
 
 fn Class.add(edit self) {
@@ -24,7 +24,7 @@ fn Class.add(edit self) {
 
 fn Class.add_parked(edit self) {
   slot = @roster.add_parked()
-  @members.insert(0, (@roster.earliest, slot))
+  @members.insert(0, (@roster.latest_parked, slot))
 }
 
 fn Class.remove(edit self, position: Int) {
@@ -57,13 +57,14 @@ fn Class.check(self) {
       @roster.next_batch(edit walk, cut, edit batch)
       for member in batch {
         expect member.serial == @members[listed.size].0
-        expect @roster.is_before(member.slot, cut) and not @roster.is_before(seam, cut)
+        expect @roster.has_serial_below(member.slot, cut)
+          and not @roster.has_serial_below(seam, cut)
         listed.push(member.slot)
       }
     }
 
     expect listed == slots[..count]
-    for slot in slots[count..] { expect not @roster.is_before(slot, cut) }
+    for slot in slots[count..] { expect not @roster.has_serial_below(slot, cut) }
   }
 }
 
@@ -94,7 +95,7 @@ test "it agrees with a plain list, whichever blocks go first" {
       kept -= 1
     }
 
-    expect class.roster.newest() == (class.members.last()?.1 else seam)
+    expect class.roster.slot_of_highest_serial() == (class.members.last()?.1 else seam)
     if step % 97 == 0 { class.check() }
   }
 }

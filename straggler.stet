@@ -68,9 +68,9 @@ pub unique type Ring {
     }
   }
 
-// Whether the block isn't live at any size, and is too old to be handed out.
+// Whether the block isn't live at any size, and its serial has been used up.
 pub spec fn Ring.has_freed(self, block: Block) -> Bool {
-  @ledger.roster.earliest <= block.serial < @ledger.roster.arrivals and every other: Block {
+  @ledger.roster.latest_parked <= block.serial < @ledger.roster.arrivals and every other: Block {
     if other.is_version_of(block) { not @ledger.holds(other) }
   }
 }
@@ -141,7 +141,7 @@ pub fn Ring.allocate(edit self, size: Int) -> Block fails Refusal {
     }
   }
 
-  // The new block is the newest, and neither an island nor parked. Those that the head passes
+  // The new block is the newest plain one, and isn't an island. Those that the head passes
   // become islands, unless they're parked.
   claim if succeeds {
     not @is_island(result) and not @is_parked(result) and every other: Block {
@@ -424,7 +424,8 @@ pub proof fn queue_is_behind_the_head(ring: Ring, a: Block, b: Block) {
   claim ring.is_queued(b) and ring.distance(a.offset) < ring.distance(b.offset)
 }
 
-// The head is at the end of the newest block, unless there are only islands and parked blocks.
+// The head is at the end of the newest plain block, unless there are only islands and parked
+// blocks.
 pub proof fn head_follows_the_newest(ring: Ring, newest: Block) {
   require ring.is_queued(newest)
   require every block: Block {

@@ -1,5 +1,5 @@
 // The blocks that have no page of the Roster, because they've outlived theirs or are parked.
-// They're in the order of their serials, and "older" means a lower one.
+// They're linked in the order of their serials, so the parked ones come first.
 import ./laps { Laps }
 import ./layout { Layout, Slot, seam }
 import ./serials { no_serial }
@@ -8,18 +8,18 @@ import ./serials { no_serial }
 // serial.
 type Entry { serial: Int = no_serial, slot: Slot }
 
-// An entry's neighbors in arrival order. These are kept apart from the entries, so that following
-// them goes through as little memory as it can.
-type Links { older: u32 = ends, newer: u32 = ends }
+// An entry's neighbors in the order of serials. These are kept apart from the entries, so that
+// following them goes through as little memory as it can.
+type Links { lower: u32 = ends, higher: u32 = ends }
 
-// This entry closes the arrival order into a circle, and ends the chain of vacant entries.
+// This entry closes that order into a circle, and ends the chain of vacant entries.
 const ends: u32 = 0
 
 pub type Veterans {
   entries: List<Entry> = [Entry { slot: seam }],
   links: List<Links> = [Links {}],
   by_serial: Map<Int, u32> = Map(),
-  first_vacant: u32 = ends,  // Vacant entries are chained by `newer`.
+  first_vacant: u32 = ends,  // Vacant entries are chained by `higher`.
 }
   claim @entries.size == @links.size and 1 <= @entries.size <= 1 << 32
   claim @slot(ends) == seam and not @has(ends)
@@ -37,9 +37,9 @@ pub spec fn Veterans.serial(self, entry: Int) -> Int { @entries.get(entry)?.seri
 // Whether an entry has a live block.
 pub spec fn Veterans.has(self, entry: Int) -> Bool { @serial(entry) != no_serial }
 
-spec fn Veterans.older(self, entry: Int) -> u32 { @links.get(entry)?.older else ends }
+spec fn Veterans.lower(self, entry: Int) -> u32 { @links.get(entry)?.lower else ends }
 
-spec fn Veterans.newer(self, entry: Int) -> u32 { @links.get(entry)?.newer else ends }
+spec fn Veterans.higher(self, entry: Int) -> u32 { @links.get(entry)?.higher else ends }
 
 pub spec fn Veterans.is_listed(self, entry: Int) -> Bool { entry == ends or @has(entry) }
 
@@ -57,11 +57,11 @@ spec fn Veterans.is_indexed(self) -> Bool {
 spec fn Veterans.is_linked(self) -> Bool {
   every entry: u32 {
     if @is_listed(entry) {
-      @is_listed(@newer(entry))
-        and @older(@newer(entry)) == entry
-        and @is_listed(@older(entry))
-        and @newer(@older(entry)) == entry
-        and (entry == ends or @serial(entry) < @serial(@newer(entry)))
+      @is_listed(@higher(entry))
+        and @lower(@higher(entry)) == entry
+        and @is_listed(@lower(entry))
+        and @higher(@lower(entry)) == entry
+        and (entry == ends or @serial(entry) < @serial(@higher(entry)))
     }
   }
 }
@@ -71,7 +71,7 @@ spec fn Veterans.is_in_order(self) -> Bool {
   every a: u32 {
     every b: u32 {
       if @is_listed(a) and @has(b) and (a == ends or @serial(a) < @serial(b)) {
-        @serial(@newer(a)) <= @serial(b)
+        @serial(@higher(a)) <= @serial(b)
       }
     }
   }
@@ -81,13 +81,13 @@ spec fn Veterans.is_in_order(self) -> Bool {
 spec fn Veterans.is_vacancy_chained(self) -> Bool {
   (@first_vacant == ends or @is_vacant(@first_vacant))
     and (every a: u32 {
-      if @is_vacant(a) and @newer(a) != ends {
-        @is_vacant(@newer(a)) and @newer(a) != @first_vacant
+      if @is_vacant(a) and @higher(a) != ends {
+        @is_vacant(@higher(a)) and @higher(a) != @first_vacant
       }
     })
     and every a: u32 {
       every b: u32 {
-        if @is_vacant(a) and @is_vacant(b) and @newer(a) != ends and @newer(a) == @newer(b) {
+        if @is_vacant(a) and @is_vacant(b) and @higher(a) != ends and @higher(a) == @higher(b) {
           a == b
         }
       }
@@ -127,7 +127,7 @@ fn Veterans.add_slot(edit self, slot: Slot) {
   claim every entry in 0..old @size() { @slot(entry) == (old self).slot(entry) }
 
   @entries.push(Entry { slot })
-  @links.push(Links { newer: @first_vacant })
+  @links.push(Links { higher: @first_vacant })
   @first_vacant = u32(@entries.size - 1)
 }
 
@@ -138,12 +138,12 @@ pub spec fn Veterans.has_slots_of(self, before: Veterans) -> Bool {
   @size() == before.size() and every entry: u32 { @slot(entry) == before.slot(entry) }
 }
 
-// Adds a block that's newer than all the others, or else older, and returns its slot.
-pub fn Veterans.add(edit self, serial: Int, is_newest: Bool) -> Slot {
+// Adds a block whose serial is higher than all the others, or else lower, and returns its slot.
+pub fn Veterans.add(edit self, serial: Int, is_highest: Bool) -> Slot {
   require not @is_full()
   proved require serial != no_serial
   proved require every entry: u32 {
-    not @has(entry) or if is_newest { @serial(entry) < serial } else { serial < @serial(entry) }
+    not @has(entry) or if is_highest { @serial(entry) < serial } else { serial < @serial(entry) }
   }
 
   spec taken = old @vacancy()
@@ -152,12 +152,17 @@ pub fn Veterans.add(edit self, serial: Int, is_newest: Bool) -> Slot {
   claim every entry: u32 { entry == taken or @serial(entry) == (old self).serial(entry) }
 
   entry = @first_vacant
-  (older, newer) = if is_newest { (@links[ends].older, ends) } else { (ends, @links[ends].newer) }
-  @first_vacant = @links[entry].newer
+  (lower, higher) = if is_highest {
+    (@links[ends].lower, ends)
+  } else {
+    (ends, @links[ends].higher)
+  }
+
+  @first_vacant = @links[entry].higher
   @entries[entry].serial = serial
-  @links[entry] = Links { older, newer }
-  @links[older].newer = entry
-  @links[newer].older = entry
+  @links[entry] = Links { lower, higher }
+  @links[lower].higher = entry
+  @links[higher].lower = entry
   @by_serial[serial] = entry
   @entries[entry].slot
 }
@@ -186,11 +191,11 @@ pub fn Veterans.remove(edit self, serial: Int) {
   }
 
   entry = @by_serial.swap_remove(serial) else panic("only a live block is removed")
-  Links { older, newer } = @links[entry]
-  @links[older].newer = newer
-  @links[newer].older = older
+  Links { lower, higher } = @links[entry]
+  @links[lower].higher = higher
+  @links[higher].lower = lower
   @entries[entry].serial = no_serial
-  @links[entry].newer = @first_vacant
+  @links[entry].higher = @first_vacant
   @first_vacant = entry
 }
 
@@ -199,23 +204,23 @@ pub fn Veterans.serial_at(self, entry: Size) -> Int { @entries[entry].serial }
 pub fn Veterans.lowest_serial(self) -> Int {
   claim every entry: u32 { result <= @serial(entry) }
 
-  @entries[@links[ends].newer].serial
+  @entries[@links[ends].higher].serial
 }
 
-// The slot of the newest block, or the seam if there are none.
-pub fn Veterans.newest(self) -> Slot {
-  claim result == @slot(@newest_entry())
+// The slot of the block with the highest serial, or the seam if there are none.
+pub fn Veterans.slot_of_highest_serial(self) -> Slot {
+  claim result == @slot(@entry_of_highest_serial())
 
-  @entries[@links[ends].older].slot
+  @entries[@links[ends].lower].slot
 }
 
-pub spec fn Veterans.newest_entry(self) -> u32 {
+pub spec fn Veterans.entry_of_highest_serial(self) -> u32 {
   claim result == ends or @has(result)
   claim every entry: u32 {
     if @has(entry) { @has(result) and @serial(entry) <= @serial(result) }
   }
 
-  @older(ends)
+  @lower(ends)
 }
 
 // Counts the unqueued blocks, and returns the oldest queued one.
@@ -243,12 +248,12 @@ pub fn Veterans.count_unqueued(self, laps: Laps, layout: Layout) -> (Size, Slot?
     }
   }
 
-  newest = @entries[@links[ends].older]
-  if newest.serial == no_serial or laps.is_slot_unqueued(layout, newest.slot, newest.serial) {
+  highest = @entries[@links[ends].lower]
+  if highest.serial == no_serial or laps.is_slot_unqueued(layout, highest.slot, highest.serial) {
     return (@by_serial.size, none)
   }
 
-  var count = 0, entry = @links[ends].newer
+  var count = 0, entry = @links[ends].higher
   while laps.is_slot_unqueued(layout, @entries[entry].slot, @entries[entry].serial) {
     invariant @has(entry)
     invariant every other: u32 {
@@ -256,7 +261,7 @@ pub fn Veterans.count_unqueued(self, laps: Laps, layout: Layout) -> (Size, Slot?
     }
 
     count += 1
-    entry = @links[entry].newer
+    entry = @links[entry].higher
   }
 
   (count, @entries[entry].slot)
@@ -266,7 +271,7 @@ pub spec fn Veterans.is_unqueued(self, entry: u32, laps: Laps, layout: Layout) -
   @has(entry) and laps.is_unqueued_in(layout, @slot(entry), @serial(entry))
 }
 
-// The entry of the oldest block, for a walk that will visit up to `most` of them.
+// The entry with the lowest serial, for a walk that will visit up to `most` of them.
 pub fn Veterans.start_walk(self, most: Size) -> u32 {
   claim @is_listed(result) and every entry: u32 { @serial(result) <= @serial(entry) }
 
@@ -275,10 +280,10 @@ pub fn Veterans.start_walk(self, most: Size) -> u32 {
     for entry in 0..@links.size by 8 { @links.prefetch(entry) }
   }
 
-  @links[ends].newer
+  @links[ends].higher
 }
 
-// The entry of the block that arrived next. After the last, it's one that has no serial.
+// The entry with the next serial up. After the last, it's one that has no serial.
 pub fn Veterans.after(self, entry: u32) -> u32 {
   proved require @has(entry)
   claim @is_listed(result) and @serial(entry) < @serial(result)
@@ -286,7 +291,7 @@ pub fn Veterans.after(self, entry: u32) -> u32 {
     @serial(other) <= @serial(entry) or @serial(result) <= @serial(other)
   }
 
-  @links[entry].newer
+  @links[entry].higher
 }
 
 pub fn Veterans.slot_at(self, entry: Size) -> Slot { @entries[entry].slot }

@@ -169,7 +169,7 @@ proof fn laps_stay_right(before: Ledger, after: Ledger) {
 
 proof fn parking_keeps_the_queue(before: Ledger, after: Ledger, parked: Block, slot: Slot) {
   require before.are_laps_right() and before.is_head_newest() and not before.roster.has(slot)
-  require after.is_in(parked, slot) and parked.serial < before.roster.earliest
+  require after.is_in(parked, slot) and parked.serial < before.roster.latest_parked
   require every other: Slot { other == slot or after.keeps(before, other) }
   require after.laps == before.laps and after.roster.arrivals == before.roster.arrivals
   require after.head == before.head and after.head != slot
@@ -194,22 +194,22 @@ proof fn serial_names_block(ledger: Ledger, a: Block, b: Block) {
   }
 }
 
-// The newest block ends its lap, and it's queued if any block is.
-proof fn newest_comes_last(ledger: Ledger, newest: Block) {
+// The block with the highest serial ends its lap, and it's queued if any block is.
+proof fn highest_serial_comes_last(ledger: Ledger, last: Block) {
   require ledger.has_same_slots() and ledger.are_laps_right() and ledger.roster.is_settled()
-  require ledger.holds(newest)
+  require ledger.holds(last)
   require every block: Block {
-    if ledger.holds(block) { block.serial <= newest.serial }
+    if ledger.holds(block) { block.serial <= last.serial }
   }
 
   claim every block: Block {
     if ledger.holds(block) {
       is_same_lap = ledger.laps.earlier <= block.serial
-        and (newest.serial < ledger.laps.later or ledger.laps.later <= block.serial)
-      (not is_same_lap or block.offset + block.size <= newest.offset + newest.size)
-        and (ledger.is_queued(newest) or not ledger.is_queued(block))
+        and (last.serial < ledger.laps.later or ledger.laps.later <= block.serial)
+      (not is_same_lap or block.offset + block.size <= last.offset + last.size)
+        and (ledger.is_queued(last) or not ledger.is_queued(block))
     }
   } by {
-    if block.serial == newest.serial { serial_names_block(ledger, block, newest) }
+    if block.serial == last.serial { serial_names_block(ledger, block, last) }
   }
 }

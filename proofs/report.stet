@@ -4,7 +4,7 @@ part of straggler
 // Whether a Queue tells the islands from the other blocks, and says which are behind the head.
 spec fn Ledger.has_queue(self, queue: Queue) -> Bool {
   queue.first_serial >= lowest_plain_serial
-    and (queue.has_parked or @roster.has_none(@roster.earliest, lowest_plain_serial))
+    and (queue.has_parked or @roster.has_none(@roster.latest_parked, lowest_plain_serial))
     and (every block: Block {
       if @holds(block) {
         @is_island(block) == (lowest_plain_serial <= block.serial < queue.first_serial)
@@ -15,8 +15,8 @@ spec fn Ledger.has_queue(self, queue: Queue) -> Bool {
     }
 }
 
-// Whether a report is right, if the islands are the plain blocks before this serial.
-spec fn Ledger.reports_before(self, report: Report, serial: Int) -> Bool {
+// Whether a report is right, if the islands are the plain blocks below this serial.
+spec fn Ledger.reports_below(self, report: Report, serial: Int) -> Bool {
   serial >= lowest_plain_serial
     and report.is_oldest_first()
     and report.adds_up()
@@ -37,13 +37,13 @@ proof fn reports_one_more(
   island: Island,
   after: Report,
 ) {
-  require ledger.roster.is_settled() and ledger.reports_before(before, from)
+  require ledger.roster.is_settled() and ledger.reports_below(before, from)
   require ledger.holds(island.block) and ledger.loses(island.block, island.lost_bytes)
   require ledger.roster.has_none(from, island.block.serial)
     and after.islands == before.islands + [island]
   require after.island_bytes == before.island_bytes + island.block.size
   require after.lost_bytes == before.lost_bytes + island.lost_bytes
-  claim ledger.reports_before(after, island.block.serial + 1)
+  claim ledger.reports_below(after, island.block.serial + 1)
 
   prove every block: Block {
     if ledger.holds(block) and block.serial == island.block.serial { block == island.block }
@@ -52,8 +52,8 @@ proof fn reports_one_more(
   }
 }
 
-// Whether these are just the parked blocks before this serial, newest first.
-spec fn Ledger.lists_parked_before(self, blocks: [Block], serial: Int) -> Bool {
+// Whether these are just the parked blocks below this serial, newest first.
+spec fn Ledger.lists_parked_below(self, blocks: [Block], serial: Int) -> Bool {
   (every n in 1..blocks.size { blocks[n].was_parked_before(blocks[n - 1]) })
     and (every block in blocks { @is_parked(block) and block.serial < serial })
     and every block: Block {
@@ -62,9 +62,9 @@ spec fn Ledger.lists_parked_before(self, blocks: [Block], serial: Int) -> Bool {
 }
 
 proof fn lists_one_more_parked(ledger: Ledger, blocks: [Block], next: Block, to: Int) {
-  require ledger.roster.is_settled() and ledger.lists_parked_before(blocks, next.serial)
+  require ledger.roster.is_settled() and ledger.lists_parked_below(blocks, next.serial)
   require ledger.is_parked(next) and ledger.roster.has_none(next.serial + 1, to)
-  claim ledger.lists_parked_before(blocks + [next], to)
+  claim ledger.lists_parked_below(blocks + [next], to)
 
   prove every block: Block {
     if ledger.holds(block) and block.serial == next.serial { block == next }

@@ -124,7 +124,7 @@ spec fn Roster.directory_reaches(self, end: Int) -> Bool {
 // The veterans' entries and the slots of their pages match one to one.
 spec fn Roster.are_veterans_housed(self) -> Bool {
   (every entry: u32 {
-    if @veterans.has(entry) { @earliest <= @veterans.serial(entry) < @boundary }
+    if @veterans.has(entry) { @latest_parked <= @veterans.serial(entry) < @boundary }
   })
     and (every entry in 1..@veterans.size() {
       @is_veterans_page(page_of(@veterans.slot(entry))) and @entry(@veterans.slot(entry)) == entry
@@ -156,7 +156,7 @@ spec fn Roster.leads_to(self, serial: Int, slot: Slot) -> Bool {
 
 proof fn lookup_is_right(roster: Roster, slot: Slot) {
   require roster.is_settled() and roster.has(slot)
-  claim roster.earliest <= roster.serial(slot) < roster.arrivals
+  claim roster.latest_parked <= roster.serial(slot) < roster.arrivals
   claim roster.leads_to(roster.serial(slot), slot)
 
   // A parked block's serial can't be mistaken for the mark on a page of veterans.
@@ -214,7 +214,7 @@ spec fn Roster.has_rest_of(self, page: PageId, done: Int, live: u64) -> Bool {
   }
 }
 
-// The veterans are just the blocks before the boundary.
+// The veterans are just the blocks below the boundary.
 proof fn veterans_are_members(roster: Roster) {
   claim every entry: u32 {
     if roster.veterans.has(entry) {
@@ -292,7 +292,7 @@ proof fn lists_one_more(
   claim roster.lists(batch + [member], from, to)
 }
 
-// No block arrived between a veteran and where a walk goes next.
+// No block's serial is between a veteran's and where a walk goes next.
 proof fn next_veteran(roster: Roster, entry: u32, walk: Walk) {
   require roster.is_settled() and roster.veterans.has(entry)
   require walk.page == roster.newer(ends) and roster.veterans.is_listed(walk.entry)

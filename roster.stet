@@ -13,7 +13,7 @@ import masks
 import ./laps { Laps }
 import ./layout { Layout, Slot, seam }
 import ./serials { is_parked_serial, lowest_plain_serial, no_serial }
-import ./veterans { Veterans }
+import ./veterans { Veterans, end_entry }
 
 pub const page_size = 64
 
@@ -24,7 +24,7 @@ const grace = 4 * page_size
 
 // This page has the seam's slot, and no blocks. It closes the arrival order of pages into a circle,
 // and ends the chain of vacant ones.
-const ends: PageId = 0
+const end_page: PageId = 0
 
 // A page of veterans has this plus the entry of its first slot in place of a serial.
 const veteran_mark = Int.min_value()
@@ -42,8 +42,8 @@ pub data Member { slot: Slot, serial: Int }
 type Page {
   first_serial: Int = no_serial,
   live: u64 = 0,  // A bit for each slot. Only the newest page is kept with none, until it's full.
-  older: PageId = ends,
-  newer: PageId = ends,
+  older: PageId = end_page,
+  newer: PageId = end_page,
 }
 
 // A block's record has to go from one slot to another.
@@ -53,19 +53,19 @@ pub type Roster {
   pub readonly arrivals: Int,                // The next plain block's serial.
   pub readonly latest_parked: LatestParked,  // The next parked block's serial is one less.
   pages: List<Page> = [Page { first_serial: veteran_mark }],
-  filling: PageId = ends,  // The page that new blocks go in.
-  first_vacant: PageId = ends,  // Vacant pages are chained by `newer`.
+  filling: PageId = end_page,  // The page that new blocks go in.
+  first_vacant: PageId = end_page,  // Vacant pages are chained by `newer`.
   paged_count: Int = 0,  // The live blocks that aren't veterans, and the rest of the newest page.
 
   // The page of each 64 serials, going around. Its size is a power of two.
-  directory: List<PageId> = [ends],
+  directory: List<PageId> = [end_page],
   veterans: Veterans = Veterans.new(),
 
   // The blocks below this serial are veterans, and the others are in pages.
   boundary: ProofOnly<Int> = proof_only(lowest_plain_serial),
   vacant: ProofOnly<SpecSet<PageId>> = proof_only(SpecSet<PageId>()),
 }
-  claim 1 <= @pages.size <= 1 << 26 and @first(ends) == veteran_mark
+  claim 1 <= @pages.size <= 1 << 26 and @first(end_page) == veteran_mark
   claim lowest_plain_serial <= @boundary <= @arrivals
   claim @needs_page() or @has_page()
   claim @are_pages_sound()
@@ -294,7 +294,7 @@ inline fn Roster.unpage(edit self, page: PageId, serial: Int) {
   claim if @live(page) == 0 and (old self).first(page) + 64 <= @arrivals {
     @first(page) == no_serial
   } else {
-    @first(page) == (old self).first(page) and @newer(ends) == old @newer(ends)
+    @first(page) == (old self).first(page) and @newer(end_page) == old @newer(end_page)
   }
 
   live = @pages[page].live & ~bit_of(serial)
@@ -325,15 +325,15 @@ fn Roster.release(edit self, page: PageId) {
 pub fn Roster.should_retire_page(self) -> Bool {
   claim if result { @can_retire() }
 
-  (@first_vacant == ends or @is_directory_full()) and @is_oldest_page_wasteful()
+  (@first_vacant == end_page or @is_directory_full()) and @is_oldest_page_wasteful()
 }
 
 pub spec fn Roster.can_retire(self) -> Bool {
-  @newer(ends) != ends and @first(@newer(ends)) + 64 <= @arrivals
+  @newer(end_page) != end_page and @first(@newer(end_page)) + 64 <= @arrivals
 }
 
 // How many of the oldest page's slots `retire_block` has got past.
-pub spec fn Roster.places_retired(self) -> Int { max(@boundary - @first(@newer(ends)), 0) }
+pub spec fn Roster.places_retired(self) -> Int { max(@boundary - @first(@newer(end_page)), 0) }
 
 // Moves the oldest page's first block to the veterans. It has to be called until it moves the last.
 pub fn Roster.retire_block(edit self) -> Move {
@@ -350,7 +350,7 @@ pub fn Roster.retire_block(edit self) -> Move {
   claim result.is_last or old @places_retired() < @places_retired() < page_size
 
   if @veterans.is_full() { @give_veterans_a_page() }
-  page = @pages[ends].newer
+  page = @pages[end_page].newer
   Page { first_serial, live, .. } = @pages[page]
   place = masks.first_set_bit(live)
   serial = first_serial + place
@@ -408,10 +408,10 @@ fn Roster.start_filling(edit self, page: PageId) {
     cells_differ(@first(other), @arrivals, @directory.size)
   }
 
-  older = @pages[ends].older
+  older = @pages[end_page].older
   @pages[page] = Page { first_serial: @arrivals, older }
   @pages[older].newer = page
-  @pages[ends].older = page
+  @pages[end_page].older = page
   enter(edit @directory, page, @arrivals)
   @filling = page
   @paged_count += page_size
@@ -419,13 +419,13 @@ fn Roster.start_filling(edit self, page: PageId) {
 
 // The number of serials from the start of the oldest page on.
 fn Roster.span(self) -> Int {
-  oldest = @pages[ends].newer
-  if oldest == ends { 0 } else { @arrivals - @pages[oldest].first_serial }
+  oldest = @pages[end_page].newer
+  if oldest == end_page { 0 } else { @arrivals - @pages[oldest].first_serial }
 }
 
 // Whether it's nearly empty, or keeps a mostly empty stretch of serials in the directory.
 fn Roster.is_oldest_page_wasteful(self) -> Bool {
-  is_sparse = @pages[@pages[ends].newer].live.count_ones() <= page_size / 8
+  is_sparse = @pages[@pages[end_page].newer].live.count_ones() <= page_size / 8
   @span() > grace and (is_sparse or @span() > 2 * @paged_count)
 }
 
@@ -448,12 +448,12 @@ fn Roster.double_directory(edit self) {
   claim identical(self, Roster { ..old self, directory: @directory })
   claim @directory_reaches(@arrivals + 64)
 
-  var directory = List.filled(2 * @directory.size, ends), page = @pages[ends].newer
-  while page != ends {
+  var directory = List.filled(2 * @directory.size, end_page), page = @pages[end_page].newer
+  while page != end_page {
     invariant @is_listed(page) and directory.size == 2 * @directory.size
     invariant every entered in directory { entered < @pages.size }
     invariant every other: PageId {
-      if @is_dated(other) and (page == ends or @first(other) < @first(page)) {
+      if @is_dated(other) and (page == end_page or @first(other) < @first(page)) {
         directory[cell(@first(other), directory.size)] == other
       }
     }
@@ -478,7 +478,7 @@ fn Roster.take_page(edit self) -> PageId {
   claim every slot: Slot { @keeps(old self, slot) }
 
   page = @first_vacant
-  if page != ends {
+  if page != end_page {
     @first_vacant = @pages[page].newer
     @vacant = proof_only(@vacant.without(page))
     return page
@@ -518,9 +518,9 @@ pub fn Roster.slot_of_highest_serial(self) -> Slot {
     if @has(slot) { result != seam and @serial(slot) <= @serial(result) }
   }
 
-  last = @pages[ends].older
+  last = @pages[end_page].older
   page = if @pages[last].live == 0 { @pages[last].older } else { last }
-  if page == ends {
+  if page == end_page {
     @veterans.slot_of_highest_serial()
   } else {
     slot_in(page, @pages[page].live.bit_width() - 1)
@@ -536,7 +536,7 @@ pub fn Roster.count_unqueued(self, laps: Laps, layout: Layout) -> (Size, Slot) {
   var (count, oldest_queued) = @veterans.count_unqueued(laps, layout)
   if oldest_queued is some(slot) { return (count, slot) }
 
-  var page = @pages[ends].newer
+  var page = @pages[end_page].newer
   while @pages[page].live != 0 {
     invariant @is_listed(page) and @are_unqueued_below(@start_of(page), laps, layout)
 
@@ -604,7 +604,7 @@ spec fn Roster.starts_queue(self, slot: Slot, laps: Laps, layout: Layout) -> Boo
 // How far a walk through the blocks has got. It goes through the veterans, and then the pages.
 pub type Walk { entry: u32, page: PageId }
 
-pub spec fn Walk.is_at_veteran(self) -> Bool { @entry != 0 }
+pub spec fn Walk.is_at_veteran(self) -> Bool { @entry != end_entry }
 
 // Starts at the lowest serial. `most` is about how many will be listed.
 pub fn Roster.start_walk(self, most: Size) -> Walk {
@@ -612,8 +612,8 @@ pub fn Roster.start_walk(self, most: Size) -> Walk {
   claim @can_take(result) and @has_none(@latest_parked, @position(result))
 
   proof veterans_are_members(self)
-  proof page_has_members(self, ends)
-  Walk { entry: @veterans.start_walk(most), page: @pages[ends].newer }
+  proof page_has_members(self, end_page)
+  Walk { entry: @veterans.start_walk(most), page: @pages[end_page].newer }
 }
 
 // The walk has gone through the serials below this one.
@@ -621,8 +621,8 @@ pub fn Roster.reached(self, walk: Walk) -> Int {
   proved require @can_take(walk)
   claim result == @position(walk)
 
-  if walk.entry != 0 { return @veterans.serial_at(walk.entry) }
-  if walk.page != ends { @pages[walk.page].first_serial } else { no_serial }
+  if walk.entry != end_entry { return @veterans.serial_at(walk.entry) }
+  if walk.page != end_page { @pages[walk.page].first_serial } else { no_serial }
 }
 
 // Puts a walk's next blocks in `batch`, in order, and leaves out those from the serial `end`
@@ -632,7 +632,7 @@ pub fn Roster.next_batch(self, edit walk: Walk, end: Int, edit batch: List<Membe
   claim @can_take(walk) and @lists(batch, @position(old walk), min(@position(walk), end))
 
   batch.clear()
-  if walk.entry != 0 {
+  if walk.entry != end_entry {
     @list_veterans(edit walk, end, edit batch)
   } else {
     @list_pages(edit walk, end, edit batch)
@@ -675,11 +675,11 @@ pub inline fn Roster.take_veteran(self, edit walk: Walk) -> Member {
 
 fn Roster.list_pages(self, edit walk: Walk, end: Int, edit batch: List<Member>) {
   proved require @is_settled() and @can_take(walk) and @position(walk) < end and batch.is_empty()
-  proved require walk.entry == 0
+  proved require walk.entry == end_entry
   claim @can_take(walk) and @lists(batch, @position(old walk), min(@position(walk), end))
 
   spec from = @position(walk)
-  while batch.size < batch_size and walk.page != ends and @pages[walk.page].first_serial < end {
+  while batch.size < batch_size and walk.page != end_page and @pages[walk.page].first_serial < end {
     var Page { first_serial, live, newer, .. } = @pages[walk.page]
     spec var done = 0
     while live != 0 {

@@ -10,19 +10,19 @@ type Entry { serial: Int = no_serial, slot: Slot }
 
 // An entry's neighbors in the order of serials. These are kept apart from the entries, so that
 // following them goes through as little memory as it can.
-type Links { lower: u32 = ends, higher: u32 = ends }
+type Links { lower: u32 = end_entry, higher: u32 = end_entry }
 
 // This entry closes that order into a circle, and ends the chain of vacant entries.
-const ends: u32 = 0
+pub const end_entry: u32 = 0
 
 pub type Veterans {
   entries: List<Entry> = [Entry { slot: seam }],
   links: List<Links> = [Links {}],
   by_serial: Map<Int, u32> = Map(),
-  first_vacant: u32 = ends,  // Vacant entries are chained by `higher`.
+  first_vacant: u32 = end_entry,  // Vacant entries are chained by `higher`.
 }
   claim @entries.size == @links.size and 1 <= @entries.size <= 1 << 32
-  claim @slot(ends) == seam and not @has(ends)
+  claim @slot(end_entry) == seam and not @has(end_entry)
   claim @is_indexed()
   claim @is_linked()
   claim @is_in_order()
@@ -37,13 +37,15 @@ pub spec fn Veterans.serial(self, entry: Int) -> Int { @entries.get(entry)?.seri
 // Whether an entry has a live block.
 pub spec fn Veterans.has(self, entry: Int) -> Bool { @serial(entry) != no_serial }
 
-spec fn Veterans.lower(self, entry: Int) -> u32 { @links.get(entry)?.lower else ends }
+spec fn Veterans.lower(self, entry: Int) -> u32 { @links.get(entry)?.lower else end_entry }
 
-spec fn Veterans.higher(self, entry: Int) -> u32 { @links.get(entry)?.higher else ends }
+spec fn Veterans.higher(self, entry: Int) -> u32 { @links.get(entry)?.higher else end_entry }
 
-pub spec fn Veterans.is_listed(self, entry: Int) -> Bool { entry == ends or @has(entry) }
+pub spec fn Veterans.is_listed(self, entry: Int) -> Bool { entry == end_entry or @has(entry) }
 
-spec fn Veterans.is_vacant(self, entry: Int) -> Bool { 0 < entry < @size() and not @has(entry) }
+spec fn Veterans.is_vacant(self, entry: Int) -> Bool {
+  end_entry < entry < @size() and not @has(entry)
+}
 
 spec fn Veterans.is_indexed(self) -> Bool {
   (every entry: u32 {
@@ -61,7 +63,7 @@ spec fn Veterans.is_linked(self) -> Bool {
         and @lower(@higher(entry)) == entry
         and @is_listed(@lower(entry))
         and @higher(@lower(entry)) == entry
-        and (entry == ends or @serial(entry) < @serial(@higher(entry)))
+        and (entry == end_entry or @serial(entry) < @serial(@higher(entry)))
     }
   }
 }
@@ -70,7 +72,7 @@ spec fn Veterans.is_linked(self) -> Bool {
 spec fn Veterans.is_in_order(self) -> Bool {
   every a: u32 {
     every b: u32 {
-      if @is_listed(a) and @has(b) and (a == ends or @serial(a) < @serial(b)) {
+      if @is_listed(a) and @has(b) and (a == end_entry or @serial(a) < @serial(b)) {
         @serial(@higher(a)) <= @serial(b)
       }
     }
@@ -79,15 +81,18 @@ spec fn Veterans.is_in_order(self) -> Bool {
 
 // The chain leads only to vacant entries, and to none twice.
 spec fn Veterans.is_vacancy_chained(self) -> Bool {
-  (@first_vacant == ends or @is_vacant(@first_vacant))
+  (@first_vacant == end_entry or @is_vacant(@first_vacant))
     and (every a: u32 {
-      if @is_vacant(a) and @higher(a) != ends {
+      if @is_vacant(a) and @higher(a) != end_entry {
         @is_vacant(@higher(a)) and @higher(a) != @first_vacant
       }
     })
     and every a: u32 {
       every b: u32 {
-        if @is_vacant(a) and @is_vacant(b) and @higher(a) != ends and @higher(a) == @higher(b) {
+        if @is_vacant(a)
+            and @is_vacant(b)
+            and @higher(a) != end_entry
+            and @higher(a) == @higher(b) {
           a == b
         }
       }
@@ -100,7 +105,7 @@ pub fn Veterans.new() -> Veterans {
   Veterans {}
 }
 
-pub fn Veterans.is_full(self) -> Bool { @first_vacant == ends }
+pub fn Veterans.is_full(self) -> Bool { @first_vacant == end_entry }
 
 // The number that the next new entry will have.
 pub fn Veterans.entry_count(self) -> Size { @entries.size }
@@ -147,15 +152,15 @@ pub fn Veterans.add(edit self, serial: Int, is_highest: Bool) -> Slot {
   }
 
   spec taken = old @vacancy()
-  claim 0 < taken < @size() and not (old self).has(taken) and result == @slot(taken)
+  claim end_entry < taken < @size() and not (old self).has(taken) and result == @slot(taken)
   claim @has_slots_of(old self) and @serial(taken) == serial
   claim every entry: u32 { entry == taken or @serial(entry) == (old self).serial(entry) }
 
   entry = @first_vacant
   (lower, higher) = if is_highest {
-    (@links[ends].lower, ends)
+    (@links[end_entry].lower, end_entry)
   } else {
-    (ends, @links[ends].higher)
+    (end_entry, @links[end_entry].higher)
   }
 
   @first_vacant = @links[entry].higher
@@ -204,23 +209,23 @@ pub fn Veterans.serial_at(self, entry: Size) -> Int { @entries[entry].serial }
 pub fn Veterans.lowest_serial(self) -> Int {
   claim every entry: u32 { result <= @serial(entry) }
 
-  @entries[@links[ends].higher].serial
+  @entries[@links[end_entry].higher].serial
 }
 
 // The slot of the block with the highest serial, or the seam if there are none.
 pub fn Veterans.slot_of_highest_serial(self) -> Slot {
   claim result == @slot(@entry_of_highest_serial())
 
-  @entries[@links[ends].lower].slot
+  @entries[@links[end_entry].lower].slot
 }
 
 pub spec fn Veterans.entry_of_highest_serial(self) -> u32 {
-  claim result == ends or @has(result)
+  claim result == end_entry or @has(result)
   claim every entry: u32 {
     if @has(entry) { @has(result) and @serial(entry) <= @serial(result) }
   }
 
-  @lower(ends)
+  @lower(end_entry)
 }
 
 // Counts the unqueued blocks, and returns the oldest queued one.
@@ -248,12 +253,12 @@ pub fn Veterans.count_unqueued(self, laps: Laps, layout: Layout) -> (Size, Slot?
     }
   }
 
-  highest = @entries[@links[ends].lower]
+  highest = @entries[@links[end_entry].lower]
   if highest.serial == no_serial or laps.is_slot_unqueued(layout, highest.slot, highest.serial) {
     return (@by_serial.size, none)
   }
 
-  var count = 0, entry = @links[ends].higher
+  var count = 0, entry = @links[end_entry].higher
   while laps.is_slot_unqueued(layout, @entries[entry].slot, @entries[entry].serial) {
     invariant @has(entry)
     invariant every other: u32 {
@@ -280,7 +285,7 @@ pub fn Veterans.start_walk(self, most: Size) -> u32 {
     for entry in 0..@links.size by 8 { @links.prefetch(entry) }
   }
 
-  @links[ends].higher
+  @links[end_entry].higher
 }
 
 // The entry with the next serial up. After the last, it's one that has no serial.

@@ -7,19 +7,19 @@ spec fn Roster.first(self, page: PageId) -> Int { @pages.get(page)?.first_serial
 
 spec fn Roster.live(self, page: PageId) -> u64 { @pages.get(page)?.live else 0 }
 
-spec fn Roster.older(self, page: PageId) -> PageId { @pages.get(page)?.older else ends }
+spec fn Roster.older(self, page: PageId) -> PageId { @pages.get(page)?.older else end_page }
 
-spec fn Roster.newer(self, page: PageId) -> PageId { @pages.get(page)?.newer else ends }
+spec fn Roster.newer(self, page: PageId) -> PageId { @pages.get(page)?.newer else end_page }
 
 // Whether the page is for 64 blocks that arrived together.
 spec fn Roster.is_dated(self, page: PageId) -> Bool {
   lowest_plain_serial <= @first(page) < no_serial
 }
 
-spec fn Roster.is_listed(self, page: PageId) -> Bool { page == ends or @is_dated(page) }
+spec fn Roster.is_listed(self, page: PageId) -> Bool { page == end_page or @is_dated(page) }
 
 spec fn Roster.is_veterans_page(self, page: PageId) -> Bool {
-  page != ends and @first(page) < lowest_plain_serial
+  page != end_page and @first(page) < lowest_plain_serial
 }
 
 // Whether the page has been taken, and not yet put to use.
@@ -68,7 +68,7 @@ spec fn Roster.is_linked(self) -> Bool {
         and @older(@newer(page)) == page
         and @is_listed(@older(page))
         and @newer(@older(page)) == page
-        and (@newer(page) == ends or @first(page) < @first(@newer(page)))
+        and (@newer(page) == end_page or @first(page) < @first(@newer(page)))
     }
   }
 }
@@ -78,7 +78,7 @@ spec fn Roster.is_in_order(self) -> Bool {
   every a: PageId {
     every b: PageId {
       if @is_listed(a) and @is_dated(b) and a != b and @first(a) <= @first(b) {
-        @newer(a) != ends and @first(@newer(a)) <= @first(b)
+        @newer(a) != end_page and @first(@newer(a)) <= @first(b)
       }
     }
   }
@@ -86,18 +86,18 @@ spec fn Roster.is_in_order(self) -> Bool {
 
 // The chain leads only to vacant pages, and to none twice.
 spec fn Roster.is_vacancy_chained(self) -> Bool {
-  (@first_vacant == ends or @vacant.has(@first_vacant))
+  (@first_vacant == end_page or @vacant.has(@first_vacant))
     and (every page: PageId {
       if @vacant.has(page) {
         page < @pages.size
           and @first(page) == no_serial
-          and (@newer(page) == ends
+          and (@newer(page) == end_page
             or (@vacant.has(@newer(page)) and @newer(page) != @first_vacant))
       }
     })
     and every a: PageId {
       every b: PageId {
-        if @vacant.has(a) and @vacant.has(b) and @newer(a) != ends and @newer(a) == @newer(b) {
+        if @vacant.has(a) and @vacant.has(b) and @newer(a) != end_page and @newer(a) == @newer(b) {
           a == b
         }
       }
@@ -131,7 +131,7 @@ spec fn Roster.are_veterans_housed(self) -> Bool {
     })
     and every slot: Slot {
       if @is_veterans_page(page_of(slot)) {
-        0 < @entry(slot) < @veterans.size() and @veterans.slot(@entry(slot)) == slot
+        end_entry < @entry(slot) < @veterans.size() and @veterans.slot(@entry(slot)) == slot
       }
     }
 }
@@ -141,7 +141,7 @@ spec fn Roster.has_pages_of(self, before: Roster) -> Bool {
     and @filling == before.filling
     and @boundary == before.boundary
     and @directory.size == before.directory.size
-    and @newer(ends) == before.newer(ends)
+    and @newer(end_page) == before.newer(end_page)
     and every page: PageId { @first(page) == before.first(page) }
 }
 
@@ -194,17 +194,17 @@ pub proof fn serials_differ(roster: Roster, a: Slot, b: Slot) {
 }
 
 spec fn Roster.start_of(self, page: PageId) -> Int {
-  if page == ends { no_serial } else { @first(page) }
+  if page == end_page { no_serial } else { @first(page) }
 }
 
 pub spec fn Roster.position(self, walk: Walk) -> Int {
-  if walk.entry != 0 { @veterans.serial(walk.entry) } else { @start_of(walk.page) }
+  if walk.entry != end_entry { @veterans.serial(walk.entry) } else { @start_of(walk.page) }
 }
 
 pub spec fn Roster.can_take(self, walk: Walk) -> Bool {
   @veterans.is_listed(walk.entry)
     and @is_listed(walk.page)
-    and (walk.entry == 0 or walk.page == @newer(ends))
+    and (walk.entry == end_entry or walk.page == @newer(end_page))
 }
 
 // Whether `live` has the page's bits from the place `done` on.
@@ -228,7 +228,7 @@ proof fn veterans_are_members(roster: Roster) {
   claim every slot: Slot {
     if roster.has(slot) and roster.serial(slot) < roster.boundary {
       entry = roster.entry(slot)
-      0 < entry < 1 << 32
+      end_entry < entry < 1 << 32
         and roster.veterans.serial(entry) == roster.serial(slot)
         and roster.veterans.slot(entry) == slot
     }
@@ -239,16 +239,16 @@ proof fn veterans_are_members(roster: Roster) {
 proof fn page_has_members(roster: Roster, page: PageId) {
   require roster.is_settled() and roster.is_listed(page)
 
-  spec from = if page == ends { roster.boundary } else { roster.first(page) }
+  spec from = if page == end_page { roster.boundary } else { roster.first(page) }
   spec to = roster.start_of(roster.newer(page))
   claim roster.is_listed(roster.newer(page))
     and from <= to
-    and (page == ends or from + 64 <= to or to == no_serial)
-  claim page == ends or roster.live(page) != 0 or to == no_serial
+    and (page == end_page or from + 64 <= to or to == no_serial)
+  claim page == end_page or roster.live(page) != 0 or to == no_serial
   claim every slot: Slot {
     if roster.has(slot) and from <= roster.serial(slot) < to {
       place = roster.serial(slot) - from
-      page != ends and has_bit(roster.live(page), place) and slot == page * 64 + place
+      page != end_page and has_bit(roster.live(page), place) and slot == page * 64 + place
     }
   }
 }
@@ -295,7 +295,7 @@ proof fn lists_one_more(
 // No block's serial is between a veteran's and where a walk goes next.
 proof fn next_veteran(roster: Roster, entry: u32, walk: Walk) {
   require roster.is_settled() and roster.veterans.has(entry)
-  require walk.page == roster.newer(ends) and roster.veterans.is_listed(walk.entry)
+  require walk.page == roster.newer(end_page) and roster.veterans.is_listed(walk.entry)
 
   spec serial = roster.veterans.serial(entry)
 
@@ -309,5 +309,5 @@ proof fn next_veteran(roster: Roster, entry: u32, walk: Walk) {
     and roster.serial(roster.veterans.slot(entry)) == serial
   claim roster.has_none(serial + 1, roster.position(walk))
 
-  if walk.entry == 0 { page_has_members(roster, ends) }
+  if walk.entry == end_entry { page_has_members(roster, end_page) }
 }

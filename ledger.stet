@@ -73,7 +73,7 @@ spec fn Ledger.is_ordinary(self, size: Int) -> Bool {
 }
 
 fn Ledger.new(capacity: Capacity, first_serial: Int) -> Ledger {
-  proved require first_serial % 64 == 0
+  proved require first_serial % page_size == 0
   claim result.is_valid() and result.capacity() == capacity
   claim every block: Block { not result.holds(block) }
 
@@ -362,7 +362,7 @@ inline fn Ledger.release(edit self, block: Block, slot: Slot) {
   prove if slot == @head { @finder.knows_all(@layout) } else { @finder.knows(@layout, @head) }
   prove (old self).adds(self, block)
   if slot == @head { @retreat(joined.owner) }
-  if block.serial & (page_size - 1) == 0 and @layout.records.size > cached_slots {
+  if place_of(block.serial) == 0 and @layout.records.size > cached_slots {
     @prefetch_after(block.serial)
   }
 }

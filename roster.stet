@@ -1,6 +1,6 @@
 // Gives each live block a slot, finds it by its serial, and keeps the order of the serials.
 //
-// Slots come in pages of 64, and blocks that arrive together share a page. So a pipeline goes
+// Slots come in pages, and blocks that arrive together share a page. So a pipeline goes
 // through its records in order, which memory is quick at, and a block's serial and its place in the
 // order needn't be stored. A page is used again when it's empty. A straggler would hold on to a
 // whole page, so the last blocks of old pages are moved to slots that the Veterans keep track of.
@@ -15,9 +15,13 @@ import ./layout { Layout, Slot, seam }
 import ./serials { is_parked_serial, lowest_plain_serial, no_serial }
 import ./veterans { Veterans, end_entry }
 
-pub const page_size = 64
+// A page has a slot for each bit of its `live`, so it can't be any larger.
+const page_bits = 6
+pub const page_size = 1 << page_bits
 
-type PageId = u32 where it < 1 << 26  // So that every slot fits in a u32.
+const most_pages = (1 << 32) / page_size  // So that every slot fits in a u32.
+
+type PageId = u32 where it < most_pages
 
 // Blocks with fewer than this many after them are never moved, or a short pipeline's all would be.
 const grace = 4 * page_size
@@ -57,7 +61,7 @@ pub type Roster {
   first_vacant: PageId = end_page,  // Vacant pages are chained by `newer`.
   paged_count: Int = 0,  // The live blocks that aren't veterans, and the rest of the newest page.
 
-  // The page of each 64 serials, going around. Its size is a power of two.
+  // The page of each `page_size` serials, going around. Its size is a power of two.
   directory: List<PageId> = [end_page],
   veterans: Veterans = Veterans.new(),
 
@@ -65,7 +69,7 @@ pub type Roster {
   boundary: ProofOnly<Int> = proof_only(lowest_plain_serial),
   vacant: ProofOnly<SpecSet<PageId>> = proof_only(SpecSet<PageId>()),
 }
-  claim 1 <= @pages.size <= 1 << 26 and @first(end_page) == veteran_mark
+  claim 1 <= @pages.size <= most_pages and @first(end_page) == veteran_mark
   claim lowest_plain_serial <= @boundary <= @arrivals
   claim @needs_page() or @has_page()
   claim @are_pages_sound()
@@ -85,7 +89,7 @@ pub spec fn Roster.has(self, slot: Slot) -> Bool {
   if @is_veterans_page(page_of(slot)) {
     @veterans.has(@entry(slot))
   } else {
-    has_bit(@live(page_of(slot)), slot % 64)
+    has_bit(@live(page_of(slot)), slot % page_size)
   }
 }
 
@@ -95,7 +99,7 @@ pub spec fn Roster.serial(self, slot: Slot) -> Int {
   if @is_veterans_page(page_of(slot)) {
     @veterans.serial(@entry(slot))
   } else {
-    @first(page_of(slot)) + slot % 64
+    @first(page_of(slot)) + slot % page_size
   }
 }
 
@@ -105,13 +109,13 @@ pub spec fn Roster.keeps(self, before: Roster, slot: Slot) -> Bool {
 }
 
 // Whether there's a page for the next block.
-pub spec fn Roster.has_page(self) -> Bool { @first(@filling) == @arrivals - @arrivals % 64 }
+pub spec fn Roster.has_page(self) -> Bool { @first(@filling) == @arrivals - @arrivals % page_size }
 
 // This is false while only some of the oldest page's blocks have been moved.
-pub spec fn Roster.is_settled(self) -> Bool { @boundary % 64 == 0 }
+pub spec fn Roster.is_settled(self) -> Bool { @boundary % page_size == 0 }
 
 pub fn Roster.new(first_serial: Int) -> Roster {
-  require first_serial >= lowest_plain_serial and first_serial & 63 == 0
+  require first_serial >= lowest_plain_serial and place_of(first_serial) == 0
   claim result.arrivals == first_serial and result.is_settled() and not result.has_page()
   claim every slot: Slot { not result.has(slot) }
 
@@ -120,17 +124,23 @@ pub fn Roster.new(first_serial: Int) -> Roster {
 
 pub fn Roster.slot_count(self) -> Size { @pages.size * page_size }
 
-fn bit_of(serial: Int) -> u64 { u64(1) << (serial & 63) }
+// Which of its page's slots a slot or a plain block's serial is, counting from 0.
+pub fn place_of(number: Int) -> Int { number & (page_size - 1) }
+
+// The first serial of the page that a serial belongs in.
+fn page_start(serial: Int) -> Int { serial & ~(page_size - 1) }
+
+fn bit_of(serial: Int) -> u64 { u64(1) << place_of(serial) }
 
 fn slot_in(page: PageId, place: Int) -> Slot {
-  claim result == page * 64 + (place & 63)
+  claim result == page * page_size + (place & (page_size - 1))
 
-  (page << 6) | u32(place & 63)
+  (page << page_bits) | u32(place_of(place))
 }
 
 // The page that has this serial, if any page does.
 fn Roster.page_for(self, serial: Int) -> PageId {
-  @directory[(serial >> 6) & (@directory.size - 1)]
+  @directory[(serial >> page_bits) & (@directory.size - 1)]
 }
 
 // The first slot of the page that has this serial. If none has, it's that of some other page, so
@@ -141,7 +151,7 @@ pub fn Roster.guess_page(self, serial: Int) -> Slot {
 }
 
 fn Roster.is_paged(self, serial: Int) -> Bool {
-  @pages[@page_for(serial)].first_serial == serial & ~63
+  @pages[@page_for(serial)].first_serial == page_start(serial)
 }
 
 // The slot of the block that has this serial, if it's live.
@@ -167,7 +177,9 @@ pub inline fn Roster.find(self, serial: Int) -> Slot? {
 }
 
 // What a slot's page says of it. That's its block's serial, or for a veteran, its entry's mark.
-fn Roster.serial_or_mark(self, slot: Slot) -> Int { @pages[slot >> 6].first_serial + (slot & 63) }
+fn Roster.serial_or_mark(self, slot: Slot) -> Int {
+  @pages[slot >> page_bits].first_serial + place_of(slot)
+}
 
 // Pages hold only plain blocks' serials, so any lower number in one is a mark.
 fn is_veteran_mark(serial_or_mark: Int) -> Bool { serial_or_mark < lowest_plain_serial }
@@ -199,7 +211,7 @@ pub fn Roster.has_parked(self) -> Bool {
   is_parked_serial(@veterans.lowest_serial())
 }
 
-pub fn Roster.needs_page(self) -> Bool { @arrivals & 63 == 0 }
+pub fn Roster.needs_page(self) -> Bool { place_of(@arrivals) == 0 }
 
 // The next block's slot. If that needs a page, `open_page` has to be called first.
 pub fn Roster.next_slot(self) -> Slot {
@@ -209,7 +221,9 @@ pub fn Roster.next_slot(self) -> Slot {
   slot_in(@filling, @arrivals)
 }
 
-pub spec fn Roster.coming_slot(self) -> Slot { u32(@filling * 64 + @arrivals.floor_mod(64)) }
+pub spec fn Roster.coming_slot(self) -> Slot {
+  u32(@filling * page_size + @arrivals.floor_mod(page_size))
+}
 
 pub fn Roster.add(edit self) {
   proved require @has_page() and @is_settled()
@@ -277,8 +291,8 @@ fn Roster.remove_veteran(edit self, serial: Int) {
 
 // Takes a block out of its page, and releases the page if it has no more use.
 inline fn Roster.unpage(edit self, page: PageId, serial: Int) {
-  proved require @is_dated(page) and @first(page) <= serial < @first(page) + 64
-  spec removed = page * 64 + serial % 64
+  proved require @is_dated(page) and @first(page) <= serial < @first(page) + page_size
+  spec removed = page * page_size + serial % page_size
   claim every slot: Slot {
     if slot == removed { not @has(slot) } else { @keeps(old self, slot) }
   }
@@ -291,20 +305,21 @@ inline fn Roster.unpage(edit self, page: PageId, serial: Int) {
   }
 
   claim @live(page) == (old self).live(page) & ~bit_of(serial)
-  claim if @live(page) == 0 and (old self).first(page) + 64 <= @arrivals {
+  claim if @live(page) == 0 and (old self).first(page) + page_size <= @arrivals {
     @first(page) == no_serial
   } else {
     @first(page) == (old self).first(page) and @newer(end_page) == old @newer(end_page)
   }
 
   live = @pages[page].live & ~bit_of(serial)
-  prove (serial | 63 < @arrivals) == (@first(page) + 64 <= @arrivals)
+  is_filled = serial | (page_size - 1) < @arrivals
+  prove is_filled == (@first(page) + page_size <= @arrivals)
   @paged_count -= 1
-  if live == 0 and serial | 63 < @arrivals { @release(page) } else { @pages[page].live = live }
+  if live == 0 and is_filled { @release(page) } else { @pages[page].live = live }
 }
 
 fn Roster.release(edit self, page: PageId) {
-  proved require @is_dated(page) and @first(page) + 64 <= @arrivals
+  proved require @is_dated(page) and @first(page) + page_size <= @arrivals
   claim @has_page() == old @has_page() and @arrivals == old @arrivals
   claim @boundary == old @boundary and identical(@veterans, old @veterans)
   claim @first(page) == no_serial and @live(page) == 0
@@ -329,7 +344,7 @@ pub fn Roster.should_retire_page(self) -> Bool {
 }
 
 pub spec fn Roster.can_retire(self) -> Bool {
-  @newer(end_page) != end_page and @first(@newer(end_page)) + 64 <= @arrivals
+  @newer(end_page) != end_page and @first(@newer(end_page)) + page_size <= @arrivals
 }
 
 // How many of the oldest page's slots `retire_block` has got past.
@@ -357,16 +372,16 @@ pub fn Roster.retire_block(edit self) -> Move {
   proof clearing_a_bit(live, serial)
   prove @has(slot_in(page, place)) and @serial(slot_in(page, place)) == serial
   prove every other: PageId {
-    if @is_dated(other) and other != page { first_serial + 64 <= @first(other) }
+    if @is_dated(other) and other != page { first_serial + page_size <= @first(other) }
   }
 
   @unpage(page, serial)
-  prove every later in 0..64 {
+  prove every later in 0..page_size {
     if has_bit(@live(page), later) { place < later }
   }
 
   is_last = @pages[page].live == 0
-  to = @add_veteran(serial, proof_only(if is_last { first_serial + 64 } else { serial + 1 }))
+  to = @add_veteran(serial, proof_only(if is_last { first_serial + page_size } else { serial + 1 }))
   Move { from: slot_in(page, place), to, is_last }
 }
 
@@ -383,7 +398,7 @@ fn Roster.add_veteran(edit self, serial: Int, boundary: ProofOnly<Int>) -> Slot 
   slot
 }
 
-// Starts a page for the next 64 blocks.
+// Starts a page for the blocks that arrive next.
 pub fn Roster.open_page(edit self) {
   proved require not @has_page()
   claim @has_page() and @arrivals == old @arrivals and @is_settled() == old @is_settled()
@@ -396,7 +411,7 @@ pub fn Roster.open_page(edit self) {
 
 // Makes a spare page the newest.
 fn Roster.start_filling(edit self, page: PageId) {
-  proved require not @has_page() and @is_spare(page) and @directory_reaches(@arrivals + 64)
+  proved require not @has_page() and @is_spare(page) and @directory_reaches(@arrivals + page_size)
   claim @has_page() and @arrivals == old @arrivals and @boundary == old @boundary
   claim every slot: Slot { @keeps(old self, slot) }
 
@@ -430,7 +445,7 @@ fn Roster.is_oldest_page_wasteful(self) -> Bool {
 }
 
 fn Roster.is_directory_full(self) -> Bool {
-  claim if @needs_page() and not result { @directory_reaches(@arrivals + 64) }
+  claim if @needs_page() and not result { @directory_reaches(@arrivals + page_size) }
 
   @span() >= @directory.size * page_size
 }
@@ -441,12 +456,12 @@ fn enter(edit directory: List<PageId>, page: PageId, first_serial: Int) {
     and first_serial >= lowest_plain_serial
   claim directory == (old directory).with_item_at(cell(first_serial, directory.size), page)
 
-  directory[(first_serial >> 6) & (directory.size - 1)] = page
+  directory[(first_serial >> page_bits) & (directory.size - 1)] = page
 }
 
 fn Roster.double_directory(edit self) {
   claim identical(self, Roster { ..old self, directory: @directory })
-  claim @directory_reaches(@arrivals + 64)
+  claim @directory_reaches(@arrivals + page_size)
 
   var directory = List.filled(2 * @directory.size, end_page), page = @pages[end_page].newer
   while page != end_page {
@@ -543,7 +558,7 @@ pub fn Roster.count_unqueued(self, laps: Laps, layout: Layout) -> (Size, Slot) {
     var Page { first_serial, live, newer, .. } = @pages[page]
     last = live.bit_width() - 1
     proof page_has_members(self, page)
-    prove has_bit(live, last) and every place in last + 1..64 { not has_bit(live, place) }
+    prove has_bit(live, last) and every place in last + 1..page_size { not has_bit(live, place) }
     prove @has(slot_in(page, last)) and @serial(slot_in(page, last)) == first_serial + last
     if not laps.is_slot_unqueued(layout, slot_in(page, last), first_serial + last) {
       spec var done = 0
@@ -683,7 +698,7 @@ fn Roster.list_pages(self, edit walk: Walk, end: Int, edit batch: List<Member>) 
     var Page { first_serial, live, newer, .. } = @pages[walk.page]
     spec var done = 0
     while live != 0 {
-      invariant 0 <= done <= min(64, @arrivals - first_serial)
+      invariant 0 <= done <= min(page_size, @arrivals - first_serial)
         and @has_rest_of(walk.page, done, live)
       invariant @lists(batch, from, min(first_serial + done, end))
 

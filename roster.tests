@@ -69,7 +69,7 @@ fn Class.check(self) {
 }
 
 test "it agrees with a plain list, whichever blocks go first" {
-  depth = each(0, 3, 64, 300)
+  depth = each(0, 3, page_size, 300)
   spread = each(1, 8, 1000)
   is_from_front = each(true, false)
   has_parked = each(false, true)
@@ -135,9 +135,9 @@ test "a pipeline with stragglers needs few more slots than it has blocks" {
 
 test "stragglers don't keep a page each" {
   var class = Class {}
-  for n in 0..64 * 200 {
+  for n in 0..page_size * 200 {
     class.add()
-    if n % 64 != 0 { class.remove(class.members.size - 1) }
+    if n % page_size != 0 { class.remove(class.members.size - 1) }
   }
 
   class.check()
@@ -146,7 +146,7 @@ test "stragglers don't keep a page each" {
 
 test "stragglers that come and go need no more slots, however long that lasts" {
   var class = Class {}
-  for n in 0..64 * 1000 {
+  for n in 0..page_size * 1000 {
     class.add()
     if n % 16 != 0 { class.remove(class.members.size - 1) }
     if class.members.size > 100 { class.remove(0) }

@@ -13,7 +13,9 @@ part ledger, report, proofs/alignment, proofs/ledger, proofs/report
 import ./finder { Finder, is_quick }
 import ./laps { Laps }
 import ./layout { Gap, Layout, Record, Slot, gap_is_clear, seam }
-import ./roster { Member, Move, Roster, Walk, largest_batch, page_size, resumes_at, serials_differ }
+import ./roster {
+  Member, Move, Roster, Walk, largest_batch, page_size, place_of, resumes_at, serials_differ,
+}
 import ./serials { is_parked_serial, lowest_plain_serial, no_serial }
 
 // The size of a ring's region, in bytes. If this and every size that's asked for are multiples of a
@@ -176,8 +178,8 @@ pub fn Ring.allocate(edit self, size: Int) -> Block fails Refusal {
   }
 
   // If there's room at the head or up to three blocks beyond it, counting the seam as one, a
-  // request measures a few gaps and makes no long search. One in 64 may also move a page of
-  // records, and has two more gaps to measure for each.
+  // request measures a few gaps and makes no long search. One that starts a page may also move a
+  // page of records, and has two more gaps to measure for each.
   claim if before.ledger.is_ordinary(size) and not before.ledger.roster.needs_page() {
     is_quick(11)
   }

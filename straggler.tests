@@ -61,7 +61,7 @@ test "a second free can't release a later block that has the same bytes and the 
   stale = ring.allocate(10)
   slot = ring.ledger.slot_of(stale)
   ring.free(stale)
-  for _ in 0..63 { ring.free(ring.allocate(10)) }
+  for _ in 1..page_size { ring.free(ring.allocate(10)) }
 
   fresh = ring.allocate(10)
   expect fresh.offset == stale.offset and ring.ledger.slot_of(fresh) == slot
@@ -102,8 +102,8 @@ test "parking works from the first and the last serials that a ring can draw" {
 
 test "another ring's block is refused if it's later than all of this ring's" {
   var (ring, other) = twins(7)
-  for _ in 0..65 { ring.free(ring.allocate(10)) }  // These leave their records behind.
-  for _ in 0..65 { other.free(other.allocate(10)) }
+  for _ in 0..=page_size { ring.free(ring.allocate(10)) }  // These leave their records behind.
+  for _ in 0..=page_size { other.free(other.allocate(10)) }
   expect ring.free(other.allocate(10)) fails NotLive {}
 }
 

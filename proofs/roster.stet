@@ -1,7 +1,7 @@
 // What a Roster's own claims mean, and the lemmas that its proofs use.
 part of roster
 
-spec fn page_of(slot: Slot) -> PageId { PageId(slot / 64) }
+spec fn page_of(slot: Slot) -> PageId { PageId(slot / page_size) }
 
 spec fn Roster.first(self, page: PageId) -> Int { @pages.get(page)?.first_serial else no_serial }
 
@@ -11,7 +11,7 @@ spec fn Roster.older(self, page: PageId) -> PageId { @pages.get(page)?.older els
 
 spec fn Roster.newer(self, page: PageId) -> PageId { @pages.get(page)?.newer else end_page }
 
-// Whether the page is for 64 blocks that arrived together.
+// Whether the page is for blocks that arrived together.
 spec fn Roster.is_dated(self, page: PageId) -> Bool {
   lowest_plain_serial <= @first(page) < no_serial
 }
@@ -28,21 +28,23 @@ spec fn Roster.is_spare(self, page: PageId) -> Bool {
 }
 
 // The entry for a slot in a page of veterans.
-spec fn Roster.entry(self, slot: Slot) -> Int { @first(page_of(slot)) - veteran_mark + slot % 64 }
+spec fn Roster.entry(self, slot: Slot) -> Int {
+  @first(page_of(slot)) - veteran_mark + slot % page_size
+}
 
 // Where a serial's page is in a directory of this size.
 spec fn cell(serial: Int, size: Int) -> Int {
   claim if size > 0 { 0 <= result < size }
 
-  if size > 0 { serial.floor_div(64).floor_mod(size) } else { 0 }
+  if size > 0 { serial.floor_div(page_size).floor_mod(size) } else { 0 }
 }
 
 spec fn Roster.are_pages_sound(self) -> Bool {
   every page: PageId {
     if not @is_dated(page) {
       @live(page) == 0
-    } else if @first(page) + 64 <= @arrivals {
-      @first(page) % 64 == 0 and @live(page) != 0
+    } else if @first(page) + page_size <= @arrivals {
+      @first(page) % page_size == 0 and @live(page) != 0
     } else {
       page == @filling and @has_page()
     }
@@ -52,10 +54,10 @@ spec fn Roster.are_pages_sound(self) -> Bool {
 // Whether the pages only have blocks from this serial on, which have all arrived.
 spec fn Roster.are_pages_from(self, serial: Int) -> Bool {
   (every page: PageId {
-    if @is_dated(page) { serial < @first(page) + 64 }
+    if @is_dated(page) { serial < @first(page) + page_size }
   })
     and every page: PageId {
-      every place in 0..64 {
+      every place in 0..page_size {
         if has_bit(@live(page), place) { serial <= @first(page) + place < @arrivals }
       }
     }
@@ -108,7 +110,7 @@ spec fn Roster.is_directory_right(self) -> Bool {
   @directory.size > 0
     and @directory.size.is_power_of_two()
     and (every page in @directory { page < @pages.size })
-    and @directory_reaches(if @has_page() { @first(@filling) + 64 } else { @arrivals })
+    and @directory_reaches(if @has_page() { @first(@filling) + page_size } else { @arrivals })
     and every page: PageId {
       if @is_dated(page) { @directory[cell(@first(page), @directory.size)] == page }
     }
@@ -117,7 +119,7 @@ spec fn Roster.is_directory_right(self) -> Bool {
 // Whether the serials from the oldest page up to `end` go around the directory at most once.
 spec fn Roster.directory_reaches(self, end: Int) -> Bool {
   every page: PageId {
-    if @is_dated(page) { end <= @first(page) + 64 * @directory.size }
+    if @is_dated(page) { end <= @first(page) + page_size * @directory.size }
   }
 }
 
@@ -150,7 +152,9 @@ spec fn Roster.leads_to(self, serial: Int, slot: Slot) -> Bool {
   if @is_veterans_page(page_of(slot)) {
     not @is_paged(serial)
   } else {
-    @is_paged(serial) and @page_for(serial) == page_of(slot) and serial & 63 == slot % 64
+    @is_paged(serial)
+      and @page_for(serial) == page_of(slot)
+      and place_of(serial) == slot % page_size
   }
 }
 
@@ -162,26 +166,26 @@ proof fn lookup_is_right(roster: Roster, slot: Slot) {
   // A parked block's serial can't be mistaken for the mark on a page of veterans.
   serial = roster.serial(slot)
   page = roster.page_for(serial)
-  prove serial - 64 < serial & ~63 <= serial
+  prove serial - page_size < page_start(serial) <= serial
   prove if roster.is_veterans_page(page) { roster.entry(slot_in(page, 0)) < 1 << 32 }
 }
 
 proof fn cells_differ(a: Int, b: Int, size: Int) {
-  require 0 <= a < b < a + 64 * size and a % 64 == 0 and b % 64 == 0
+  require 0 <= a < b < a + page_size * size and a % page_size == 0 and b % page_size == 0
   claim cell(a, size) != cell(b, size)
 }
 
 proof fn setting_a_bit(live: u64, serial: Int) {
   require 0 <= serial <= no_serial
-  claim every place in 0..64 {
-    has_bit(live | bit_of(serial), place) == (has_bit(live, place) or place == serial % 64)
+  claim every place in 0..page_size {
+    has_bit(live | bit_of(serial), place) == (has_bit(live, place) or place == serial % page_size)
   }
 }
 
 proof fn clearing_a_bit(live: u64, serial: Int) {
   require 0 <= serial <= no_serial
-  claim every place in 0..64 {
-    has_bit(live & ~bit_of(serial), place) == (has_bit(live, place) and place != serial % 64)
+  claim every place in 0..page_size {
+    has_bit(live & ~bit_of(serial), place) == (has_bit(live, place) and place != serial % page_size)
   }
 }
 
@@ -209,7 +213,7 @@ pub spec fn Roster.can_take(self, walk: Walk) -> Bool {
 
 // Whether `live` has the page's bits from the place `done` on.
 spec fn Roster.has_rest_of(self, page: PageId, done: Int, live: u64) -> Bool {
-  every place in 0..64 {
+  every place in 0..page_size {
     has_bit(live, place) == (place >= done and has_bit(@live(page), place))
   }
 }
@@ -243,24 +247,24 @@ proof fn page_has_members(roster: Roster, page: PageId) {
   spec to = roster.start_of(roster.newer(page))
   claim roster.is_listed(roster.newer(page))
     and from <= to
-    and (page == end_page or from + 64 <= to or to == no_serial)
+    and (page == end_page or from + page_size <= to or to == no_serial)
   claim page == end_page or roster.live(page) != 0 or to == no_serial
   claim every slot: Slot {
     if roster.has(slot) and from <= roster.serial(slot) < to {
       place = roster.serial(slot) - from
-      page != end_page and has_bit(roster.live(page), place) and slot == page * 64 + place
+      page != end_page and has_bit(roster.live(page), place) and slot == page * page_size + place
     }
   }
 }
 
 // The lowest of a page's remaining bits is the next block.
 proof fn next_member(roster: Roster, page: PageId, done: Int, live: u64) {
-  require roster.is_settled() and roster.is_dated(page) and 0 <= done <= 64
+  require roster.is_settled() and roster.is_dated(page) and 0 <= done <= page_size
   require live != 0 and roster.has_rest_of(page, done, live)
 
   spec place = masks.first_set_bit(live)
   spec slot = slot_in(page, place)
-  claim done <= place < 64
+  claim done <= place < page_size
     and roster.has(slot)
     and roster.serial(slot) == roster.first(page) + place
   claim roster.has_none(roster.first(page) + done, roster.first(page) + place)

@@ -10,6 +10,7 @@ import random
 import straggler { Block, Ring }
 
 const largest = 2 << 20
+const page_size = 64  // The roster's, which a user of the package can't import.
 const runs = 3
 const ordinary_limit = 500us
 
@@ -65,7 +66,7 @@ fn Run.free_any(edit self) {
 
 fn time_calls(blocks: Int) -> List<Call> {
   var run = Run { ring: Ring.new(blocks * largest / 2), rng: random.new(1) }
-  for n in 0..2 * blocks { run.allocate_or_make_room(is_new_page: n % 64 == 0) }
+  for n in 0..2 * blocks { run.allocate_or_make_room(is_new_page: n % page_size == 0) }
   run.calls
 }
 

@@ -150,7 +150,8 @@ fn index_gaps(layout: Layout, head: Slot, most_cells: Size) -> LargeGaps {
   large
 }
 
-// Has to be called for the head's gap when the head leaves it, and for a block's when it's moved.
+// Adds a gap that it doesn't have. By the next search it has to have every gap but the head's, just
+// as the layout does, whatever has changed them. `knows` says so, and each search requires it.
 pub inline fn Finder.add_gap(edit self, gap: Gap) {
   proved require @admits(gap)
   claim @only_changes(old self, gap.owner)
@@ -162,7 +163,8 @@ pub inline fn Finder.add_gap(edit self, gap: Gap) {
   if edit @tree is some(tree) { tree.note(gap.owner, has_gap: gap.size > 0) }
 }
 
-// Has to be called for a gap that becomes the head's, and for a block's before it's moved.
+// Drops a gap that has become the head's, or whose owner, start or size has changed. It has to be
+// given the gap as it was when it was added.
 pub inline fn Finder.remove_gap(edit self, gap: Gap) {
   proved require @admits(gap)
   claim @only_changes(old self, gap.owner) and @size(gap.owner) == 0

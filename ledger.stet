@@ -189,15 +189,26 @@ fn Ledger.place_parked(edit self, owner: Slot, size: Size) -> Block {
   @finder.make_room(@roster.slot_count())
   gap = @layout.gap_after(owner)
   proof gap_is_clear(@layout, owner)
-  if owner != @head { @finder.remove_gap(gap) }
   offset = @layout.insert_after(owner, slot, size, skipped: gap.size - size)
-  proof gap_is_clear(@layout, owner)
-  if owner != @head { @finder.add_gap(@layout.gap_after(owner)) }
+  @replace_gap(gap, owner)
   block = Block { offset, size, serial: @roster.latest_parked }
   prove @finder.knows(@layout, @head)
   proof parking_keeps_the_queue(old self, self, block, slot)
   proof gap_is_free(old self, owner, gap.size)
   block
+}
+
+// Tells the finder that a gap has changed, and is now the one that follows `owner`. `before` is how
+// it was measured before the change. The finder isn't told of the head's own gap.
+inline fn Ledger.replace_gap(edit self, before: Gap, owner: Slot) {
+  proved require @layout.has(owner) and @finder.capacity() == @capacity()
+  proved require before.owner == @head or @finder.admits(before)
+
+  if before.owner == @head { return }
+
+  @finder.remove_gap(before)
+  proof gap_is_clear(@layout, owner)
+  @finder.add_gap(@layout.gap_after(owner))
 }
 
 // Finds room for a request that doesn't fit at the head, and takes the head and the tail there.
@@ -276,9 +287,10 @@ inline fn Ledger.retire_block(edit self) -> Bool {
   @layout.make_room(to + 1)
   @finder.make_room(to + 1)
   proof gap_is_clear(@layout, from)
-  if from != @head { @finder.remove_gap(@layout.gap_after(from)) }
+  gap = @layout.gap_after(from)
   @layout.move(from, to)
-  if from != @head { @finder.add_gap(@layout.gap_after(to)) } else { @head = to }
+  @replace_gap(gap, to)
+  if from == @head { @head = to }
   prove every block: Block { @is_in(block, to) == (old self).is_in(block, from) }
   prove every slot: Slot { slot == from or slot == to or @keeps(old self, slot) }
   is_last
@@ -313,12 +325,10 @@ fn Ledger.resize(edit self, block: Block, slot: Slot, size: Int) -> Block fails 
   proof gap_is_all_that_is_free(self, slot, size - block.size)
   if size - block.size > gap.size { fail :no_room }
 
-  // The head is wherever its block ends, and the finder isn't told of its gap.
+  // The head is wherever its block ends, so it follows by itself.
   proof gap_is_clear(@layout, slot)
-  if slot != @head { @finder.remove_gap(gap) }
   @layout.resize(slot, size)
-  proof gap_is_clear(@layout, slot)
-  if slot != @head { @finder.add_gap(@layout.gap_after(slot)) }
+  @replace_gap(gap, slot)
   proof gap_is_free(self, slot, block.size - size)
   Block { ..block, size }
 }

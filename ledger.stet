@@ -85,6 +85,12 @@ fn Ledger.new(capacity: Capacity, first_serial: Int) -> Ledger {
   }
 }
 
+// Refuses a size that no block of this ring could have, however much were freed.
+inline fn Ledger.check_size(self, size: Int) fails Refusal {
+  if size < 1 { fail :not_positive }
+  if size > @layout.capacity() { fail :too_large }
+}
+
 fn Ledger.allocate(edit self, size: Int) -> Block fails Refusal {
   proved require @is_valid()
   spec before = old self
@@ -115,8 +121,7 @@ fn Ledger.allocate(edit self, size: Int) -> Block fails Refusal {
   // Most requests end here. A `place` of their own saves measuring the gap a second time.
   if 1 <= size <= @layout.gap_after(@head).size and not @roster.needs_page() { return @place(size) }
 
-  if size < 1 { fail :not_positive }
-  if size > @layout.capacity() { fail :too_large }
+  @check_size(size)
   if size > @layout.gap_after(@head).size { @step_around(size) }
   if @roster.needs_page() { @open_page() }
   @place(size)
@@ -167,8 +172,7 @@ fn Ledger.park(edit self, size: Int) -> Block fails Refusal {
     if size >= 1 and before.is_free(offset, size) { succeeds and offset <= result.offset }
   }
 
-  if size < 1 { fail :not_positive }
-  if size > @layout.capacity() { fail :too_large }
+  @check_size(size)
   proof free_stretches_are_in_gaps(self, size)
   owner = @finder.last_fit(@layout, @head, size, @roster.arrivals) else fail :no_room
   @place_parked(owner, size)
@@ -316,8 +320,7 @@ fn Ledger.resize(edit self, block: Block, slot: Slot, size: Int) -> Block fails 
 
   claim is_quick(2)
 
-  if size < 1 { fail :not_positive }
-  if size > @layout.capacity() { fail :too_large }
+  @check_size(size)
   if size == block.size { return block }
 
   // A block never moves, so only its own gap can give it more bytes.

@@ -126,7 +126,7 @@ pub fn Ring.allocate(edit self, size: Int) -> Block fails Refusal {
     result.size == size and @is_live(result) and not before.is_live(result)
   }
 
-  claim if succeeds { @live_bytes == old @live_bytes + size }
+  claim @live_bytes == old @live_bytes + if succeeds { size } else { 0 }
   claim @capacity == old @capacity
 
   // Its bytes were nobody's, and every other block stays live at the same offset and size.
@@ -188,13 +188,7 @@ pub fn Ring.allocate(edit self, size: Int) -> Block fails Refusal {
 
   // A refusal may update the finder, but nothing that a caller can see.
   claim if fails {
-    identical(@ledger.layout, old @ledger.layout) and @live_bytes == old @live_bytes
-  }
-
-  claim if fails {
-    identical(@ledger.roster, old @ledger.roster)
-      and @ledger.laps == old @ledger.laps
-      and @ledger.head == old @ledger.head
+    identical(@ledger, Ledger { ..before.ledger, finder: @ledger.finder })
   }
 
   prove if every block: Block { not @is_live(block) } { @is_free(0, @capacity) }

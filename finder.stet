@@ -77,6 +77,27 @@ pub spec fn Finder.knows_all(self, layout: Layout) -> Bool {
   }
 }
 
+// Whether it knows the layout, except that it still has `before` in place of the gap after `owner`.
+pub spec fn Finder.knows_apart_from(
+  self,
+  layout: Layout,
+  head: Slot,
+  before: Gap,
+  owner: Slot,
+) -> Bool {
+  layout.has(head)
+    and layout.has(owner)
+    and @capacity() == layout.start(seam)
+    and (if owner == head { @size(before.owner) == 0 } else { @admits(before) })
+    and (owner == before.owner or (@size(owner) == 0 and not layout.has(before.owner)))
+    and every slot: Slot {
+      if slot != owner and slot != before.owner {
+        @size(slot) == layout.room_apart_from(head, slot)
+          and (@size(slot) == 0 or @start(slot) == layout.end(slot))
+      }
+    }
+}
+
 // Whether a call has measured no more than this many gaps, and has neither built an index nor
 // searched one beyond the nearest cells.
 pub spec fn is_quick(most_gaps: Int) -> Bool {
@@ -171,6 +192,19 @@ pub inline fn Finder.remove_gap(edit self, gap: Gap) {
 
   @large.remove(gap)
   if edit @tree is some(tree) { tree.note(gap.owner, has_gap: false) }
+}
+
+// Brings it up to date once one gap has changed, and is now the one that follows `owner`. `before`
+// is that gap as it was. If it's the head's, there's nothing to do.
+pub inline fn Finder.replace_gap(edit self, layout: Layout, head: Slot, before: Gap, owner: Slot) {
+  proved require @knows_apart_from(layout, head, before, owner)
+  claim @knows(layout, head) and is_quick(1)
+
+  if owner == head { return }
+
+  @remove_gap(before)
+  proof gap_is_clear(layout, owner)
+  @add_gap(layout.gap_after(owner))
 }
 
 // Has to be called for each block that's removed. If `joined` is the head's, its size has to be 0.

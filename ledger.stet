@@ -194,25 +194,12 @@ fn Ledger.place_parked(edit self, owner: Slot, size: Size) -> Block {
   gap = @layout.gap_after(owner)
   proof gap_is_clear(@layout, owner)
   offset = @layout.insert_after(owner, slot, size, skipped: gap.size - size)
-  @replace_gap(gap, owner)
+  @finder.replace_gap(@layout, @head, gap, owner)
   block = Block { offset, size, serial: @roster.latest_parked }
   prove @finder.knows(@layout, @head)
   proof parking_keeps_the_queue(old self, self, block, slot)
   proof gap_is_free(old self, owner, gap.size)
   block
-}
-
-// Tells the finder that a gap has changed, and is now the one that follows `owner`. `before` is how
-// it was measured before the change. The finder isn't told of the head's own gap.
-inline fn Ledger.replace_gap(edit self, before: Gap, owner: Slot) {
-  proved require @layout.has(owner) and @finder.capacity() == @capacity()
-  proved require before.owner == @head or @finder.admits(before)
-
-  if before.owner == @head { return }
-
-  @finder.remove_gap(before)
-  proof gap_is_clear(@layout, owner)
-  @finder.add_gap(@layout.gap_after(owner))
 }
 
 // Finds room for a request that doesn't fit at the head, and takes the head and the tail there.
@@ -293,8 +280,8 @@ inline fn Ledger.retire_block(edit self) -> Bool {
   proof gap_is_clear(@layout, from)
   gap = @layout.gap_after(from)
   @layout.move(from, to)
-  @replace_gap(gap, to)
   if from == @head { @head = to }
+  @finder.replace_gap(@layout, @head, gap, to)
   prove every block: Block { @is_in(block, to) == (old self).is_in(block, from) }
   prove every slot: Slot { slot == from or slot == to or @keeps(old self, slot) }
   is_last
@@ -331,7 +318,7 @@ fn Ledger.resize(edit self, block: Block, slot: Slot, size: Int) -> Block fails 
   // The head is wherever its block ends, so it follows by itself.
   proof gap_is_clear(@layout, slot)
   @layout.resize(slot, size)
-  @replace_gap(gap, slot)
+  @finder.replace_gap(@layout, @head, gap, slot)
   proof gap_is_free(self, slot, block.size - size)
   Block { ..block, size }
 }

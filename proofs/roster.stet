@@ -166,7 +166,7 @@ proof fn lookup_is_right(roster: Roster, slot: Slot) {
   // A parked block's serial can't be mistaken for the mark on a page of veterans.
   serial = roster.serial(slot)
   page = roster.page_for(serial)
-  prove serial - page_size < page_start(serial) <= serial
+  prove serial - page_size < first_in_page(serial) <= serial
   prove if roster.is_veterans_page(page) { roster.entry(slot_in(page, 0)) < 1 << 32 }
 }
 

@@ -8,7 +8,7 @@ fn Roster.page_for(self, serial: Int) -> PageId {
 }
 
 fn Roster.is_paged(self, serial: Int) -> Bool {
-  @pages[@page_for(serial)].first_serial == page_start(serial)
+  @pages[@page_for(serial)].first_serial == first_in_page(serial)
 }
 
 // The first slot of the page that has this serial. If none has, it's that of some other page, so

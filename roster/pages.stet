@@ -31,8 +31,10 @@ type Page {
 // Which of its page's slots a slot or a plain block's serial is, counting from 0.
 pub fn place_of(number: Int) -> Int { number & (page_size - 1) }
 
-// The first serial of the page that a serial belongs in.
-fn page_start(serial: Int) -> Int { serial & ~(page_size - 1) }
+// The first and the last serial of the page that a serial belongs in.
+fn first_in_page(serial: Int) -> Int { serial & ~(page_size - 1) }
+
+fn last_in_page(serial: Int) -> Int { serial | (page_size - 1) }
 
 fn bit_of(serial: Int) -> u64 { u64(1) << place_of(serial) }
 
@@ -143,10 +145,13 @@ inline fn Roster.unpage(edit self, page: PageId, serial: Int) {
   }
 
   live = @pages[page].live & ~bit_of(serial)
-  is_filled = serial | (page_size - 1) < @arrivals
-  prove is_filled == (@first(page) + page_size <= @arrivals)
+  prove (last_in_page(serial) < @arrivals) == (@first(page) + page_size <= @arrivals)
   @paged_count -= 1
-  if live == 0 and is_filled { @release(page) } else { @pages[page].live = live }
+  if live == 0 and last_in_page(serial) < @arrivals {
+    @release(page)
+  } else {
+    @pages[page].live = live
+  }
 }
 
 fn Roster.release(edit self, page: PageId) {

@@ -364,6 +364,7 @@ fn Finder.look_up(edit self, layout: Layout, head: Slot, size: Size) -> Slot? {
   proved require @can_search(layout, head, size)
   claim layout.is_next_fit(head, size, result) and @knows(layout, head)
 
+  // This is the next block's serial, since `next_fit` has just credited every arrival.
   @tree_used = @credited
   var tree = @tree.take() else LazyTree.new(layout, head)
   found = tree.next_fit(layout, head, size)

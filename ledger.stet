@@ -350,7 +350,7 @@ inline fn Ledger.release(edit self, block: Block, slot: Slot) {
   proof gap_is_clear(@layout, joined.owner)
 
   // The finder isn't told of the head's own gap.
-  size = joined.size & -Int(joined.owner != @head)
+  size = if joined.owner == @head { 0 } else { joined.size }
   prove size == @layout.room_apart_from(@head, joined.owner)
   prove every other: Slot {
     other == slot

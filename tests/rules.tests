@@ -194,33 +194,16 @@ test "many laps keep the rules, whether the ring is roomy or full" {
   trial.finish()
 }
 
-test "many laps keep the rules among parked blocks and islands" {
+test "many laps keep the rules among parked blocks and islands, with resizing and without" {
   set_time_limit(120s)
   most_live = each(3, 12, 60)
   largest = each(3, 12)
-  parked_share = each(0.1, 0.5)
+  (parked_share, should_resize) = each((0.1, false), (0.5, false), (0.0, true), (0.2, true))
   var rng = random.new(u64(most_live + largest)), trial = Trial.new(80)
   for _ in 0..2000 {
     size = rng.between(1, largest)
     if rng.chance(parked_share) { trial.park(size) } else { trial.allocate(size) }
-    while trial.live.size > most_live or (trial.live.size > 0 and rng.chance(0.3)) {
-      trial.free(rng.below(trial.live.size))
-    }
-  }
-
-  trial.finish()
-}
-
-test "many laps keep the rules while blocks of every kind are resized" {
-  set_time_limit(120s)
-  most_live = each(3, 12, 60)
-  largest = each(3, 12)
-  parked_share = each(0.0, 0.2)
-  var rng = random.new(u64(most_live + largest)), trial = Trial.new(80)
-  for _ in 0..2000 {
-    size = rng.between(1, largest)
-    if rng.chance(parked_share) { trial.park(size) } else { trial.allocate(size) }
-    while rng.chance(0.6) {
+    while should_resize and rng.chance(0.6) {
       trial.resize(rng.below(trial.live.size), rng.between(1, largest))
     }
 
@@ -232,61 +215,48 @@ test "many laps keep the rules while blocks of every kind are resized" {
   trial.finish()
 }
 
-// Each digit of `calls` is a request for 1 to 3 bytes, or frees one of the three oldest blocks.
+// A position counts from the oldest live block.
+type Call = allocate(Int) | park(Int) | free(Int) | resize(Int, Int)
+
+// A call on a block that isn't there is skipped.
+fn Trial.make(edit self, call: Call) {
+  match call {
+    :allocate(size) => @allocate(size)
+    :park(size) => @park(size)
+    :free(position) => if position < @live.size { @free(position) }
+    :resize(position, size) => if position < @live.size { @resize(position, size) }
+  }
+}
+
+// Each digit of a run's number picks one of the calls.
+fn try_every_run(length: Int, calls: [Call]) {
+  for run in 0..calls.size.pow(length) {
+    var trial = Trial.new(5)
+    for place in 0..length { trial.make(calls[run / calls.size.pow(place) % calls.size]) }
+    trial.finish()
+  }
+}
+
 test "every run of seven calls on a five-byte ring keeps the rules" {
   set_time_limit(120s)
-  for calls in 0..6.pow(7) {
-    var trial = Trial.new(5)
-    for place in 0..7 {
-      digit = calls / 6.pow(place) % 6
-      if digit < 3 {
-        trial.allocate(digit + 1)
-      } else if digit - 3 < trial.live.size {
-        trial.free(digit - 3)
-      }
-    }
-
-    trial.finish()
-  }
+  try_every_run(7, [:allocate(1), :allocate(2), :allocate(3), :free(0), :free(1), :free(2)])
 }
 
-// Each digit is a request for 1 or 2 bytes, or parks as many, or frees one of the three oldest.
 test "every run of six calls that may park keeps the rules on a five-byte ring" {
   set_time_limit(120s)
-  for calls in 0..7.pow(6) {
-    var trial = Trial.new(5)
-    for place in 0..6 {
-      digit = calls / 7.pow(place) % 7
-      match digit {
-        0 | 1 => trial.allocate(digit + 1)
-        2 | 3 => trial.park(digit - 1)
-        else => if digit - 4 < trial.live.size { trial.free(digit - 4) }
-      }
-    }
-
-    trial.finish()
-  }
+  try_every_run(6, [:allocate(1), :allocate(2), :park(1), :park(2), :free(0), :free(1), :free(2)])
 }
 
-// Each digit is a request for 2 bytes, or parks as many, or frees one of the two oldest, or resizes
-// one of those to 1 byte or 3.
 test "every run of six calls that may resize keeps the rules on a five-byte ring" {
   set_time_limit(120s)
-  for calls in 0..8.pow(6) {
-    var trial = Trial.new(5)
-    for place in 0..6 {
-      digit = calls / 8.pow(place) % 8
-      position = digit % 2
-      match digit {
-        0 => trial.allocate(2)
-        1 => trial.park(2)
-        _ if position >= trial.live.size => {}
-        2 | 3 => trial.free(position)
-        4 | 5 => trial.resize(position, 1)
-        else => trial.resize(position, 3)
-      }
-    }
-
-    trial.finish()
-  }
+  try_every_run(6, [
+    :allocate(2),
+    :park(2),
+    :free(0),
+    :free(1),
+    :resize(0, 1),
+    :resize(1, 1),
+    :resize(0, 3),
+    :resize(1, 3),
+  ])
 }

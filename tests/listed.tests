@@ -74,9 +74,14 @@ pub fn ListedRing.parked_blocks(self) -> List<(Int, Int)> {
 
 pub fn ListedRing.free(edit self, offset: Int) {
   freed = @by_address.remove(@count_below(offset))
-  if @queue.find(freed) is some(at) { @queue.remove(at) }
-  if @islands.find(freed) is some(at) { @islands.remove(at) }
-  if @parked.find(freed) is some(at) { @parked.remove(at) }
+  if @queue.find(freed) is some(at) {
+    @queue.remove(at)
+  } else if @islands.find(freed) is some(at) {
+    @islands.remove(at)
+  } else if @parked.find(freed) is some(at) {
+    @parked.remove(at)
+  }
+
   @head = @queue.last()?.end else @gap(@count_below(@head)).start
 }
 
@@ -87,9 +92,14 @@ pub fn ListedRing.resize(edit self, offset: Int, size: Int) -> Bool {
   if resized.end > @gap(position + 1).end { return false }
 
   @by_address[position] = resized
-  if @queue.find(block) is some(at) { @queue[at] = resized }
-  if @islands.find(block) is some(at) { @islands[at] = resized }
-  if @parked.find(block) is some(at) { @parked[at] = resized }
+  if @queue.find(block) is some(at) {
+    @queue[at] = resized
+  } else if @islands.find(block) is some(at) {
+    @islands[at] = resized
+  } else if @parked.find(block) is some(at) {
+    @parked[at] = resized
+  }
+
   if @head == block.end { @head = resized.end }
   true
 }

@@ -136,7 +136,7 @@ fn Pair.compare_reports(self) {
 }
 
 // Each spell has its own order and depth, so the ring fills up, stays full and drains.
-fn compare_on(sizes: Sizes, seed: Int, spells: Int, parking: Parking, should_resize: Bool = false) {
+fn compare_on(sizes: Sizes, seed: Int, spells: Int, parking: Parking, should_resize: Bool) {
   ring = Ring.new(sizes.capacity)
   var pair = Pair { ring, listed: ListedRing.new(sizes.capacity), rng: random.new(seed) }
   giant = if sizes is :specks { pair.allocate(sizes.capacity - 3000) } else { none }
@@ -168,17 +168,15 @@ fn compare_on(sizes: Sizes, seed: Int, spells: Int, parking: Parking, should_res
 
 test "long runs give the listed ring's answers" {
   set_time_limit(120s)
-  compare_on(each(Sizes.all), seed: 1, spells: 24, parking: each(Parking.all))
+  (sizes, parking, should_resize) = (each(Sizes.all), each(Parking.all), each(false, true))
+  compare_on(sizes, seed: 1, spells: 24, parking: parking, should_resize: should_resize)
 }
 
+// Each test has its own budget of work for generated inputs, so as one these would try half as
+// many.
 test "generated runs give the listed ring's answers" (sizes: Sizes, seed: Int, parking: Parking) {
   set_time_limit(120s)
-  compare_on(sizes, seed, spells: 3, parking: parking)
-}
-
-test "long runs that resize give the listed ring's answers" {
-  set_time_limit(120s)
-  compare_on(each(Sizes.all), seed: 1, spells: 24, parking: each(Parking.all), should_resize: true)
+  compare_on(sizes, seed, spells: 3, parking: parking, should_resize: false)
 }
 
 test "generated runs that resize give its answers" (sizes: Sizes, seed: Int, parking: Parking) {

@@ -5,8 +5,8 @@
 import random
 import straggler { Block, Ring }
 import unix { Process }
+import ./timing { quickest_of_each }
 
-const runs = 3
 const most_slowdown = 4
 
 // Each block is parked with 200 bytes, and has `size_before` when the tree last catches up.
@@ -19,8 +19,6 @@ table Change    | size_before: Int | search: Search {
 }
 
 type Search = request | park
-
-data Timing { change: Change, in_order: Duration, in_no_order: Duration }
 
 fn Change.apply(self, edit ring: Ring, block: Block, position: Int) {
   match self {
@@ -59,22 +57,18 @@ fn time_search(change: Change, positions: [Int]) -> Duration {
 fn main() {
   numbers = Env.args().map(arg => arg.to_int() else panic("BLOCKS is a number"))
   oldest_first = List.filled_by(numbers.first() else 1_000_000, n => n)
-  var shuffled = copy oldest_first, rng = random.new(1), timings = List<Timing>()
+  var shuffled = copy oldest_first, rng = random.new(1)
   rng.shuffle(edit shuffled)
 
-  // Each counts at its quickest. Its runs are far apart, so that a busy spell can't slow them all.
-  for _ in 0..runs {
-    for change in Change.all {
-      in_order = time_search(change, oldest_first)
-      timings.push(Timing { change, in_order, in_no_order: time_search(change, shuffled) })
-    }
-  }
+  // A run makes every search, so that one search's runs are too far apart for a busy spell to slow
+  // them all.
+  times = quickest_of_each(() => Change.all.flat_map(change => {
+    [time_search(change, oldest_first), time_search(change, shuffled)]
+  }))
 
   var is_slowed = false
-  for change in Change.all {
-    own = timings.filter(timing => timing.change == change)
-    in_order = own.map(timing => timing.in_order).min() else panic("there were runs")
-    in_no_order = own.map(timing => timing.in_no_order).min() else panic("there were runs")
+  for n, change in Change.all {
+    (in_order, in_no_order) = (times[2 * n], times[2 * n + 1])
     Console.print("{change.name}: {in_order} in order, {in_no_order} in no order")
     if in_no_order > in_order * most_slowdown { is_slowed = true }
   }

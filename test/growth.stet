@@ -1,15 +1,12 @@
 // Times every request while a roomy pipeline grows to two million blocks. Each has room at the
 // head, or just past an island or the region's end, so none may take anything like as long as going
 // through the blocks would.
-//
-// The same calls are made three times, and each counts at its quickest, to leave out the machine's
-// own pauses.
 import straggler { Block, Ring }
+import ./timing { quickest_of_each }
 
 const depth = 2_000_000
 const size = 1000
 const blocks_per_straggler = 1000
-const runs = 3
 const limit = 2ms
 
 fn time_requests() -> List<Duration> {
@@ -27,12 +24,7 @@ fn time_requests() -> List<Duration> {
 }
 
 fn main() {
-  var times = time_requests()
-  for _ in 1..runs {
-    for n, time in time_requests() { times[n] = min(times[n], time) }
-  }
-
-  longest = times.max() else panic("there were requests")
+  longest = quickest_of_each(() => time_requests()).max() else panic("there were requests")
   Console.print("the longest request: {longest}")
   if longest > limit { panic("an ordinary request took {longest}") }
 }

@@ -1,11 +1,10 @@
 // Checks that both kinds of request stay quick among a million parked blocks.
 import random
 import straggler { Block, Ring }
+import ./timing { batch_size, quickest_batch, quickest_of_each }
 
 const few = 5000
 const many = 1_000_000
-const batches = 8
-const batch_size = 10_000
 const most_slowdown = 8
 const lap_limit = 100us
 
@@ -33,22 +32,16 @@ fn time_turnover() -> Duration {
 }
 
 // The only room is below all the parked blocks, and each of those has a hole above it that's a byte
-// too small. The quickest batch counts, to leave out the machine's own pauses.
+// too small.
 fn time_past_holes(count: Int) -> Duration {
-  var ring = Ring.new(200 * count + 100), fillers = List<Block>(), times = List<Duration>()
+  var ring = Ring.new(200 * count + 100), fillers = List<Block>()
   for _ in 0..count {
     fillers.push(ring.park(99))
     _ = ring.park(101)
   }
 
   for filler in fillers { ring.free(filler) }
-  for _ in 0..batches {
-    start = Clock.monotonic()
-    for _ in 0..batch_size { ring.free(ring.park(100)) }
-    times.push(Clock.monotonic() - start)
-  }
-
-  times.min() else panic("there were batches")
+  quickest_batch(() => ring.free(ring.park(100)))
 }
 
 // Times the request that starts each lap of a roomy pipeline, which has to pass every parked block.
@@ -73,16 +66,6 @@ fn time_laps() -> List<Duration> {
   times
 }
 
-// The same calls are made three times, and each counts at its quickest.
-fn longest_lap_start() -> Duration {
-  var times = time_laps()
-  for _ in 1..3 {
-    for n, time in time_laps() { times[n] = min(times[n], time) }
-  }
-
-  times.max() else panic("there were laps")
-}
-
 fn main() {
   turnover = time_turnover()
   Console.print("parking a million blocks, and replacing each: {turnover}")
@@ -94,7 +77,7 @@ fn main() {
     panic("parking gets slower as the ring gets more blocks")
   }
 
-  longest = longest_lap_start()
+  longest = quickest_of_each(() => time_laps()).max() else panic("there were laps")
   Console.print("the longest request that passed {many} parked blocks: {longest}")
   if longest > lap_limit { panic("a plain request went through the parked blocks") }
 }

@@ -3,15 +3,12 @@
 // would.
 //
 //     pauses [BLOCKS]
-//
-// The same calls are made three times, and each counts at its quickest, to leave out the machine's
-// own pauses.
 import random
 import straggler { Block, Ring }
+import ./timing { quickest_of_each }
 
 const largest = 2 << 20
 const page_size = 64  // The roster's, which a user of the package can't import.
-const runs = 3
 const ordinary_limit = 500us
 
 table Kind  | is_ordinary: Bool | title: Str {
@@ -78,11 +75,13 @@ fn main() {
     300_000
   }
 
-  var calls = time_calls(blocks)
-  for _ in 1..runs {
-    for n, call in time_calls(blocks) { calls[n].time = min(calls[n].time, call.time) }
-  }
+  var calls = List<Call>()
+  quickest = quickest_of_each(() => {
+    calls = time_calls(blocks)
+    calls.map(call => call.time)
+  })
 
+  for n, time in quickest { calls[n].time = time }
   for kind in Kind.all {
     times = calls.filter(call => call.kind == kind).map(call => call.time)
     longest = times.max() else panic("the run never made {kind.title}")

@@ -5,13 +5,12 @@
 // head back, so every request has to get past them all. The sizes and the holes between the islands
 // are chosen to take each of the finder's ways: the walk, the cells and the tree.
 import straggler { Block, Ring }
+import ./timing { quickest_batch }
 
 const few = 20_000
 const many = 4_000_000
 const island_size = 1000
 const room = 100_000
-const batches = 8
-const batch_size = 10_000
 const most_slowdown = 8
 
 table Holes      | spacing: Int {
@@ -38,16 +37,9 @@ fn ring_with_islands(count: Int, holes: Holes, size: Int) -> Ring {
   ring
 }
 
-// The quickest batch counts, to leave out the machine's own pauses and the building of an index.
 fn time_batch(count: Int, holes: Holes, size: Int) -> Duration {
-  var ring = ring_with_islands(count, holes, size), times = List<Duration>()
-  for _ in 0..batches {
-    start = Clock.monotonic()
-    for _ in 0..batch_size { ring.free(ring.allocate(size)) }
-    times.push(Clock.monotonic() - start)
-  }
-
-  times.min() else panic("there were batches")
+  var ring = ring_with_islands(count, holes, size)
+  quickest_batch(() => ring.free(ring.allocate(size)))
 }
 
 // Only the slowest kinds are compared, since a small ring's quicker ones don't use up their credit.

@@ -1,5 +1,7 @@
 // A picture pipeline, written as a caller would write it. Most pictures finish in roughly arrival
 // order, 1% wait for review for 2 to 20 laps, and a rush takes in pictures until one is refused.
+//
+// This isn't a benchmark itself. bench/pictures.stet times it, and test/pictures.stet checks it.
 import random
 import straggler { Block, Ring }
 

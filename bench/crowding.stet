@@ -1,5 +1,6 @@
-// Times a pipeline with few and with many blocks in flight. A step is one allocation and one free,
-// with any refusals before them, and it includes the pipeline's own queues and random numbers.
+// Times a roomy ring and a full one, with few and with many blocks in flight. A step is one
+// allocation and one free, with any refusals before them, and it includes the workload's own queues
+// and random numbers.
 import random
 import straggler { Block, Ring }
 
@@ -8,14 +9,14 @@ const time_per_case = 500ms
 const steps_per_batch = 100
 
 // A finished block is one of the `disorder` oldest. A ring of 100 percent has just the room that
-// the pipeline would like, so requests are refused all the time.
+// the workload would like, so requests are refused all the time.
 table Load   | disorder: Int | straggler_share: F64 | room_percent: Int {
   in_order   | 1             | 0.0                  | 150
   stragglers | 8             | 0.01                 | 150
   kept_full  | 8             | 0.01                 | 100
 }
 
-type Pipeline {
+type Workload {
   load: Load,
   depth: Int,
   ring: Ring,
@@ -24,12 +25,12 @@ type Pipeline {
   in_review: Deque<Block> = Deque(),
 }
 
-fn Pipeline.new(load: Load, depth: Int) -> Pipeline {
+fn Workload.new(load: Load, depth: Int) -> Workload {
   ring = Ring.new(depth * mean_size / 100 * load.room_percent)
-  Pipeline { load, depth, ring, rng: random.new(1) }
+  Workload { load, depth, ring, rng: random.new(1) }
 }
 
-fn Pipeline.step(edit self) {
+fn Workload.step(edit self) {
   size = @rng.between(1, 2 * mean_size)
   if @working.size == @depth { @finish_one() }
   loop {
@@ -44,7 +45,7 @@ fn Pipeline.step(edit self) {
 }
 
 // A straggler waits until a twentieth of the depth have come after it, which is about five laps.
-fn Pipeline.finish_one(edit self) {
+fn Workload.finish_one(edit self) {
   pick = @rng.below(min(@load.disorder, @working.size))
   block = @working[pick]
   @working[pick] = @working[0]
@@ -58,7 +59,7 @@ fn Pipeline.finish_one(edit self) {
 }
 
 // Runs up to ten times the depth in steps, so that the islands have time to build up.
-fn Pipeline.warm_up(edit self) {
+fn Workload.warm_up(edit self) {
   deadline = Clock.monotonic() + 10s
   for _ in 0..@depth * 10 / steps_per_batch {
     for _ in 0..steps_per_batch { @step() }
@@ -66,7 +67,7 @@ fn Pipeline.warm_up(edit self) {
   }
 }
 
-fn Pipeline.nanoseconds_per_step(edit self) -> Int {
+fn Workload.nanoseconds_per_step(edit self) -> Int {
   start = Clock.monotonic()
   var steps = 0
   while Clock.monotonic() - start < time_per_case {
@@ -81,11 +82,11 @@ fn main() {
   Console.print("load          blocks   ns a step    islands  in use")
   for load in Load.all {
     for depth in [1000, 30_000, 1_000_000] {
-      var pipeline = Pipeline.new(load, depth)
-      pipeline.warm_up()
-      time = pipeline.nanoseconds_per_step()
-      islands = pipeline.ring.report().islands.size
-      percent = pipeline.ring.live_bytes * 100 / pipeline.ring.capacity
+      var workload = Workload.new(load, depth)
+      workload.warm_up()
+      time = workload.nanoseconds_per_step()
+      islands = workload.ring.report().islands.size
+      percent = workload.ring.live_bytes * 100 / workload.ring.capacity
       cells = [column(depth, 10), column(time, 12), column(islands, 11), column(percent, 7)]
       Console.print("{load.name.pad_end(10)}{cells.join("")}%")
     }

@@ -193,6 +193,7 @@ fn Ledger.place_parked(edit self, owner: Slot, size: Size) -> Block {
   @finder.make_room(@roster.slot_count())
   gap = @layout.gap_after(owner)
   proof gap_is_clear(@layout, owner)
+  prove @finder.admits(gap)
   offset = @layout.insert_after(owner, slot, size, skipped: gap.size - size)
   @finder.replace_gap(@layout, @head, gap, owner)
   block = Block { offset, size, serial: @roster.latest_parked }
@@ -277,8 +278,9 @@ inline fn Ledger.retire_block(edit self) -> Bool {
   Move { from, to, is_last } = @roster.retire_block()
   @layout.make_room(to + 1)
   @finder.make_room(to + 1)
-  proof gap_is_clear(@layout, from)
   gap = @layout.gap_after(from)
+  proof gap_is_clear(@layout, from)
+  prove @finder.admits(gap)
   @layout.move(from, to)
   if from == @head { @head = to }
   @finder.replace_gap(@layout, @head, gap, to)
@@ -315,8 +317,10 @@ fn Ledger.resize(edit self, block: Block, slot: Slot, size: Int) -> Block fails 
   proof gap_is_all_that_is_free(self, slot, size - block.size)
   if size - block.size > gap.size { fail :no_room }
 
-  // The head is wherever its block ends, so it follows by itself.
   proof gap_is_clear(@layout, slot)
+  prove @finder.admits(gap)
+
+  // The head is wherever its block ends, so it follows by itself.
   @layout.resize(slot, size)
   @finder.replace_gap(@layout, @head, gap, slot)
   proof gap_is_free(self, slot, block.size - size)

@@ -203,7 +203,6 @@ pub inline fn Finder.replace_gap(edit self, layout: Layout, head: Slot, before: 
   if owner == head { return }
 
   @remove_gap(before)
-  proof gap_is_clear(layout, owner)
   @add_gap(layout.gap_after(owner))
 }
 

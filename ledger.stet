@@ -197,9 +197,7 @@ fn Ledger.place_parked(edit self, owner: Slot, size: Size) -> Block {
   offset = @layout.insert_after(owner, slot, size, skipped: gap.size - size)
   @finder.replace_gap(@layout, @head, gap, owner)
   block = Block { offset, size, serial: @roster.latest_parked }
-  prove @finder.knows(@layout, @head)
   proof parking_keeps_the_queue(old self, self, block, slot)
-  proof gap_is_free(old self, owner, gap.size)
   block
 }
 

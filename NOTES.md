@@ -20,8 +20,7 @@ None.
 - An island needs no minimum age. Any block that isn't parked becomes one if it stands between the head and the nearest room.
 - Bytes that are freed or trimmed off, even an island's, can be used at once if they're ahead of the head. Otherwise they wait for the tail, unless a plain request would fail without them. A parked block can have them at once, wherever they are.
 - Lost bytes are a reading of the present, and not a running total. A lost stretch between two islands is reported with the one at the higher offset, and one between an island and a parked block with the island. Bytes that are skipped at the region's end or beside a parked block count as lost only if they touch an island.
-- A rare long search is acceptable, and so is the rare growth of a list or the hash table, even in an ordinary request. Averaged over a run, neither kind of request may slow down in step with the number of blocks. A report takes a step for each island and each parked block.
-- A request that passes many parked blocks is a search, since any stretch between them might hold it. It doesn't go through them, but it takes some steps for each gap that has changed since the last park or long search. That takes at most four times as long if they changed in no order as if they changed oldest first.
+- A report takes a step for each island and each parked block. A request that passes many parked blocks doesn't go through them, but takes some steps for each gap that has changed since the last park or long search.
 - A head at offset 0 isn't at the end of a block that reaches the region's end, so it doesn't follow that block's end in a resize.
 - An old copy of a block is live again if the block goes back to that size, but no copy is once the block is freed.
 - All three calls print the same words when there's no room, and those say that a block grows only into the free bytes right after it.
